@@ -1,0 +1,45 @@
+// Days and minutes, counted from the start of 1970. Stays are timed to the minute, since a flight
+// of a few hours can do as much harm as a month in a workshop.
+import time
+
+pub const minutes_per_day = 1440
+
+// These are 0000-01-01 and 9999-12-31, the ends of the calendar.
+const first_day = -719_528
+pub const last_day = 2_932_896
+
+pub type Day = Int where first_day <= it <= last_day
+pub type Minute = Int where first_day * minutes_per_day <= it <= last_day * minutes_per_day
+
+pub fn start_of(day: Day) -> Minute { day * minutes_per_day }
+
+pub fn first_whole_day(from: Minute) -> Day {
+  claim (result - 1) * 1440 < from <= result * 1440
+
+  from.ceil_div(minutes_per_day)
+}
+
+// Reads 2026-03-01, which means the start of that day, or 2026-03-01 14:30, with a space or a T.
+pub fn read_minute(text: Str) -> Minute? {
+  (date, clock) = text.cut(if text.has('T') { 'T' } else { ' ' })
+  midnight = start_of((try time.Date.parse(date)).day_number())
+  some(time_of_day) = clock else return midnight
+  Minute.of(midnight + try read_time_of_day(time_of_day))
+}
+
+fn read_time_of_day(text: Str) -> Int? {
+  (hour_digits, some(minute_digits)) = text.cut(':') else return none
+  if hour_digits.size != 2 or minute_digits.size != 2 { return none }
+  hour = try hour_digits.parse_digits(10)
+  minute = try minute_digits.parse_digits(10)
+  if hour < 24 and minute < 60 { hour * 60 + minute } else { none }
+}
+
+pub fn day_text(day: Day) -> Text { "{time.Date.from_day_number(day)}" }
+
+pub fn minute_text(minute: Minute) -> Text {
+  date = day_text(minute.floor_div(minutes_per_day))
+  since_midnight = minute.floor_mod(minutes_per_day)
+  if since_midnight == 0 { return date }
+  "{date} {(since_midnight / 60).zero_pad(2)}:{(since_midnight % 60).zero_pad(2)}"
+}

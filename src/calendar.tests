@@ -1,0 +1,18 @@
+test "a date means its midnight, and may have a time" {
+  expect read_minute("1970-01-02") == 1440
+  expect read_minute(each("1970-01-02 01:05", "1970-01-02T01:05")) == 1505
+  expect read_minute("1969-12-31 23:59") == -1
+}
+
+test "anything else is refused" {
+  expect read_minute(each("", "2026-02-29", "1/3/2026", "2026-03-01T", "9999-12-31 00:01")) is none
+  expect read_minute("2026-03-01 " + each("24:00", "12:60", "1:30", "+1:30", "12:00Z")) is none
+}
+
+test "the calendar has every four-digit year" {
+  expect day_text(first_day) == "0000-01-01" and day_text(last_day) == "9999-12-31"
+}
+
+test "a time reads back as it was written" (minute: Minute) {
+  expect read_minute(minute_text(minute)) == minute
+}
