@@ -1,0 +1,113 @@
+// Where a part has been. A History can only be made from stays that account for every minute once.
+import ./calendar { Minute }
+
+// How fast a place activates metal, as a multiple of the rate at sea level. The bound only keeps
+// products finite.
+pub type Flux = F64 where 0.0 <= it <= 1e100
+
+pub data Place { name: Text, is_underground: Bool, flux: Flux }
+
+// A stay includes the minute `from` but not the minute `to`. With no `to`, the part is still there.
+pub data Stay { place: Place, from: Minute, to: Minute? }
+
+// An unbroken time in one place, which lasts until the next trip begins.
+pub data Trip { place: Place, from: Minute }
+
+pub type History { pub readonly trips: List<Trip> }
+  claim @trips.size > 0
+  claim every j in 0..@trips.size {
+    every i in 0..j { @trips[i].from < @trips[j].from }
+  }
+
+pub type Flaw =
+  | ends_too_soon                  // It doesn't end after it starts.
+  | overlap                        // It starts before the previous stay ends.
+  | gap(from: Minute, to: Minute)  // Time is missing between the previous stay and this one.
+  | nothing_after(Minute)          // It's the last stay, but it ends.
+
+// `at` is the position of the stay that has the flaw.
+pub data Refusal { at: Size, flaw: Flaw }
+
+spec fn is_complete(stays: [Stay]) -> Bool {
+  stays[stays.size - 1].to is none and every i in 1..stays.size {
+    stays[i - 1].to == stays[i].from and stays[i - 1].from < stays[i].from
+  }
+}
+
+spec fn covers(stay: Stay, minute: Int) -> Bool {
+  stay.from <= minute and (stay.to is not some(to) or minute < to)
+}
+
+// Once a complete history has begun, the part is never nowhere, and never in two places.
+pub proof fn every_minute_is_in_one_stay(stays: [Stay], minute: Int) {
+  require stays.size > 0, is_complete(stays)
+  claim stays.count(stay => covers(stay, minute)) == if minute < stays[0].from { 0 } else { 1 }
+
+  if stays.size > 1 { every_minute_is_in_one_stay(stays[1..], minute) }
+}
+
+// A trip begins with each stay that isn't in the same place as the one before.
+spec fn trips_of(stays: [Stay]) -> [Trip] {
+  last = stays.last() else return []
+  earlier = stays[..stays.size - 1]
+  if earlier.last() is some(previous) and previous.place == last.place { return trips_of(earlier) }
+  trips_of(earlier) + [Trip { place: last.place, from: last.from }]
+}
+
+// The stays have to be in the order that they start.
+fn check_complete(stays: [Stay]) {
+  require stays.size > 0
+  claim succeeds == is_complete(stays)
+
+  for at, stay in stays {
+    if stay.to is some(to) and to <= stay.from { fail Refusal { at, flaw: :ends_too_soon } }
+    if at == 0 { continue }
+    left = stays[at - 1].to else fail Refusal { at, flaw: :overlap }
+    if left > stay.from { fail Refusal { at, flaw: :overlap } }
+    if left < stay.from { fail Refusal { at, flaw: :gap(left, stay.from) } }
+  }
+
+  at = stays.size - 1
+  if stays[at].to is some(left) { fail Refusal { at, flaw: :nothing_after(left) } }
+}
+
+// Joins stays that follow each other in one place. Two steps of decay round differently from one,
+// so without this, splitting a stay could move a date that's very close to the limit.
+pub fn History.of(stays: [Stay]) -> History {
+  require stays.size > 0
+  claim succeeds == is_complete(stays)
+  claim if succeeds { identical(result.trips, trips_of(stays)) }
+
+  check_complete(stays)
+  var trips = List<Trip>()
+  for at, stay in stays {
+    if at == 0 or stays[at - 1].place != stay.place {
+      trips.push(Trip { place: stay.place, from: stay.from })
+    }
+  }
+
+  History { trips }
+}
+
+// Returns none for the last trip, which hasn't ended.
+pub fn History.end_of(self, trip: Size) -> Minute? { @trips.get(trip + 1)?.from }
+
+// When the part went underground for the last time, or none if it's above ground now.
+pub fn History.last_descent(self) -> Minute? {
+  claim (result is none) == not @trips[@trips.size - 1].place.is_underground
+
+  // Every trip above ground is over by then, and one of them ends just then, if there are any.
+  claim if result is some(descent) {
+    every i, trip in @trips { trip.place.is_underground or @trips[i + 1].from <= descent }
+  }
+
+  claim if result is some(descent) {
+    any i, trip in @trips {
+      trip.from == descent and (i == 0 or not @trips[i - 1].place.is_underground)
+    }
+  }
+
+  last_above =
+    @trips.find_last_where(trip => not trip.place.is_underground) else return @trips[0].from
+  @end_of(last_above)
+}
