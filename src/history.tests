@@ -1,6 +1,4 @@
-import ./samples { Journey, Site }
-
-fn stay(site: Site, from: Minute, to: Minute?) -> Stay { Stay { place: site.place(), from, to } }
+import ./samples { Journey, stay }
 
 test "stays in one place become one trip" {
   history = History.of([stay(:workshop, 0, 5), stay(:workshop, 5, 9), stay(:tunnel, 9, none)])

@@ -1,4 +1,5 @@
-// Places and histories that the tests share.
+// Places, isotopes and histories that the tests share.
+import ./activity { Isotope }
 import ./calendar { Minute }
 import ./history { Place, Stay }
 
@@ -11,6 +12,19 @@ pub table Site | flux: F64 | is_underground: Bool {
 
 pub fn Site.place(self) -> Place {
   Place { name: @name, is_underground: @is_underground, flux: @flux }
+}
+
+// At this rate, an isotope saturates at 1,000 µBq/kg in the workshop.
+pub fn isotope(name: Str, half_life: activity.HalfLife) -> Isotope {
+  Isotope { name, half_life, rate: 86.4 }
+}
+
+pub fn mixture() -> List<Isotope> {
+  [isotope("quick", 2.0), isotope("medium", 70.0), isotope("slow", 1900.0)]
+}
+
+pub fn stay(site: Site, from: Minute, to: Minute?) -> Stay {
+  Stay { place: site.place(), from, to }
 }
 
 pub fn day(number: Int) -> Minute { number * 1440 }

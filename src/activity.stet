@@ -1,0 +1,68 @@
+// The buildup and decay of isotopes through a history. Every activity is in µBq/kg.
+import ./calendar { Minute, minutes_per_day }
+import ./history { History, Place }
+
+// These bounds only keep products and quotients finite.
+pub type HalfLife = F64 where 1e-100 <= it <= 1e100  // in days
+pub type Rate = F64 where 0.0 <= it <= 1e100  // in atoms made per kilogram per day, at sea level
+
+pub data Isotope { name: Text, half_life: HalfLife, rate: Rate }
+
+const microbecquerels_per_daily_decay = 1e6 / 86_400.0
+
+// Left long enough in one place, an isotope decays as fast as it's made.
+fn Isotope.saturation(self, place: Place) -> F64 {
+  @rate * place.flux * microbecquerels_per_daily_decay
+}
+
+fn Isotope.mean_lives(self, minutes: Int) -> F64 {
+  F64(minutes) / F64(minutes_per_day) / @half_life * 2.0.ln()
+}
+
+// The fraction of the atoms that are left after this time.
+fn Isotope.surviving(self, minutes: Int) -> F64 { (-@mean_lives(minutes)).exp() }
+
+// What a stay makes in clean metal. expm1 keeps the digits that 1 - exp would lose when the stay is
+// much shorter than the half-life.
+fn Isotope.buildup(self, place: Place, minutes: Int) -> F64 {
+  @saturation(place) * -(-@mean_lives(minutes)).expm1()
+}
+
+fn Isotope.after_stay(self, on_arrival: F64, place: Place, minutes: Int) -> F64 {
+  on_arrival * @surviving(minutes) + @buildup(place, minutes)
+}
+
+// One part's activity at any time since its history began, when the metal was clean.
+pub type Activity {
+  pub readonly history: History,
+  pub readonly isotopes: List<Isotope>,
+  on_arrival: List<List<F64>>,  // for each trip, and then each isotope
+}
+
+pub fn Activity.of(history: History, isotopes: [Isotope]) -> Activity {
+  claim identical(result.history, history)
+
+  var on_arrival = List<List<F64>>(), levels = List.filled(isotopes.size, 0.0)
+  for at, trip in history.trips {
+    on_arrival.push(levels)
+    end = history.end_of(at) else break
+    for i, isotope in isotopes {
+      levels[i] = isotope.after_stay(levels[i], trip.place, end - trip.from)
+    }
+  }
+
+  Activity { history, isotopes, on_arrival }
+}
+
+// The activity of each isotope, in their order.
+pub fn Activity.levels(self, minute: Minute) -> List<F64> {
+  require minute >= @history.trips[0].from
+
+  at = @history.trips.partition_point(trip => trip.from <= minute) - 1
+  trip = @history.trips[at]
+  List.filled_by(@isotopes.size, i => {
+    @isotopes[i].after_stay(@on_arrival[at][i], trip.place, minute - trip.from)
+  })
+}
+
+pub fn Activity.total(self, minute: Minute) -> F64 { @levels(minute).sum() }

@@ -1,0 +1,53 @@
+import ./history { Stay }
+import ./samples { Journey, day, isotope, mixture, stay }
+
+fn is_close(actual: F64, expected: F64) -> Bool { (actual - expected).abs() <= expected * 1e-9 }
+
+test "activity halves its distance to saturation in each half-life, and then decays" {
+  history = History.of([stay(:workshop, 0, day(20)), stay(:tunnel, day(20), none)])
+  activity = Activity.of(history, [isotope("x", 10.0)])
+  expect activity.total(0) == 0.0
+  expect is_close(activity.total(day(10)), 500.0)
+  expect is_close(activity.total(day(20)), 750.0)
+  expect is_close(activity.total(day(30)), 375.0)
+}
+
+test "a place's flux scales the rate" {
+  activity = Activity.of(History.of([stay(:aircraft, 0, none)]), [isotope("x", 0.25)])
+  expect is_close(activity.total(360), 50_000.0)
+}
+
+test "a very long half-life doesn't round the buildup to nothing" {
+  activity = Activity.of(History.of([stay(:workshop, 0, none)]), [isotope("x", 1e20)])
+  expect is_close(activity.total(day(1)), 6.931471805599453e-18)
+}
+
+test "the total is finite for any isotope" (journey: Journey, any_isotope: Isotope, later: u32) {
+  stays = journey.stays()
+  total = Activity.of(History.of(stays), [any_isotope]).total(Int(later) / 2)
+  expect total.is_finite() and total >= 0.0
+}
+
+// Counts atoms instead: each stay's atoms are integrated by themselves, and decay until `minute`.
+fn counted_activity(stays: [Stay], kind: Isotope, minute: Int) -> F64 {
+  decay_per_second = 0.6931471805599453 / (kind.half_life * 86_400.0)
+  var atoms = 0.0
+  for each_stay in stays.filter(one => one.from < minute) {
+    end = min(each_stay.to else minute, minute)
+    made_per_second = kind.rate * each_stay.place.flux / 86_400.0
+    left_of_last = 0.5.pow(F64(minute - end) / 1440.0 / kind.half_life)
+    left_of_first = 0.5.pow(F64(minute - each_stay.from) / 1440.0 / kind.half_life)
+    atoms += made_per_second * (left_of_last - left_of_first) / decay_per_second
+  }
+
+  atoms * decay_per_second * 1e6
+}
+
+test "matches a count of the atoms" (journey: Journey, hours: u16) {
+  stays = journey.stays()
+  minute = Int(hours) * 7
+  levels = Activity.of(History.of(stays), mixture()).levels(minute)
+  for i, kind in mixture() {
+    expect is_close(levels[i], counted_activity(stays, kind, minute))
+  }
+}
