@@ -10,6 +10,9 @@ pub data Isotope { name: Text, half_life: HalfLife, rate: Rate }
 
 const microbecquerels_per_daily_decay = 1e6 / 86_400.0
 
+// Far more than rounding can move a total by, as a fraction of it.
+const rounding_margin = 1e-12
+
 // Left long enough in one place, an isotope decays as fast as it's made.
 fn Isotope.saturation(self, place: Place) -> F64 {
   @rate * place.flux * microbecquerels_per_daily_decay
@@ -66,3 +69,13 @@ pub fn Activity.levels(self, minute: Minute) -> List<F64> {
 }
 
 pub fn Activity.total(self, minute: Minute) -> F64 { @levels(minute).sum() }
+
+// The least that the total can be between two times in the last trip. In one place, each isotope
+// only rises or only falls, so it's lowest at one end.
+pub fn Activity.lowest_between(self, from: Minute, to: Minute) -> F64 {
+  require @history.current_trip().from <= from <= to
+
+  first = @levels(from)
+  last = @levels(to)
+  List.filled_by(first.size, i => min(first[i], last[i])).sum() * (1.0 - rounding_margin)
+}

@@ -89,6 +89,8 @@ pub fn History.of(stays: [Stay]) -> History {
   History { trips }
 }
 
+pub fn History.current_trip(self) -> read Trip { @trips[@trips.size - 1] }
+
 // Returns none for the last trip, which hasn't ended.
 pub fn History.end_of(self, trip: Size) -> Minute? { @trips.get(trip + 1)?.from }
 

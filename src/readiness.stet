@@ -1,0 +1,76 @@
+// The first whole day on which a part meets its limit.
+import ./activity { Activity }
+import ./calendar { Day, last_day, start_of }
+
+// The most activity that a part may have, in µBq/kg. Decay never reaches zero, so that's no limit.
+pub type Limit = F64 where 0.0 < it
+
+pub type Verdict =
+  | ready(Day)
+  | stays_over    // It doesn't meet the limit on any day of the calendar.
+  | above_ground  // It can't begin to wait until it's underground.
+
+// How often a search looks ahead, to see whether it can stop. This only affects speed.
+const days_between_looks = 256
+
+fn meets(activity: Activity, limit: Limit, day: Day) -> Bool {
+  activity.total(start_of(day)) <= limit
+}
+
+// True only if no day from this one on can meet the limit.
+fn is_hopeless(activity: Activity, limit: Limit, day: Day) -> Bool {
+  activity.history.current_trip().from <= start_of(day)
+    and activity.lowest_between(start_of(day), start_of(last_day)) > limit
+}
+
+// Tries each day in turn. Bisection would miss days, since a tunnel can build up one isotope while
+// another decays, and then the total doesn't only fall.
+fn first_day_meeting(activity: Activity, limit: Limit, from: Day) -> Day? {
+  claim if result is some(found) {
+    from <= found
+      and meets(activity, limit, found)
+      and every day in from..found { not meets(activity, limit, day) }
+  }
+
+  claim if result is none {
+    every day in from..=last_day {
+      if meets(activity, limit, day) {
+        any earlier in from..day { is_hopeless(activity, limit, earlier) }
+      }
+    }
+  }
+
+  for day in from..last_day + 1 {
+    invariant every earlier in from..day { not meets(activity, limit, earlier) }
+
+    if meets(activity, limit, day) { return day }
+    if day % days_between_looks == 0 and is_hopeless(activity, limit, day) { return none }
+  }
+
+  none
+}
+
+pub fn judge(activity: Activity, limit: Limit) -> Verdict {
+  spec trips = activity.history.trips
+  claim (result is :above_ground) == not trips[trips.size - 1].place.is_underground
+
+  // A ready part meets its limit, and has no time above ground ahead of it.
+  claim if result is :ready(day) { activity.total(day * 1440) <= limit }
+  claim if result is :ready(day) {
+    every i, trip in trips { trip.place.is_underground or trips[i + 1].from <= day * 1440 }
+  }
+
+  // It was over the limit on each earlier day since it came down.
+  claim if result is :ready(day) and activity.history.last_descent() is some(descent) {
+    every earlier: Day {
+      if descent <= earlier * 1440 and earlier < day {
+        not (activity.total(earlier * 1440) <= limit)
+      }
+    }
+  }
+
+  descent = activity.history.last_descent() else return :above_ground
+  day = first_day_meeting(activity, limit, calendar.first_whole_day(descent))
+    else return :stays_over
+  :ready(day)
+}

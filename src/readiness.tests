@@ -1,0 +1,79 @@
+import ./activity { Isotope }
+import ./history { History, Stay }
+import ./samples { Journey, day, isotope, mixture, stay }
+
+fn verdict(stays: [Stay], isotopes: [Isotope], limit: Limit) -> Verdict {
+  judge(Activity.of(History.of(stays), isotopes), limit)
+}
+
+// With a half-life of 10 days, this goes down with 500 µBq/kg.
+fn ten_days_up(then: samples.Site) -> List<Stay> {
+  [stay(:workshop, 0, day(10)), stay(then, day(10), none)]
+}
+
+test "a part is ready on the first whole day that meets its limit" {
+  expect verdict(ten_days_up(:tunnel), [isotope("x", 10.0)], 125.001) == :ready(30)
+  expect verdict(ten_days_up(:tunnel), [isotope("x", 10.0)], 124.999) == :ready(31)
+}
+
+test "an activity that equals the limit meets it" {
+  activity = Activity.of(History.of(ten_days_up(:tunnel)), mixture())
+  expect judge(activity, activity.total(day(50))) == :ready(50)
+}
+
+test "a clean part is ready on its first whole day underground" {
+  stays = [
+    stay(:tunnel, 0, day(5)),
+    stay(:workshop, day(5), day(6) + 1),
+    stay(:tunnel, day(6) + 1, none),
+  ]
+  expect verdict(stays, mixture(), 1e6) == :ready(7)
+}
+
+test "a part above ground isn't ready, however clean" {
+  expect verdict([stay(:workshop, 0, none)], mixture(), 1e6) == :above_ground
+}
+
+test "a part can become ready before a later move underground" {
+  stays = [
+    stay(:workshop, 0, day(10)),
+    stay(:tunnel, day(10), day(99)),
+    stay(:cellar, day(99), none),
+  ]
+  expect verdict(stays, [isotope("x", 10.0)], 70.0) == :ready(39)
+}
+
+test "a shallow site can keep a part over its limit, until it's moved" {
+  expect verdict(ten_days_up(:cellar), [isotope("x", 10.0)], 99.0) == :stays_over
+  moved = [
+    stay(:workshop, 0, day(10)),
+    stay(:cellar, day(10), day(900)),
+    stay(:tunnel, day(900), none),
+  ]
+  expect verdict(moved, [isotope("x", 10.0)], 99.0) == :ready(901)
+}
+
+test "a dip under the limit is found, though the total ends above it" {
+  isotopes = [isotope("quick", 10.0), isotope("slow", 10_000.0)]
+
+  // The total is 110.5 on day 64 and 109.9 on day 65, and tends to 200.
+  expect verdict(ten_days_up(:cellar), isotopes, 110.0) == :ready(65)
+}
+
+test "the calendar's last day is tried, and none after it" {
+  stays = [
+    stay(:workshop, day(last_day - 20), day(last_day - 10)),
+    stay(:tunnel, day(last_day - 10), none),
+  ]
+  expect verdict(stays, [isotope("x", 10.0)], 251.0) == :ready(last_day)
+  expect verdict(stays, [isotope("x", 10.0)], 249.0) == :stays_over
+}
+
+// The limit is taken from some day's own total, so a day that meets it always exists.
+test "looking ahead never gives up on a day that meets the limit" (journey: Journey, wait: u16) {
+  activity = Activity.of(History.of(journey.stays()), mixture())
+  descent = activity.history.last_descent() else return
+  target = calendar.first_whole_day(descent) + wait / 8
+  limit = Limit.of(activity.total(day(target))) else return
+  expect judge(activity, limit) is :ready(found) and found <= target
+}
