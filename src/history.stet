@@ -28,7 +28,7 @@ pub type Flaw =
 // `at` is the position of the stay that has the flaw.
 pub data Refusal { at: Size, flaw: Flaw }
 
-spec fn is_complete(stays: [Stay]) -> Bool {
+pub spec fn is_complete(stays: [Stay]) -> Bool {
   stays[stays.size - 1].to is none and every i in 1..stays.size {
     stays[i - 1].to == stays[i].from and stays[i - 1].from < stays[i].from
   }
@@ -47,7 +47,7 @@ pub proof fn every_minute_is_in_one_stay(stays: [Stay], minute: Int) {
 }
 
 // A trip begins with each stay that isn't in the same place as the one before.
-spec fn trips_of(stays: [Stay]) -> [Trip] {
+pub spec fn trips_of(stays: [Stay]) -> [Trip] {
   last = stays.last() else return []
   earlier = stays[..stays.size - 1]
   if earlier.last() is some(previous) and previous.place == last.place { return trips_of(earlier) }
@@ -112,4 +112,31 @@ pub fn History.last_descent(self) -> Minute? {
   last_above =
     @trips.find_last_where(trip => not trip.place.is_underground) else return @trips[0].from
   @end_of(last_above)
+}
+
+// `split` is `stays`, but with the one at `at` divided in two at the minute `cut`.
+pub spec fn is_split(stays: [Stay], at: Int, cut: Minute, split: [Stay]) -> Bool {
+  0 <= at < stays.size
+    and stays[at].from < cut
+    and covers(stays[at], cut)
+    and identical(
+      split,
+      stays[..at]
+        + [Stay { ..stays[at], to: cut }, Stay { ..stays[at], from: cut }]
+        + stays[at + 1..],
+    )
+}
+
+pub proof fn splitting_keeps_completeness(stays: [Stay], at: Int, cut: Minute, split: [Stay]) {
+  require is_split(stays, at, cut, split)
+  claim is_complete(split) == is_complete(stays)
+}
+
+pub proof fn splitting_keeps_trips(stays: [Stay], at: Int, cut: Minute, split: [Stay]) {
+  require is_split(stays, at, cut, split)
+  claim identical(trips_of(split), trips_of(stays))
+
+  if at < stays.size - 1 {
+    splitting_keeps_trips(stays[..stays.size - 1], at, cut, split[..split.size - 1])
+  }
 }

@@ -1,6 +1,7 @@
 // The first whole day on which a part meets its limit.
-import ./activity { Activity }
+import ./activity { Activity, Isotope }
 import ./calendar { Day, last_day, start_of }
+import ./history { History, Stay }
 
 // The most activity that a part may have, in µBq/kg. Decay never reaches zero, so that's no limit.
 pub type Limit = F64 where 0.0 < it
@@ -73,4 +74,20 @@ pub fn judge(activity: Activity, limit: Limit) -> Verdict {
   day = first_day_meeting(activity, limit, calendar.first_whole_day(descent))
     else return :stays_over
   :ready(day)
+}
+
+pub proof fn splitting_keeps_the_verdict(
+  stays: [Stay],
+  at: Int,
+  cut: calendar.Minute,
+  split: [Stay],
+  isotopes: [Isotope],
+  limit: Limit,
+) {
+  require history.is_split(stays, at, cut, split), history.is_complete(stays)
+  claim judge(Activity.of(History.of(split), isotopes), limit)
+    == judge(Activity.of(History.of(stays), isotopes), limit)
+
+  history.splitting_keeps_completeness(stays, at, cut, split)
+  history.splitting_keeps_trips(stays, at, cut, split)
 }

@@ -77,3 +77,21 @@ test "looking ahead never gives up on a day that meets the limit" (journey: Jour
   limit = Limit.of(activity.total(day(target))) else return
   expect judge(activity, limit) is :ready(found) and found <= target
 }
+
+// The limit is exactly one day's total, so a change in the last bit could move the date.
+test "splitting a stay doesn't move a date that's on the edge" (
+  journey: Journey,
+  pick: u8,
+  after: u16,
+) {
+  stays = journey.stays()
+  at = Int(pick) % stays.size
+  whole = stays[at]
+  cut = whole.from + after % ((whole.to else whole.from + 65_536) - whole.from)
+  if cut == whole.from { return }
+  split = stays[..at] + [Stay { ..whole, to: cut }, Stay { ..whole, from: cut }] + stays[at + 1..]
+
+  edge_day = calendar.first_whole_day(stays[stays.size - 1].from) + 50
+  limit = Limit.of(Activity.of(History.of(stays), mixture()).total(day(edge_day))) else return
+  expect verdict(split, mixture(), limit) == verdict(stays, mixture(), limit)
+}
