@@ -70,6 +70,16 @@ pub fn Activity.levels(self, minute: Minute) -> List<F64> {
 
 pub fn Activity.total(self, minute: Minute) -> F64 { @levels(minute).sum() }
 
+// How much of one isotope's activity was made on each trip, in their order.
+pub fn Activity.origins(self, isotope: Isotope, minute: Minute) -> List<F64> {
+  List.filled_by(@history.trips.size, at => {
+    trip = @history.trips[at]
+    if trip.from >= minute { return 0.0 }
+    end = min(@history.end_of(at) else minute, minute)
+    isotope.buildup(trip.place, end - trip.from) * isotope.surviving(minute - end)
+  })
+}
+
 // The least that the total can be between two times in the last trip. In one place, each isotope
 // only rises or only falls, so it's lowest at one end.
 pub fn Activity.lowest_between(self, from: Minute, to: Minute) -> F64 {

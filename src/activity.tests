@@ -51,3 +51,11 @@ test "matches a count of the atoms" (journey: Journey, hours: u16) {
     expect is_close(levels[i], counted_activity(stays, kind, minute))
   }
 }
+
+test "the trips' contributions add up to each isotope's activity" (journey: Journey, hours: u16) {
+  activity = Activity.of(History.of(journey.stays()), mixture())
+  minute = Int(hours) * 7
+  for i, kind in mixture() {
+    expect is_close(activity.origins(kind, minute).sum(), activity.levels(minute)[i])
+  }
+}
