@@ -3,8 +3,8 @@ import ./activity { Activity, Isotope }
 import ./calendar { Day, last_day, start_of }
 import ./history { History, Stay }
 
-// The most activity that a part may have, in µBq/kg. Decay never reaches zero, so that's no limit.
-pub type Limit = F64 where 0.0 < it
+// The most activity that a part may have, in µBq/kg. Decay never reaches zero, so it's above that.
+pub type Limit = F64 where 0.0 < it and it.is_finite(), "must be a number above 0"
 
 pub type Verdict =
   | ready(Day)

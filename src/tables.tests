@@ -1,0 +1,89 @@
+fn sample() -> Tables {
+  Tables {
+    places: "place,underground,flux\nshop,no,1\ntunnel,yes,1e-6\n",
+    rates: "material,isotope,half_life_days,atoms_per_kg_day\ncopper,Co-60,1925,30\n",
+    parts: "part,material,limit_uBq_per_kg\ncan,copper,2.5\n",
+    stays: "part,place,from,to\ncan,shop,1970-01-01,1970-01-11\ncan,tunnel,1970-01-11,\n",
+  }
+}
+
+fn with_row(source: Table, row: Str) -> Tables {
+  var tables = sample()
+  match source {
+    :places => tables.places += row
+    :rates => tables.rates += row
+    :parts => tables.parts += row
+    :stays => tables.stays += row
+  }
+
+  tables
+}
+
+fn with_stays(rows: Str) -> Tables { Tables { ..sample(), stays: "part,place,from,to\n{rows}" } }
+
+fn complaint(tables: Tables) -> Text {
+  _ = tables.read_parts() catch e {
+    return "{e.location.source.file}:{e.location.line}: {e.message}"
+  }
+
+  "accepted"
+}
+
+test "the tables are joined into parts" {
+  expect sample().read_parts() is [can]
+    and can.name == "can"
+    and can.limit == 2.5
+    and can.isotopes == [Isotope { name: "Co-60", half_life: 1925.0, rate: 30.0 }]
+    and can.history.trips.map(trip => (trip.place.flux, trip.from)) == [(1.0, 0), (1e-6, 14_400)]
+}
+
+test "stays may be in any order, with spaces, blank rows and other columns" {
+  stays = "note, part, place, from, to\r\n, can, tunnel, 1970-01-11, \r\n,,,,\r\nlathe,can,shop,1970-01-01,1970-01-11"
+  expect Tables { ..sample(), stays }.read_parts() == sample().read_parts()
+}
+
+test "a flawed history is refused, with its line" {
+  expect complaint(with_row(:stays, "can,shop,1970-01-05,1970-01-06"))
+    == "stays.csv:4: can: the stay overlaps the one on line 2"
+  expect complaint(with_row(:stays, "can,shop,1969-12-01,1969-12-31 12:00"))
+    == "stays.csv:2: can: no stay covers 1969-12-31 12:00 to 1970-01-01"
+  expect complaint(with_stays("can,shop,1970-01-02,1970-01-01"))
+    == "stays.csv:2: can: the stay has to end after it starts"
+  expect complaint(with_stays("can,shop,1970-01-01,1970-01-02"))
+    == "stays.csv:2: can: no stay covers the time after 1970-01-02 (leave `to` blank where the part is now)"
+}
+
+test "a name that another table lacks is refused" {
+  expect complaint(with_row(:stays, "can,moon,1971-01-01,"))
+    == "stays.csv:4: moon isn't in places.csv"
+  expect complaint(with_row(:stays, "Can,shop,1969-01-01,1970-01-01"))
+    == "stays.csv:4: Can isn't in parts.csv"
+  expect complaint(with_row(:parts, "lid,tin,1")) == "parts.csv:3: tin isn't in rates.csv"
+  expect complaint(with_row(:parts, "lid,copper,1")) == "parts.csv:3: lid isn't in stays.csv"
+}
+
+test "a name that's listed twice is refused" {
+  expect complaint(with_row(:places, "shop,yes,0")) == "places.csv:4: shop is listed twice"
+  expect complaint(with_row(:parts, "can,copper,9")) == "parts.csv:3: can is listed twice"
+  expect complaint(with_row(:rates, "copper,Co-60,1,1"))
+    == "rates.csv:3: Co-60 is listed twice for copper"
+}
+
+test "a cell that's out of range is refused, with its column" {
+  bad = each("-1", "nan", "inf", "1e999", "", "lots")
+  expect complaint(with_row(:places, "air,no,{bad}")).starts_with("places.csv:4: flux: ")
+  expect complaint(with_row(:rates, "tin,x,1,{bad}")).starts_with("rates.csv:3: atoms_per_kg_day: ")
+  expect complaint(with_row(:rates, "tin,x,{each(bad, "0")},1"))
+    .starts_with("rates.csv:3: half_life_days: ")
+  expect complaint(with_row(:parts, "lid,copper,{each(bad, "0")}"))
+    .starts_with("parts.csv:3: limit_uBq_per_kg: ")
+  expect complaint(with_row(:stays, "can,shop,{bad},")).starts_with("stays.csv:4: from: ")
+}
+
+test "a table that's empty, or lacks a column or a cell, is refused" {
+  expect complaint(with_stays("")) == "stays.csv:1: the table has no rows"
+  expect complaint(Tables { ..sample(), stays: "part,place,from\ncan,shop,1970-01-01" })
+    == "stays.csv:2: to: there's no column with this name"
+  expect complaint(with_stays("can,shop,1970-01-01"))
+    == "stays.csv:2: a row has a different number of cells than the header"
+}
