@@ -1,0 +1,49 @@
+// Sets a part's calculated date beside the one that the old rule gives.
+import ./activity { Activity }
+import ./calendar { Day }
+import ./history { History }
+import ./holdup { Holdup }
+import ./old_rule { Factor, OldRule, Spell }
+import ./readiness { Verdict }
+import ./tables { Part }
+
+// The old rule's date, and the part's calculated activity then, as a multiple of its limit.
+pub data OldRelease { day: Day, of_limit: F64 }
+
+pub data Comparison {
+  part: Part,
+  verdict: Verdict,
+  holdup: Holdup?,
+  old_release: OldRelease?,  // none if the part is above ground, or the date is past the calendar
+}
+
+fn finished_spells(history: History) -> List<Spell> {
+  trips = history.trips
+  List.filled_by(trips.size - 1, at => Spell {
+    minutes: trips[at + 1].from - trips[at].from,
+    is_above_ground: not trips[at].place.is_underground,
+  })
+}
+
+// The wait starts on the first whole day underground, as the calculation's does.
+fn old_rule_day(history: History, factor: Factor) -> Day? {
+  first = calendar.first_whole_day(try history.last_descent())
+  Day.of(first + OldRule.wait_days(finished_spells(history), factor))
+}
+
+pub fn Comparison.of(part: Part, factor: Factor) -> Comparison {
+  // Nothing that the C routine returns can change the calculated date.
+  claim result.verdict == readiness.judge(Activity.of(part.history, part.isotopes), part.limit)
+
+  activity = Activity.of(part.history, part.isotopes)
+  verdict = readiness.judge(activity, part.limit)
+  old_release = old_rule_day(part.history, factor).map(day => {
+    OldRelease { day, of_limit: activity.total(calendar.start_of(day)) / part.limit }
+  })
+
+  Comparison { part, verdict, holdup: holdup.find(activity, verdict), old_release }
+}
+
+pub fn Comparison.is_released_over_limit(self) -> Bool {
+  @old_release is some(release) and release.of_limit > 1.0
+}

@@ -1,0 +1,45 @@
+import ./history { Stay }
+import ./samples { day, isotope, stay }
+
+fn compare(stays: [Stay], factor: Factor) -> Comparison {
+  part = Part {
+    name: "can",
+    limit: 130.0,
+    isotopes: [isotope("x", 10.0)],
+    history: History.of(stays),
+  }
+
+  Comparison.of(part, factor)
+}
+
+fn ten_days_up() -> List<Stay> { [stay(:workshop, 0, day(10)), stay(:tunnel, day(10), none)] }
+
+test "a small factor releases a part over its limit" {
+  compared = compare(ten_days_up(), 1)
+  expect compared.verdict == :ready(30) and compared.is_released_over_limit()
+  expect compared.old_release is some(release)
+    and release.day == 20
+    and release.of_limit.is_near(250.0 / 130.0, 1e-9)
+}
+
+test "a large factor keeps it waiting" {
+  compared = compare(ten_days_up(), 5)
+  expect compared.verdict == :ready(30) and not compared.is_released_over_limit()
+  expect compared.old_release?.day == 60
+}
+
+test "the old rule counts flights like any other time above ground, and no time below" {
+  stays = [
+    stay(:workshop, 0, day(3)),
+    stay(:cellar, day(3), day(50)),
+    stay(:aircraft, day(50), day(50) + 720),
+    stay(:tunnel, day(50) + 720, none),
+  ]
+  expect compare(stays, 2).old_release?.day == 51 + 7
+}
+
+test "the old rule has no date above ground, or past the calendar" {
+  expect compare([stay(:workshop, 0, none)], 2).old_release is none
+  expect compare([stay(:workshop, 0, day(3000)), stay(:tunnel, day(3000), none)], 1000).old_release
+    is none
+}
