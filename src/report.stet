@@ -1,0 +1,84 @@
+// The text that the command prints.
+import unicode
+import ./calendar { day_text, minute_text }
+import ./comparison { Comparison }
+import ./history { History }
+import ./readiness { Verdict }
+
+// Parts are listed in the order that they become usable.
+fn sort_key(verdict: Verdict) -> (Int, Int) {
+  match verdict {
+    :ready(day) => (0, day)
+    :stays_over => (1, 0)
+    :above_ground => (2, 0)
+  }
+}
+
+fn verdict_text(verdict: Verdict) -> Text {
+  match verdict {
+    :ready(day) => day_text(day)
+    :stays_over => "never"
+    :above_ground => "above ground"
+  }
+}
+
+fn difference_text(verdict: Verdict, old_day: Int) -> Text {
+  :ready(day) = verdict else return "too early"
+  days = (day - old_day).abs().with_noun("day", "days")
+  if old_day < day { "{days} early" } else if old_day > day { "{days} late" } else { "the same" }
+}
+
+fn date_row(compared: Comparison) -> List<Text> {
+  row: List<Text> = [compared.part.name, verdict_text(compared.verdict)]
+  if compared.verdict is :above_ground { return row }
+  release = compared.old_release else return row + ["after 9999"]
+  row + [
+    day_text(release.day),
+    difference_text(compared.verdict, release.day),
+    // This rounds up, so that a part that's just over its limit doesn't show as 100%.
+    "{(release.of_limit * 100.0).ceil().to_fixed(0)}% of limit",
+  ]
+}
+
+fn share_text(share: F64) -> Text { "{(share * 100.0).to_fixed(0)}%" }
+
+fn trip_text(history: History, at: Size) -> Text {
+  trip = history.trips[at]
+  end = history.end_of(at) else return "{trip.place.name}, since {minute_text(trip.from)}"
+  "{trip.place.name}, {minute_text(trip.from)} to {minute_text(end)}"
+}
+
+fn holdup_row(compared: Comparison) -> List<Text>? {
+  holdup = try compared.holdup
+  [
+    compared.part.name,
+    compared.part.isotopes[holdup.isotope].name,
+    share_text(holdup.isotope_share),
+    trip_text(compared.part.history, holdup.trip),
+    share_text(holdup.trip_share),
+  ]
+}
+
+pub fn text(comparisons: [Comparison]) -> Text {
+  in_order = comparisons.sorted_by(compared => sort_key(compared.verdict))
+
+  date_heading: List<Text> = ["Part", "Ready", "Old rule", "Old rule is", "Activity on old date"]
+  var report = unicode.format_table([date_heading] + in_order.map(date_row), [
+    :left,
+    :left,
+    :left,
+    :right,
+    :right,
+  ])
+
+  holdups = in_order.filter_map(holdup_row)
+  if not holdups.is_empty() {
+    heading: List<Text> = ["Part", "Held back by", "Share", "Most of it made on", "Share"]
+    report += "\n"
+      + unicode.format_table([heading] + holdups, [:left, :left, :right, :left, :right])
+  }
+
+  too_active = comparisons.count(compared => compared.is_released_over_limit())
+  parts = comparisons.size.with_noun("part", "parts")
+  report + "\nThe old rule would release {too_active.with_commas()} of {parts} over the limit.\n"
+}
