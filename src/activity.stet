@@ -80,12 +80,17 @@ pub fn Activity.origins(self, isotope: Isotope, minute: Minute) -> List<F64> {
   })
 }
 
-// The least that the total can be between two times in the last trip. In one place, each isotope
-// only rises or only falls, so it's lowest at one end.
-pub fn Activity.lowest_between(self, from: Minute, to: Minute) -> F64 {
+pub data Bounds { low: F64, high: F64 }
+
+// Bounds the total between two times in the last trip. In one place, each isotope only rises or
+// only falls, so its extremes are at the ends.
+pub fn Activity.bounds_between(self, from: Minute, to: Minute) -> Bounds {
   require @history.current_trip().from <= from <= to
 
   first = @levels(from)
   last = @levels(to)
-  List.filled_by(first.size, i => min(first[i], last[i])).sum() * (1.0 - rounding_margin)
+  Bounds {
+    low: List.filled_by(first.size, i => min(first[i], last[i])).sum() * (1.0 - rounding_margin),
+    high: List.filled_by(first.size, i => max(first[i], last[i])).sum() * (1.0 + rounding_margin),
+  }
 }

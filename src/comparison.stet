@@ -13,6 +13,7 @@ pub data OldRelease { day: Day, of_limit: F64 }
 pub data Comparison {
   part: Part,
   verdict: Verdict,
+  relapse: Day?,
   holdup: Holdup?,
   old_release: OldRelease?,  // none if the part is above ground, or the date is past the calendar
 }
@@ -41,7 +42,8 @@ pub fn Comparison.of(part: Part, factor: Factor) -> Comparison {
     OldRelease { day, of_limit: activity.total(calendar.start_of(day)) / part.limit }
   })
 
-  Comparison { part, verdict, holdup: holdup.find(activity, verdict), old_release }
+  relapse = readiness.relapse(activity, part.limit, verdict)
+  Comparison { part, verdict, relapse, holdup: holdup.find(activity, verdict), old_release }
 }
 
 pub fn Comparison.is_released_over_limit(self) -> Bool {

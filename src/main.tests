@@ -57,6 +57,15 @@ test "the old rule may agree, be a day out, or run off the calendar" with scenar
   })
 }
 
+test "a part that meets its limit and then builds up again gets a warning" with scenarios {
+  with_example(() => {
+    write_file("lab/stays.csv", stays.replace("bolts,tunnel,2026-05-06", "bolts,cellar,2026-05-06"))
+    expect run_command("lab --factor 8").stdout.contains(
+      "\nWarning: bolts goes back over its limit on 2026-06-21, from activation underground.\n"
+    )
+  })
+}
+
 test "a wrong option or a missing file exits with 2" with scenarios {
   with_example(() => {
     expect run_command(each("lab", "lab --factor -1", "lab --factor 0.0001")).exit_code == 2

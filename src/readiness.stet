@@ -18,34 +18,35 @@ fn meets(activity: Activity, limit: Limit, day: Day) -> Bool {
   activity.total(start_of(day)) <= limit
 }
 
-// True only if no day from this one on can meet the limit.
-fn is_hopeless(activity: Activity, limit: Limit, day: Day) -> Bool {
-  activity.history.current_trip().from <= start_of(day)
-    and activity.lowest_between(start_of(day), start_of(last_day)) > limit
+// True only if the part stays on the same side of its limit from this day on.
+fn is_settled(activity: Activity, limit: Limit, day: Day) -> Bool {
+  if start_of(day) < activity.history.current_trip().from { return false }
+  bounds = activity.bounds_between(start_of(day), start_of(last_day))
+  bounds.low > limit or bounds.high <= limit
 }
 
 // Tries each day in turn. Bisection would miss days, since a tunnel can build up one isotope while
 // another decays, and then the total doesn't only fall.
-fn first_day_meeting(activity: Activity, limit: Limit, from: Day) -> Day? {
+fn find_day(activity: Activity, limit: Limit, from: Day, should_meet: Bool) -> Day? {
   claim if result is some(found) {
     from <= found
-      and meets(activity, limit, found)
-      and every day in from..found { not meets(activity, limit, day) }
+      and meets(activity, limit, found) == should_meet
+      and every day in from..found { meets(activity, limit, day) != should_meet }
   }
 
   claim if result is none {
     every day in from..=last_day {
-      if meets(activity, limit, day) {
-        any earlier in from..day { is_hopeless(activity, limit, earlier) }
+      if meets(activity, limit, day) == should_meet {
+        any earlier in from..day { is_settled(activity, limit, earlier) }
       }
     }
   }
 
   for day in from..last_day + 1 {
-    invariant every earlier in from..day { not meets(activity, limit, earlier) }
+    invariant every earlier in from..day { meets(activity, limit, earlier) != should_meet }
 
-    if meets(activity, limit, day) { return day }
-    if day % days_between_looks == 0 and is_hopeless(activity, limit, day) { return none }
+    if meets(activity, limit, day) == should_meet { return day }
+    if day % days_between_looks == 0 and is_settled(activity, limit, day) { return none }
   }
 
   none
@@ -71,9 +72,15 @@ pub fn judge(activity: Activity, limit: Limit) -> Verdict {
   }
 
   descent = activity.history.last_descent() else return :above_ground
-  day = first_day_meeting(activity, limit, calendar.first_whole_day(descent))
+  day = find_day(activity, limit, calendar.first_whole_day(descent), should_meet: true)
     else return :stays_over
   :ready(day)
+}
+
+// The first day on which a ready part is over its limit again, as it can be at a shallow site.
+pub fn relapse(activity: Activity, limit: Limit, verdict: Verdict) -> Day? {
+  :ready(day) = verdict else return none
+  find_day(activity, limit, day, should_meet: false)
 }
 
 pub proof fn splitting_keeps_the_verdict(

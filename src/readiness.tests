@@ -95,3 +95,24 @@ test "splitting a stay doesn't move a date that's on the edge" (
   limit = Limit.of(Activity.of(History.of(stays), mixture()).total(day(edge_day))) else return
   expect verdict(split, mixture(), limit) == verdict(stays, mixture(), limit)
 }
+
+test "a part that builds up again has a relapse, and one that only decays has none" {
+  // In the cellar, this is at 75 after 20 days and at 76.7 after 21.
+  shallow = Activity.of(History.of([stay(:cellar, 0, none)]), [isotope("x", 10.0)])
+  expect relapse(shallow, 76.0, judge(shallow, 76.0)) == 21
+  expect relapse(shallow, 101.0, judge(shallow, 101.0)) is none
+
+  deep = Activity.of(History.of(ten_days_up(:tunnel)), mixture())
+  expect relapse(deep, 1.0, judge(deep, 1.0)) is none
+}
+
+test "looking ahead never misses a relapse" (journey: Journey, wait: u16) {
+  activity = Activity.of(History.of(journey.stays()), mixture())
+  descent = activity.history.last_descent() else return
+  target = calendar.first_whole_day(descent) + wait / 8
+  limit = Limit.of(activity.total(day(target)) * 0.999) else return
+  judged = judge(activity, limit)
+  if judged is :ready(ready) and ready < target {
+    expect relapse(activity, limit, judged) is some(found) and ready < found <= target
+  }
+}

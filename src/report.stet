@@ -1,4 +1,5 @@
 // The text that the command prints.
+import printf
 import unicode
 import ./calendar { day_text, minute_text }
 import ./comparison { Comparison }
@@ -59,6 +60,12 @@ fn holdup_row(compared: Comparison) -> List<Text>? {
   ]
 }
 
+fn relapse_warning(compared: Comparison) -> Text? {
+  date = day_text(try compared.relapse)
+  name = printf.replace_control_chars(compared.part.name)
+  "Warning: {name} goes back over its limit on {date}, from activation underground.\n"
+}
+
 pub fn text(comparisons: [Comparison]) -> Text {
   in_order = comparisons.sorted_by(compared => sort_key(compared.verdict))
 
@@ -77,6 +84,9 @@ pub fn text(comparisons: [Comparison]) -> Text {
     report += "\n"
       + unicode.format_table([heading] + holdups, [:left, :left, :right, :left, :right])
   }
+
+  warnings = in_order.filter_map(relapse_warning)
+  if not warnings.is_empty() { report += "\n" + warnings.join("") }
 
   too_active = comparisons.count(compared => compared.is_released_over_limit())
   parts = comparisons.size.with_noun("part", "parts")
