@@ -1,0 +1,37 @@
+#!/usr/bin/env python3
+"""Runs the built program on far more than a laboratory has, and on the longest searches."""
+import os
+import subprocess
+from datetime import date, timedelta
+
+with open("places.csv", "w") as places:
+    places.write("place,underground,flux\nshop,no,1\ncellar,yes,0.1\ntunnel,yes,1e-6\n")
+
+with open("rates.csv", "w") as rates:
+    rates.write("material,isotope,half_life_days,atoms_per_kg_day\n")
+    rates.writelines(f"alloy,x{n},{15 * 2**n},30\n" for n in range(8))
+    rates.write("argon,Ar-39,98000,800\n")
+
+with open("parts.csv", "w") as parts, open("stays.csv", "w") as stays:
+    parts.write("part,material,limit_uBq_per_kg\n")
+    stays.write("part,place,from,to\n")
+
+    def add(part, material, limit, stay_count, now):
+        parts.write(f"{part},{material},{limit}\n")
+        day = date(2026, 1, 1)
+        for n in range(stay_count):
+            stays.write(f"{part},{('shop', 'tunnel')[n % 2]},{day},{day + timedelta(3)}\n")
+            day += timedelta(3)
+        stays.write(f"{part},{now},{day},\n")
+
+    for n in range(10_000):
+        add(f"p{n}", "alloy", 1 + n % 50, 20, "cellar" if n % 10 == 0 else "tunnel")
+    add("restless", "alloy", 1, 200_000, "tunnel")
+    add("millennia", "argon", 0.00927, 20, "tunnel")
+
+output = subprocess.check_output([os.environ["PROGRAM"], ".", "--factor", "8"], text=True)
+ready = dict(line.split()[:2] for line in output.split("\n\n")[0].splitlines()[1:])
+assert len(ready) == 10_002
+assert sum(day == "never" for day in ready.values()) == 1_000
+assert "3668" < ready["restless"] < "3800", ready["restless"]
+assert "6000" < ready["millennia"] < "7000", ready["millennia"]
