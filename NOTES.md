@@ -21,3 +21,22 @@ SPEC.md is a brief, so these were decided without the owner.
 5. Splitting one stay into two identical ones never changes the ready date.
 6. The isotope and the trip that are named are the ones that contribute most.
 7. The old rule is only shown for comparison, and has no say in the calculated date.
+
+## Other rules
+- One problem in the tables refuses the whole run, and only the first is reported.
+- Names have to match exactly, apart from spaces around them. A name that's listed twice or missing
+  from another table is refused, and so is a table with no rows.
+- Rows may come in any order, and extra columns are ignored.
+- Stays may be planned for the future. Today's date plays no part.
+- A limit is met by an activity that equals it.
+- Both rules start on the first midnight at or after the part's last descent. A part that's now
+  above ground gets no date from either.
+- A part keeps its ready date even if activation underground later takes it back over its limit. The
+  report then warns of the first such day.
+- A part that's never ready is blamed on what's most active on 9999-12-31. One that's ready on its
+  first whole day underground isn't blamed on anything. A tie goes to the isotope that's listed
+  first, and to the earlier trip.
+- Parts are listed by ready date, and ties keep their order in parts.csv.
+- The percentage of the limit is rounded up.
+- The factor is from 0 to 1,000, with up to three decimal places. Rates, fluxes and half-lives are at
+  most 1e100, and a half-life is at least 1e-100 days, so that the arithmetic can't overflow.
