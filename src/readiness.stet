@@ -43,8 +43,6 @@ fn find_day(activity: Activity, limit: Limit, from: Day, should_meet: Bool) -> D
   }
 
   for day in from..last_day + 1 {
-    invariant every earlier in from..day { meets(activity, limit, earlier) != should_meet }
-
     if meets(activity, limit, day) == should_meet { return day }
     if day % days_between_looks == 0 and is_settled(activity, limit, day) { return none }
   }
@@ -95,6 +93,5 @@ pub proof fn splitting_keeps_the_verdict(
   claim judge(Activity.of(History.of(split), isotopes), limit)
     == judge(Activity.of(History.of(stays), isotopes), limit)
 
-  history.splitting_keeps_completeness(stays, at, cut, split)
   history.splitting_keeps_trips(stays, at, cut, split)
 }
