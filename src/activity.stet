@@ -22,8 +22,12 @@ fn Isotope.mean_lives(self, minutes: Int) -> F64 {
   F64(minutes) / F64(minutes_per_day) / @half_life * 2.0.ln()
 }
 
-// The fraction of the atoms that are left after this time.
-fn Isotope.surviving(self, minutes: Int) -> F64 { (-@mean_lives(minutes)).exp() }
+// What's left of an activity after this time. It takes two steps, since the whole fraction can
+// round to zero while what's left is still over a limit.
+fn Isotope.decayed(self, level: F64, minutes: Int) -> F64 {
+  left_halfway = (-@mean_lives(minutes) / 2.0).exp()
+  level * left_halfway * left_halfway
+}
 
 // What a stay makes in clean metal. expm1 keeps the digits that 1 - exp would lose when the stay is
 // much shorter than the half-life.
@@ -32,7 +36,7 @@ fn Isotope.buildup(self, place: Place, minutes: Int) -> F64 {
 }
 
 fn Isotope.after_stay(self, on_arrival: F64, place: Place, minutes: Int) -> F64 {
-  on_arrival * @surviving(minutes) + @buildup(place, minutes)
+  @decayed(on_arrival, minutes) + @buildup(place, minutes)
 }
 
 // One part's activity at any time since its history began, when the metal was clean.
@@ -76,7 +80,7 @@ pub fn Activity.origins(self, isotope: Isotope, minute: Minute) -> List<F64> {
     trip = @history.trips[at]
     if trip.from >= minute { return 0.0 }
     end = min(@history.end_of(at) else minute, minute)
-    isotope.buildup(trip.place, end - trip.from) * isotope.surviving(minute - end)
+    isotope.decayed(isotope.buildup(trip.place, end - trip.from), minute - end)
   })
 }
 

@@ -22,6 +22,18 @@ test "a very long half-life doesn't round the buildup to nothing" {
   expect is_close(activity.total(day(1)), 6.931471805599453e-18)
 }
 
+test "an activity isn't lost when the fraction that's left is too small for a float" {
+  furnace = Place { name: "furnace", is_underground: false, flux: 1e100 }
+  history = History.of([Stay { place: furnace, from: 0, to: day(1) }, stay(:tunnel, day(1), none)])
+  kind = Isotope { name: "x", half_life: 1.0, rate: 86.4e97 }
+  activity = Activity.of(history, [kind])
+
+  // It saturates at 1e200, gets halfway there, and then halves 1,200 times.
+  expected = 1e200.ldexp(-1201)
+  expect is_close(activity.total(day(1201)), expected)
+  expect is_close(activity.origins(kind, day(1201))[0], expected)
+}
+
 test "the total is finite for any isotope" (journey: Journey, any_isotope: Isotope, later: u32) {
   stays = journey.stays()
   total = Activity.of(History.of(stays), [any_isotope]).total(Int(later) / 2)
