@@ -1,6 +1,6 @@
 // The buildup and decay of isotopes through a history. Every activity is in µBq/kg.
 import ./calendar { Minute, minutes_per_day }
-import ./history { History, Place }
+import ./history { History, Place, Trip }
 
 // These bounds only keep products and quotients finite.
 pub type HalfLife = F64 where 1e-100 <= it <= 1e100  // in days
@@ -39,15 +39,31 @@ fn Isotope.after_stay(self, on_arrival: F64, place: Place, minutes: Int) -> F64 
   @decayed(on_arrival, minutes) + @buildup(place, minutes)
 }
 
+// An isotope's activity at a minute, starting from clean metal and going through each trip that has
+// begun. This is the plain version of what an Activity works out ahead and looks up.
+pub spec fn level_after(trips: [Trip], isotope: Isotope, minute: Minute) -> F64 {
+  last = trips.last() else return 0.0
+  earlier = trips[..trips.size - 1]
+  if minute < last.from { return level_after(earlier, isotope, minute) }
+  isotope.after_stay(level_after(earlier, isotope, last.from), last.place, minute - last.from)
+}
+
 // One part's activity at any time since its history began, when the metal was clean.
 pub type Activity {
   pub readonly history: History,
   pub readonly isotopes: List<Isotope>,
   on_arrival: List<List<F64>>,  // for each trip, and then each isotope
 }
+  claim @on_arrival.size == @history.trips.size
+  claim every levels in @on_arrival { levels.size == @isotopes.size }
+  claim every at, trip in @history.trips {
+    every i, isotope in @isotopes {
+      identical(@on_arrival[at][i], level_after(@history.trips[..at], isotope, trip.from))
+    }
+  }
 
 pub fn Activity.of(history: History, isotopes: [Isotope]) -> Activity {
-  claim identical(result.history, history)
+  claim identical(result.history, history) and identical(result.isotopes, isotopes)
 
   var on_arrival = List<List<F64>>(), levels = List.filled(isotopes.size, 0.0)
   for at, trip in history.trips {
@@ -64,6 +80,10 @@ pub fn Activity.of(history: History, isotopes: [Isotope]) -> Activity {
 // The activity of each isotope, in their order.
 pub fn Activity.levels(self, minute: Minute) -> List<F64> {
   require minute >= @history.trips[0].from
+  claim result.size == @isotopes.size
+  claim every i, isotope in @isotopes {
+    identical(result[i], level_after(@history.trips, isotope, minute))
+  }
 
   at = @history.trips.partition_point(trip => trip.from <= minute) - 1
   trip = @history.trips[at]
@@ -72,7 +92,14 @@ pub fn Activity.levels(self, minute: Minute) -> List<F64> {
   })
 }
 
-pub fn Activity.total(self, minute: Minute) -> F64 { @levels(minute).sum() }
+pub fn Activity.total(self, minute: Minute) -> F64 {
+  claim identical(
+    result,
+    @isotopes.map(isotope => level_after(@history.trips, isotope, minute)).sum(),
+  )
+
+  @levels(minute).sum()
+}
 
 // How much of one isotope's activity was made on each trip, in their order.
 pub fn Activity.origins(self, isotope: Isotope, minute: Minute) -> List<F64> {
