@@ -10,8 +10,16 @@ pub data Isotope { name: Text, half_life: HalfLife, rate: Rate }
 
 const microbecquerels_per_daily_decay = 1e6 / 86_400.0
 
-// Far more than rounding can move a total by, as a fraction of it.
-const rounding_margin = 1e-12
+// Far more than rounding can move an activity by, as a fraction of it and as an amount. The amount
+// is for activities near zero, where floats have fewer digits.
+const relative_margin = 1e-12
+const absolute_margin = 1e-300
+
+fn with_margin_below(level: F64) -> F64 {
+  max(level * (1.0 - relative_margin) - absolute_margin, 0.0)
+}
+
+fn with_margin_above(level: F64) -> F64 { level * (1.0 + relative_margin) + absolute_margin }
 
 // Left long enough in one place, an isotope decays as fast as it's made.
 fn Isotope.saturation(self, place: Place) -> F64 {
@@ -111,17 +119,79 @@ pub fn Activity.origins(self, isotope: Isotope, minute: Minute) -> List<F64> {
   })
 }
 
+// True if `level` is between the other two, give or take rounding, and isn't negative.
+spec fn is_between(level: F64, first: F64, last: F64) -> Bool {
+  low = max(min(first, last) * (1.0 - 1e-12) - 1e-300, 0.0)
+  low <= level <= max(first, last) * (1.0 + 1e-12) + 1e-300
+}
+
+// In one place, each isotope only rises or only falls, so its extremes are at the ends.
+spec fn Activity.is_steady_at(self, from: Minute, minute: Minute, to: Minute) -> Bool {
+  trips = @history.trips
+  if not (trips[trips.size - 1].from <= from <= minute <= to) { return true }
+  every isotope in @isotopes {
+    is_between(
+      level_after(trips, isotope, minute),
+      level_after(trips, isotope, from),
+      level_after(trips, isotope, to),
+    )
+  }
+}
+
+// This is true of every Activity, but the prover can't follow exp. So it's tested, and the claims
+// that rely on it name it as their condition.
+pub spec fn Activity.is_steady(self) -> Bool {
+  every from: Minute {
+    every minute: Minute {
+      every to: Minute { @is_steady_at(from, minute, to) }
+    }
+  }
+}
+
 pub data Bounds { low: F64, high: F64 }
 
-// Bounds the total between two times in the last trip. In one place, each isotope only rises or
-// only falls, so its extremes are at the ends.
+// Bounds the total between two times in the last trip.
 pub fn Activity.bounds_between(self, from: Minute, to: Minute) -> Bounds {
   require @history.current_trip().from <= from <= to
+  claim if @is_steady() {
+    every minute: Minute {
+      if from <= minute <= to { result.low <= @total(minute) <= result.high }
+    }
+  }
 
   first = @levels(from)
   last = @levels(to)
-  Bounds {
-    low: List.filled_by(first.size, i => min(first[i], last[i])).sum() * (1.0 - rounding_margin),
-    high: List.filled_by(first.size, i => max(first[i], last[i])).sum() * (1.0 + rounding_margin),
+  lows = List.filled_by(first.size, i => with_margin_below(min(first[i], last[i])))
+  highs = List.filled_by(first.size, i => with_margin_above(max(first[i], last[i])))
+  prove every minute: Minute {
+    if @is_steady() and from <= minute <= to { lows.sum() <= @total(minute) <= highs.sum() }
+  } by {
+    levels = @isotopes.map(isotope => level_after(@history.trips, isotope, minute))
+    prove @is_steady_at(from, minute, to)
+    sums_keep_order(lows, levels)
+    sums_keep_order(levels, highs)
   }
+
+  Bounds { low: lows.sum(), high: highs.sum() }
+}
+
+// Rounding can't put a sum of smaller amounts above a sum of larger ones.
+proof fn sums_keep_order(smaller: [F64], larger: [F64]) {
+  require smaller.size == larger.size, every i in 0..smaller.size { 0.0 <= smaller[i] <= larger[i] }
+  claim 0.0 <= smaller.sum() <= larger.sum()
+
+  if smaller.size > 0 {
+    last = smaller.size - 1
+    sums_keep_order(smaller[..last], larger[..last])
+    adding_keeps_order(smaller[..last].sum(), larger[..last].sum(), smaller[last], larger[last])
+  }
+}
+
+proof fn adding_keeps_order(a: F64, above_a: F64, b: F64, above_b: F64) {
+  require 0.0 <= a <= above_a, 0.0 <= b <= above_b
+  claim 0.0 <= a + b <= above_a + above_b
+
+  prove 0.0 <= a + b
+  prove a + b <= above_a + b
+  prove above_a + b <= above_a + above_b
 }

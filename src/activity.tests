@@ -71,3 +71,39 @@ test "the trips' contributions add up to each isotope's activity" (journey: Jour
     expect is_close(activity.origins(kind, minute).sum(), activity.levels(minute)[i])
   }
 }
+
+fn check_steady(activity: Activity, from: Minute, minute: Minute, to: Minute) {
+  tested claim activity.is_steady_at(from, minute, to)
+}
+
+// Any number of minutes up to about 2,000 years, with short times as likely as long ones.
+data Wait { minutes: u16, doublings: Doublings }
+type Doublings = Int where 0 <= it <= 14
+
+fn Wait.after(self, minute: Minute) -> Minute { minute + (Int(@minutes) << @doublings) }
+
+// Rounding matters most to a part that arrives close to where its activity will level off.
+type Ratio = F64 where 0.0 <= it <= 2.0
+type RateExponent = Int where -324 <= it <= 99
+type HalfLifeExponent = Int where -8 <= it <= 20
+
+test "in one place, an isotope only rises or only falls" (
+  rate: RateExponent,
+  half_life: HalfLifeExponent,
+  ratio: Ratio,
+  waits: [Wait; 3],
+) {
+  kind = Isotope { name: "x", half_life: 10.0.powi(half_life), rate: 10.0.pow(F64(rate)) }
+  place = Place { name: "mine", is_underground: true, flux: each(ratio, 1.0, 0.0) }
+  history = History.of([stay(:workshop, day(-700_000), 0), Stay { place, from: 0, to: none }])
+  from = waits[0].after(0)
+  minute = waits[1].after(from)
+  check_steady(Activity.of(history, [kind]), from, minute, waits[2].after(minute))
+}
+
+test "it does so on any journey" (journey: Journey, kind: Isotope, waits: [Wait; 3]) {
+  activity = Activity.of(History.of(journey.stays()), mixture() + [kind])
+  from = waits[0].after(activity.history.current_trip().from)
+  minute = waits[1].after(from)
+  check_steady(activity, from, minute, waits[2].after(minute))
+}

@@ -78,6 +78,16 @@ test "looking ahead never gives up on a day that meets the limit" (journey: Jour
   expect judge(activity, limit) is :ready(found) and found <= target
 }
 
+// Near zero, floats are a fixed distance apart, so a margin that's a fraction rounds to nothing.
+test "looking ahead allows for rounding in the tiniest activities" {
+  mine = history.Place { name: "mine", is_underground: true, flux: 1.0 }
+  stays = [stay(:workshop, day(-9000), 0), Stay { place: mine, from: 0, to: none }]
+  faint = Isotope { name: "x", half_life: 10.0, rate: 5e-324 }
+  activity = Activity.of(History.of(stays), [faint])
+  expect judge(activity, activity.total(day(11))) == :ready(11)
+  expect relapse(activity, activity.total(0), :ready(0)) == 1
+}
+
 // The limit is exactly one day's total, so a change in the last bit could move the date.
 test "splitting a stay doesn't move a date that's on the edge" (
   journey: Journey,
