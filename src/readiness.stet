@@ -20,6 +20,10 @@ fn meets(activity: Activity, limit: Limit, day: Day) -> Bool {
 
 // True only if the part stays on the same side of its limit from this day on.
 fn is_settled(activity: Activity, limit: Limit, day: Day) -> Bool {
+  claim if result and activity.is_steady() {
+    every later in day..=last_day { meets(activity, limit, later) == meets(activity, limit, day) }
+  }
+
   if start_of(day) < activity.history.current_trip().from { return false }
   bounds = activity.bounds_between(start_of(day), start_of(last_day))
   bounds.low > limit or bounds.high <= limit
@@ -40,6 +44,10 @@ fn find_day(activity: Activity, limit: Limit, from: Day, should_meet: Bool) -> D
         any earlier in from..day { is_settled(activity, limit, earlier) }
       }
     }
+  }
+
+  claim if result is none and activity.is_steady() {
+    every day in from..=last_day { meets(activity, limit, day) != should_meet }
   }
 
   for day in from..last_day + 1 {
@@ -69,6 +77,15 @@ pub fn judge(activity: Activity, limit: Limit) -> Verdict {
     }
   }
 
+  // No part is written off if there's a day on which it could be used.
+  claim if result is :stays_over and activity.history.last_descent() is some(descent) {
+    every day: Day {
+      if activity.is_steady() and descent <= day * 1440 {
+        not (activity.total(day * 1440) <= limit)
+      }
+    }
+  }
+
   descent = activity.history.last_descent() else return :above_ground
   day = find_day(activity, limit, calendar.first_whole_day(descent), should_meet: true)
     else return :stays_over
@@ -77,6 +94,21 @@ pub fn judge(activity: Activity, limit: Limit) -> Verdict {
 
 // The first day on which a ready part is over its limit again, as it can be at a shallow site.
 pub fn relapse(activity: Activity, limit: Limit, verdict: Verdict) -> Day? {
+  // There's no false alarm, and the day is the first.
+  claim if result is some(over) {
+    verdict is :ready(ready)
+      and ready <= over
+      and not (activity.total(over * 1440) <= limit)
+      and every day in ready..over { activity.total(day * 1440) <= limit }
+  }
+
+  // A ready part that has no warning can be used on any later day.
+  claim if result is none and verdict is :ready(ready) and activity.is_steady() {
+    every day: Day {
+      if ready <= day { activity.total(day * 1440) <= limit }
+    }
+  }
+
   :ready(day) = verdict else return none
   find_day(activity, limit, day, should_meet: false)
 }
