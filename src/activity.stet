@@ -93,7 +93,7 @@ pub fn Activity.levels(self, minute: Minute) -> List<F64> {
     identical(result[i], level_after(@history.trips, isotope, minute))
   }
 
-  at = @history.trips.partition_point(trip => trip.from <= minute) - 1
+  at = @history.trip_at(minute)
   trip = @history.trips[at]
   List.filled_by(@isotopes.size, i => {
     @isotopes[i].after_stay(@on_arrival[at][i], trip.place, minute - trip.from)
@@ -109,13 +109,32 @@ pub fn Activity.total(self, minute: Minute) -> F64 {
   @levels(minute).sum()
 }
 
-// How much of one isotope's activity was made on each trip, in their order.
-pub fn Activity.origins(self, isotope: Isotope, minute: Minute) -> List<F64> {
-  List.filled_by(@history.trips.size, at => {
+// What's left of the activity that one trip by itself would make in clean metal.
+spec fn left_from(trips: [Trip], at: Int, isotope: Isotope, minute: Minute) -> F64 {
+  trip = trips.get(at) else return 0.0
+  end = if trips.get(at + 1) is some(next) and next.from < minute { next.from } else { minute }
+  isotope.decayed(level_after([trip], isotope, end), minute - end)
+}
+
+pub spec fn origins_after(trips: [Trip], isotope: Isotope, minute: Minute) -> [F64] {
+  begun = trips.count(trip => trip.from <= minute)
+  range_list(0, begun).map(at => left_from(trips, at, isotope, minute))
+}
+
+// How much of the activity of the isotope at position `i` was made on each trip that has begun.
+pub fn Activity.origins(self, i: Size, minute: Minute) -> List<F64> {
+  require i < @isotopes.size, minute >= @history.trips[0].from
+  claim identical(result, origins_after(@history.trips, @isotopes[i], minute))
+
+  // The trips account for all of it. Proving this would take exp(a + b) = exp(a) * exp(b).
+  spec level = level_after(@history.trips, @isotopes[i], minute)
+  tested claim (result.sum() - level).abs() <= level * 1e-9 + 1e-300
+
+  isotope = @isotopes[i]
+  List.filled_by(@history.trip_at(minute) + 1, at => {
     trip = @history.trips[at]
-    if trip.from >= minute { return 0.0 }
     end = min(@history.end_of(at) else minute, minute)
-    isotope.decayed(isotope.buildup(trip.place, end - trip.from), minute - end)
+    isotope.decayed(isotope.after_stay(0.0, trip.place, end - trip.from), minute - end)
   })
 }
 

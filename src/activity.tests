@@ -31,7 +31,7 @@ test "an activity isn't lost when the fraction that's left is too small for a fl
   // It saturates at 1e200, gets halfway there, and then halves 1,200 times.
   expected = 1e200.ldexp(-1201)
   expect is_close(activity.total(day(1201)), expected)
-  expect is_close(activity.origins(kind, day(1201))[0], expected)
+  expect is_close(activity.origins(0, day(1201))[0], expected)
 }
 
 test "the total is finite for any isotope" (journey: Journey, any_isotope: Isotope, later: u32) {
@@ -67,8 +67,8 @@ test "matches a count of the atoms" (journey: Journey, hours: u16) {
 test "the trips' contributions add up to each isotope's activity" (journey: Journey, hours: u16) {
   activity = Activity.of(History.of(journey.stays()), mixture())
   minute = Int(hours) * 7
-  for i, kind in mixture() {
-    expect is_close(activity.origins(kind, minute).sum(), activity.levels(minute)[i])
+  for i in 0..mixture().size {
+    expect is_close(activity.origins(i, minute).sum(), activity.levels(minute)[i])
   }
 }
 
@@ -106,4 +106,10 @@ test "it does so on any journey" (journey: Journey, kind: Isotope, waits: [Wait;
   from = waits[0].after(activity.history.current_trip().from)
   minute = waits[1].after(from)
   check_steady(activity, from, minute, waits[2].after(minute))
+}
+
+// This is for the tested claim on `origins`.
+test "the trips account for any isotope at any time" (journey: Journey, kind: Isotope, wait: Wait) {
+  amounts = Activity.of(History.of(journey.stays()), [kind]).origins(0, wait.after(0))
+  expect amounts.all(amount => amount.is_finite() and amount >= 0.0)
 }

@@ -91,6 +91,16 @@ pub fn History.of(stays: [Stay]) -> History {
 
 pub fn History.current_trip(self) -> read Trip { @trips[@trips.size - 1] }
 
+// The position of the trip that the part is on at this minute.
+pub fn History.trip_at(self, minute: Minute) -> Size {
+  require minute >= @trips[0].from
+  claim result < @trips.size
+    and every at, trip in @trips { (trip.from <= minute) == (at <= result) }
+  claim result + 1 == @trips.count(trip => trip.from <= minute)
+
+  @trips.partition_point(trip => trip.from <= minute) - 1
+}
+
 // Returns none for the last trip, which hasn't ended.
 pub fn History.end_of(self, trip: Size) -> Minute? { @trips.get(trip + 1)?.from }
 

@@ -1,5 +1,5 @@
 // Which isotope, and which trip, holds a part back.
-import ./activity { Activity }
+import ./activity { Activity, level_after, origins_after }
 import ./calendar { Day }
 import ./readiness { Verdict }
 
@@ -9,6 +9,27 @@ pub data Holdup {
   isotope_share: F64,  // of the part's total
   trip: Size,
   trip_share: F64,  // of that isotope's activity
+}
+
+// Nothing is larger than the amount at `at`, and nothing before it is as large.
+spec fn is_first_largest(amounts: [F64], at: Int) -> Bool {
+  0 <= at < amounts.size and every i, amount in amounts {
+    amount.is_nan() or if i < at { amount < amounts[at] } else { amount <= amounts[at] }
+  }
+}
+
+// The holdup names the most active isotope as this day starts, and the trip that made most of it.
+pub spec fn Holdup.is_cause_on(self, activity: Activity, day: Int) -> Bool {
+  minute = calendar.Minute.of(day * 1440) else return false
+  trips = activity.history.trips
+  levels = activity.isotopes.map(isotope => level_after(trips, isotope, minute))
+  if not is_first_largest(levels, @isotope) { return false }
+  origins = origins_after(trips, activity.isotopes[@isotope], minute)
+  is_first_largest(origins, @trip)
+    and @trip < trips.size
+    and trips[@trip].from <= minute
+    and identical(@isotope_share, levels[@isotope] / levels.sum())
+    and identical(@trip_share, origins[@trip] / origins.sum())
 }
 
 // The last day on which the part was underground and kept waiting by its activity, if there's one.
@@ -24,23 +45,25 @@ fn last_day_waiting(activity: Activity, verdict: Verdict) -> Day? {
 // A tie goes to the first.
 fn find_largest(amounts: [F64]) -> Size {
   require amounts.size > 0
-  claim result < amounts.size and every amount in amounts { not (amount > amounts[result]) }
+  claim is_first_largest(amounts, result)
 
   amounts.find_max_by(amount => amount) else panic("the list isn't empty")
 }
 
 fn on_day(activity: Activity, day: Day) -> Holdup {
-  spec all_levels = activity.levels(day * 1440)
-  claim every level in all_levels { not (level > all_levels[result.isotope]) }
-  claim if activity.origins(activity.isotopes[result.isotope], day * 1440) returns amounts {
-    every amount in amounts { not (amount > amounts[result.trip]) }
-  }
+  claim result.is_cause_on(activity, day)
 
   minute = calendar.start_of(day)
   levels = activity.levels(minute)
+  prove identical(
+    levels,
+    activity.isotopes.map(kind => level_after(activity.history.trips, kind, minute)),
+  )
   isotope = find_largest(levels)
-  origins = activity.origins(activity.isotopes[isotope], minute)
+  origins = activity.origins(isotope, minute)
   trip = find_largest(origins)
+  prove origins.size == activity.history.trip_at(minute) + 1
+  prove trip < activity.history.trips.size and activity.history.trips[trip].from <= minute
   Holdup {
     isotope,
     isotope_share: levels[isotope] / levels.sum(),
@@ -52,5 +75,18 @@ fn on_day(activity: Activity, day: Day) -> Holdup {
 // Looks at the end of the wait, since what's largest on arrival has often decayed by then. Returns
 // none if the part's activity hasn't kept it waiting.
 pub fn find(activity: Activity, verdict: Verdict) -> Holdup? {
+  // A part is given a cause exactly when it has to wait past its first whole day underground.
+  claim (result is not none)
+    == (activity.history.last_descent() is some(descent)
+      and (verdict is :stays_over or (verdict is :ready(day) and descent <= (day - 1) * 1440)))
+
+  claim if result is some(holdup) and verdict is :ready(day) {
+    holdup.is_cause_on(activity, day - 1)
+  }
+
+  claim if result is some(holdup) and verdict is :stays_over {
+    holdup.is_cause_on(activity, calendar.last_day)
+  }
+
   on_day(activity, try last_day_waiting(activity, verdict))
 }
