@@ -33,8 +33,24 @@ fn old_rule_day(history: History, factor: Factor) -> Day? {
 }
 
 pub fn Comparison.of(part: Part, factor: Factor) -> Comparison {
-  // Nothing that the C routine returns can change the calculated date.
-  claim result.verdict == readiness.judge(Activity.of(part.history, part.isotopes), part.limit)
+  spec judged = Activity.of(part.history, part.isotopes)
+  claim identical(result.part, part)
+
+  // Nothing that the C routine returns can change the calculated date, its warning or its cause.
+  claim result.verdict == readiness.judge(judged, part.limit)
+  claim result.relapse == readiness.relapse(judged, part.limit, result.verdict)
+  claim identical(result.holdup, holdup.find(judged, result.verdict))
+
+  // Only a part that's over its limit on its first whole day underground is blamed, and it always
+  // is.
+  claim if part.history.last_descent() is some(descent) {
+    (result.holdup is none)
+      == (judged.total(calendar.first_whole_day(descent) * 1440) <= part.limit)
+  }
+
+  claim if result.old_release is some(release) {
+    identical(release.of_limit, judged.total(release.day * 1440) / part.limit)
+  }
 
   activity = Activity.of(part.history, part.isotopes)
   verdict = readiness.judge(activity, part.limit)

@@ -43,3 +43,15 @@ test "the old rule has no date above ground, or past the calendar" {
   expect compare([stay(:workshop, 0, day(3000)), stay(:tunnel, day(3000), none)], 1000).old_release
     is none
 }
+
+test "a part is released over its limit by the last bit, but not at its limit" (factor: Factor) {
+  compared = compare(ten_days_up(), factor)
+  activity = Activity.of(compared.part.history, compared.part.isotopes)
+  old_day = compared.old_release?.day else panic("the part is underground")
+  total = activity.total(day(old_day))
+  at_limit = readiness.Limit.of(total) else return
+  just_under = readiness.Limit.of(total.nextafter(0.0)) else return
+  expect not Comparison.of(Part { ..compared.part, limit: at_limit }, factor)
+    .is_released_over_limit()
+  expect Comparison.of(Part { ..compared.part, limit: just_under }, factor).is_released_over_limit()
+}

@@ -77,6 +77,12 @@ pub fn judge(activity: Activity, limit: Limit) -> Verdict {
     }
   }
 
+  // A part that meets its limit on its first whole day underground doesn't wait at all.
+  claim if activity.history.last_descent() is some(descent) {
+    first = calendar.first_whole_day(descent)
+    (result == :ready(first)) == (activity.total(first * 1440) <= limit)
+  }
+
   // No part is written off if there's a day on which it could be used.
   claim if result is :stays_over and activity.history.last_descent() is some(descent) {
     every day: Day {
