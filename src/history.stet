@@ -1,4 +1,6 @@
 // Where a part has been. A History can only be made from stays that account for every minute once.
+part proofs/ordering
+
 import ./calendar { Minute }
 
 // How fast a place activates metal, as a multiple of the rate at sea level. The bound only keeps
@@ -44,6 +46,25 @@ pub proof fn every_minute_is_in_one_stay(stays: [Stay], minute: Int) {
   claim stays.count(stay => covers(stay, minute)) == if minute < stays[0].from { 0 } else { 1 }
 
   if stays.size > 1 { every_minute_is_in_one_stay(stays[1..], minute) }
+}
+
+// The rule for stays in any order: none is empty, and once the first has begun, every minute is in
+// exactly one.
+pub spec fn accounts_for_all_time(stays: [Stay]) -> Bool {
+  stays.size > 0
+    and (every stay in stays { covers(stay, stay.from) })
+    and every minute: Minute { accounts_for(stays, minute) }
+}
+
+spec fn accounts_for(stays: [Stay], minute: Int) -> Bool {
+  stays.count(stay => covers(stay, minute)) == 1 or every stay in stays { minute < stay.from }
+}
+
+pub spec fn in_time_order(stays: [Stay]) -> [Stay] { stays.sorted_by(stay => stay.from) }
+
+// This is the history that these stays make, in whatever order they're listed.
+pub spec fn History.is_made_from(self, stays: [Stay]) -> Bool {
+  accounts_for_all_time(stays) and identical(@trips, trips_of(in_time_order(stays)))
 }
 
 // A trip begins with each stay that isn't in the same place as the one before.

@@ -111,7 +111,14 @@ fn read_stays(text: Str, places: Map<Text, Place>) -> Map<Text, List<LoggedStay>
 }
 
 fn history_of(part: Str, logged: [LoggedStay]) -> History {
+  require logged.size > 0
+  spec stays = logged.map(entry => entry.stay)
+  claim succeeds == history.accounts_for_all_time(stays)
+  claim if succeeds { result.is_made_from(stays) }
+
   in_order = logged.sorted_by(entry => entry.stay.from)
+  proof permutation_map(in_order, logged, entry => entry.stay)
+  proof history.sorting_decides(stays, in_order.map(entry => entry.stay))
   History.of(in_order.map(entry => entry.stay)) catch refusal {
     fail in_order[refusal.at].location.problem(match refusal.flaw {
       :ends_too_soon => "{part}: the stay has to end after it starts"

@@ -53,6 +53,15 @@ test "a flawed history is refused, with its line" {
     == "stays.csv:2: can: no stay covers the time after 1970-01-02 (leave `to` blank where the part is now)"
 }
 
+test "two stays that start together are refused, whichever is listed first" {
+  rows = each(
+    "can,shop,1970-01-01,1970-01-02\ncan,tunnel,1970-01-01,",
+    "can,tunnel,1970-01-01,\ncan,shop,1970-01-01,1970-01-02",
+    "can,tunnel,1970-01-01,\ncan,tunnel,1970-01-01,",
+  )
+  expect complaint(with_stays(rows)) == "stays.csv:3: can: the stay overlaps the one on line 2"
+}
+
 test "a name that another table lacks is refused" {
   expect complaint(with_row(:stays, "can,moon,1971-01-01,"))
     == "stays.csv:4: moon isn't in places.csv"
