@@ -171,3 +171,59 @@ pub proof fn splitting_keeps_trips(stays: [Stay], at: Int, cut: Minute, split: [
     splitting_keeps_trips(stays[..stays.size - 1], at, cut, split[..split.size - 1])
   }
 }
+
+// The stays may be in any order, both before and after one of them is split.
+pub proof fn splitting_keeps_the_history(
+  stays: [Stay],
+  at: Int,
+  cut: Minute,
+  split: [Stay],
+  reordered: [Stay],
+) {
+  require is_split(stays, at, cut, split), is_permutation(reordered, split)
+  claim accounts_for_all_time(reordered) == accounts_for_all_time(stays)
+  claim if accounts_for_all_time(stays) {
+    identical(trips_of(in_time_order(reordered)), trips_of(in_time_order(stays)))
+  }
+
+  sorted = in_time_order(stays)
+  sorting_decides(stays, sorted)
+  permutation_has_same_items(sorted, stays)
+  some(moved_to) = sorted.find_where(stay => identical(stay, stays[at])) else return
+  sorted_split = split_at(sorted, moved_to, cut)
+  splitting_keeps_the_rule(stays, at, cut, split)
+  reordering_keeps_the_rule(split, reordered)
+  if is_complete(sorted) {
+    splitting_keeps_completeness(sorted, moved_to, cut, sorted_split)
+    splitting_keeps_trips(sorted, moved_to, cut, sorted_split)
+    splitting_keeps_permutations(sorted, moved_to, stays, at, cut)
+    complete_stays_are_in_order(sorted_split)
+    sorting_decides(reordered, sorted_split)
+  }
+}
+
+pub proof fn reordering_keeps_the_history(history: History, stays: [Stay], reordered: [Stay]) {
+  require is_permutation(reordered, stays), history.is_made_from(stays)
+  claim history.is_made_from(reordered)
+
+  sorting_decides(stays, in_time_order(stays))
+  sorting_decides(reordered, in_time_order(stays))
+}
+
+// Each stay is in the history, for all of its time and in its own place.
+pub proof fn no_stay_is_lost(history: History, stays: [Stay], at: Int, minute: Minute) {
+  require history.is_made_from(stays), 0 <= at < stays.size, covers(stays[at], minute)
+  claim place_at(history.trips, minute) == stays[at].place
+
+  sorted = in_time_order(stays)
+  sorting_decides(stays, sorted)
+  permutation_has_same_items(sorted, stays)
+  some(moved_to) = sorted.find_where(stay => identical(stay, stays[at])) else return
+  trips_keep_places(sorted, moved_to, minute)
+}
+
+// The place of the latest trip that has begun.
+spec fn place_at(trips: [Trip], minute: Int) -> Place? {
+  last = try trips.last()
+  if last.from <= minute { last.place } else { place_at(trips[..trips.size - 1], minute) }
+}

@@ -133,3 +133,22 @@ pub proof fn splitting_keeps_the_verdict(
 
   history.splitting_keeps_trips(stays, at, cut, split)
 }
+
+// The same, for the stays as a table lists them, where the two halves may go anywhere.
+pub proof fn splitting_a_row_keeps_the_verdict(
+  before: History,
+  after: History,
+  stays: [Stay],
+  at: Int,
+  cut: calendar.Minute,
+  split: [Stay],
+  reordered: [Stay],
+  isotopes: [Isotope],
+  limit: Limit,
+) {
+  require history.is_split(stays, at, cut, split), is_permutation(reordered, split)
+  require before.is_made_from(stays), after.is_made_from(reordered)
+  claim judge(Activity.of(after, isotopes), limit) == judge(Activity.of(before, isotopes), limit)
+
+  history.splitting_keeps_the_history(stays, at, cut, split, reordered)
+}

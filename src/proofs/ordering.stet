@@ -64,3 +64,40 @@ proof fn two_stays_count_twice(stays: [Stay], i: Int, j: Int, minute: Int) {
     stays.count(stay => covers(stay, minute)) >= 2
   }
 }
+
+proof fn complete_stays_are_in_order(stays: [Stay]) {
+  require stays.size > 0, is_complete(stays)
+  claim is_in_time_order(stays)
+}
+
+spec fn split_at(stays: [Stay], at: Int, cut: Minute) -> [Stay] {
+  whole = stays.get(at) else return stays
+  stays[..at] + [Stay { ..whole, to: cut }, Stay { ..whole, from: cut }] + stays[at + 1..]
+}
+
+proof fn splitting_keeps_the_rule(stays: [Stay], at: Int, cut: Minute, split: [Stay]) {
+  require is_split(stays, at, cut, split)
+  claim accounts_for_all_time(split) == accounts_for_all_time(stays)
+
+  prove identical(stays, stays[..at] + [stays[at]] + stays[at + 1..])
+  prove every minute: Minute { accounts_for(split, minute) == accounts_for(stays, minute) }
+}
+
+proof fn splitting_keeps_permutations(a: [Stay], i: Int, b: [Stay], j: Int, cut: Minute) {
+  require is_permutation(a, b), 0 <= i < a.size, 0 <= j < b.size, identical(a[i], b[j])
+  claim is_permutation(split_at(a, i, cut), split_at(b, j, cut))
+
+  prove identical(a, a[..i] + [a[i]] + a[i + 1..])
+  prove identical(b, b[..j] + [b[j]] + b[j + 1..])
+}
+
+proof fn trips_keep_places(stays: [Stay], at: Int, minute: Int) {
+  require 0 <= at < stays.size, is_in_time_order(stays), stays[at].from <= minute
+  require at + 1 == stays.size or minute < stays[at + 1].from
+  claim place_at(trips_of(stays), minute) == stays[at].place
+
+  earlier = stays[..stays.size - 1]
+  if earlier.size > 0 {
+    trips_keep_places(earlier, min(at, earlier.size - 1), minute)
+  }
+}
