@@ -61,9 +61,20 @@ fn read_rows<T: csv.Csv + Owned>(source: Table, text: Str) -> List<(Location, T)
   rows
 }
 
-fn read_places(text: Str) -> Map<Text, Place> {
+// The spec functions say what the rows mean, by plain searches. The code builds Maps instead.
+spec fn place_named(rows: [(Location, PlaceRow)], name: Text) -> Place? {
+  (_, row) = try rows.first_where(((_, each_row)) => each_row.place == name)
+  Place { name: row.place, is_underground: row.underground, flux: row.flux }
+}
+
+fn index_places(rows: [(Location, PlaceRow)]) -> Map<Text, Place> {
+  claim succeeds == rows.all_distinct(((_, row)) => row.place)
+  claim if succeeds {
+    every name: Text { identical(result.get(name), place_named(rows, name)) }
+  }
+
   var places = Map<Text, Place>()
-  for (location, row) in read_rows<PlaceRow>(:places, text) {
+  for (location, row) in rows {
     if places.has(row.place) { fail location.problem("{row.place} is listed twice") }
     places[row.place] = Place { name: row.place, is_underground: row.underground, flux: row.flux }
   }
@@ -71,10 +82,29 @@ fn read_places(text: Str) -> Map<Text, Place> {
   places
 }
 
+spec fn isotopes_of(rows: [(Location, RateRow)], material: Text) -> [Isotope] {
+  rows.filter(((_, row)) => row.material == material).map(((_, row)) => Isotope {
+    name: row.isotope,
+    half_life: row.half_life_days,
+    rate: row.atoms_per_kg_day,
+  })
+}
+
 // Returns the isotopes of each material.
-fn read_rates(text: Str) -> Map<Text, List<Isotope>> {
+fn group_rates(rows: [(Location, RateRow)]) -> Map<Text, List<Isotope>> {
+  claim succeeds == rows.all_distinct(((_, row)) => (row.material, row.isotope))
+  claim if succeeds {
+    every material: Text {
+      if result.get(material) is some(isotopes) {
+        isotopes.size > 0 and identical(isotopes, isotopes_of(rows, material))
+      } else {
+        isotopes_of(rows, material).size == 0
+      }
+    }
+  }
+
   var materials = Map<Text, List<Isotope>>()
-  for (location, row) in read_rows<RateRow>(:rates, text) {
+  for (location, row) in rows {
     edit isotopes = materials.get_or_insert(row.material, [])
     if isotopes.any(isotope => isotope.name == row.isotope) {
       fail location.problem("{row.isotope} is listed twice for {row.material}")
@@ -97,14 +127,48 @@ fn read_time(location: Location, column: Str, cell: Str) -> Minute {
 
 data LoggedStay { location: Location, stay: Stay }
 
+// This is none if the row's place or one of its times can't be read.
+spec fn stay_of(row: StayRow, places: Map<Text, Place>) -> Stay? {
+  place = try places.get(row.place)
+  from = try calendar.read_minute(row.from)
+  some(to) = row.to else return Stay { place, from, to: none }
+  Stay { place, from, to: try calendar.read_minute(to) }
+}
+
+spec fn stays_of(rows: [(Location, StayRow)], places: Map<Text, Place>, part: Text) -> [Stay] {
+  rows.filter_map(((_, row)) => if row.part == part { stay_of(row, places) } else { none })
+}
+
+fn read_stay(location: Location, row: StayRow, places: Map<Text, Place>) -> Stay {
+  claim succeeds == (stay_of(row, places) is not none)
+  claim if succeeds { identical(stay_of(row, places), result) }
+
+  place = places.get(row.place) else fail location.problem("{row.place} isn't in places.csv")
+  from = read_time(location, "from", row.from)
+  to = if row.to is some(cell) { some(read_time(location, "to", cell)) } else { none }
+  Stay { place, from, to }
+}
+
 // Returns the stays of each part.
-fn read_stays(text: Str, places: Map<Text, Place>) -> Map<Text, List<LoggedStay>> {
+fn group_stays(
+  rows: [(Location, StayRow)],
+  places: Map<Text, Place>,
+) -> Map<Text, List<LoggedStay>> {
+  claim succeeds == every (_, row) in rows { stay_of(row, places) is not none }
+  claim if succeeds {
+    every part: Text {
+      if result.get(part) is some(logged) {
+        logged.size > 0 and identical(logged.map(entry => entry.stay), stays_of(rows, places, part))
+      } else {
+        stays_of(rows, places, part).size == 0
+      }
+    }
+  }
+
   var stays = Map<Text, List<LoggedStay>>()
-  for (location, row) in read_rows<StayRow>(:stays, text) {
-    place = places.get(row.place) else fail location.problem("{row.place} isn't in places.csv")
-    from = read_time(location, "from", row.from)
-    to = if row.to is some(cell) { some(read_time(location, "to", cell)) } else { none }
-    stays.get_or_insert(row.part, []).push(LoggedStay { location, stay: Stay { place, from, to } })
+  for (location, row) in rows {
+    stay = read_stay(location, row, places)
+    stays.get_or_insert(row.part, []).push(LoggedStay { location, stay })
   }
 
   stays
@@ -132,9 +196,9 @@ fn history_of(part: Str, logged: [LoggedStay]) -> History {
 
 // Returns the parts in the order that they're listed, or fails with the first problem.
 pub fn Tables.read_parts(self) -> List<Part> {
-  places = read_places(@places)
-  materials = read_rates(@rates)
-  stays = read_stays(@stays, places)
+  places = index_places(read_rows<PlaceRow>(:places, @places))
+  materials = group_rates(read_rows<RateRow>(:rates, @rates))
+  stays = group_stays(read_rows<StayRow>(:stays, @stays), places)
 
   var parts = Map<Text, Part>()
   for (location, row) in read_rows<PartRow>(:parts, @parts) {
