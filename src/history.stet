@@ -51,6 +51,10 @@ pub proof fn every_minute_is_in_one_stay(stays: [Stay], minute: Int) {
 // The rule for stays in any order: none is empty, and once the first has begun, every minute is in
 // exactly one.
 pub spec fn accounts_for_all_time(stays: [Stay]) -> Bool {
+  opaque
+
+  claim if result { stays.size > 0 }
+
   stays.size > 0
     and (every stay in stays { covers(stay, stay.from) })
     and every minute: Minute { accounts_for(stays, minute) }
@@ -64,6 +68,8 @@ pub spec fn in_time_order(stays: [Stay]) -> [Stay] { stays.sorted_by(stay => sta
 
 // This is the history that these stays make, in whatever order they're listed.
 pub spec fn History.is_made_from(self, stays: [Stay]) -> Bool {
+  opaque
+
   accounts_for_all_time(stays) and identical(@trips, trips_of(in_time_order(stays)))
 }
 

@@ -1,4 +1,6 @@
 // Reads the laboratory's four CSV tables, and checks them against each other.
+part proofs/joining
+
 import csv
 import ./activity { HalfLife, Isotope, Rate }
 import ./calendar { Minute, minute_text }
@@ -90,20 +92,24 @@ spec fn isotopes_of(rows: [(Location, RateRow)], material: Text) -> [Isotope] {
   })
 }
 
-// Returns the isotopes of each material.
-fn group_rates(rows: [(Location, RateRow)]) -> Map<Text, List<Isotope>> {
-  claim succeeds == rows.all_distinct(((_, row)) => (row.material, row.isotope))
-  claim if succeeds {
-    every material: Text {
-      if result.get(material) is some(isotopes) {
-        isotopes.size > 0 and identical(isotopes, isotopes_of(rows, material))
-      } else {
-        isotopes_of(rows, material).size == 0
-      }
+// The isotopes of each material.
+type Materials = Map<Text, List<Isotope>>
+
+spec fn has_every_rate(materials: Materials, rows: [(Location, RateRow)]) -> Bool {
+  every material: Text {
+    if materials.get(material) is some(isotopes) {
+      isotopes.size > 0 and identical(isotopes, isotopes_of(rows, material))
+    } else {
+      isotopes_of(rows, material).size == 0
     }
   }
+}
 
-  var materials = Map<Text, List<Isotope>>()
+fn group_rates(rows: [(Location, RateRow)]) -> Materials {
+  claim succeeds == rows.all_distinct(((_, row)) => (row.material, row.isotope))
+  claim if succeeds { has_every_rate(result, rows) }
+
+  var materials = Materials()
   for (location, row) in rows {
     edit isotopes = materials.get_or_insert(row.material, [])
     if isotopes.any(isotope => isotope.name == row.isotope) {
@@ -149,23 +155,24 @@ fn read_stay(location: Location, row: StayRow, places: Map<Text, Place>) -> Stay
   Stay { place, from, to }
 }
 
-// Returns the stays of each part.
-fn group_stays(
-  rows: [(Location, StayRow)],
-  places: Map<Text, Place>,
-) -> Map<Text, List<LoggedStay>> {
-  claim succeeds == every (_, row) in rows { stay_of(row, places) is not none }
-  claim if succeeds {
-    every part: Text {
-      if result.get(part) is some(logged) {
-        logged.size > 0 and identical(logged.map(entry => entry.stay), stays_of(rows, places, part))
-      } else {
-        stays_of(rows, places, part).size == 0
-      }
+// The stays of each part.
+type Logs = Map<Text, List<LoggedStay>>
+
+spec fn has_every_stay(stays: Logs, rows: [(Location, StayRow)], places: Map<Text, Place>) -> Bool {
+  every part: Text {
+    if stays.get(part) is some(logged) {
+      logged.size > 0 and identical(logged.map(entry => entry.stay), stays_of(rows, places, part))
+    } else {
+      stays_of(rows, places, part).size == 0
     }
   }
+}
 
-  var stays = Map<Text, List<LoggedStay>>()
+fn group_stays(rows: [(Location, StayRow)], places: Map<Text, Place>) -> Logs {
+  claim succeeds == every (_, row) in rows { stay_of(row, places) is not none }
+  claim if succeeds { has_every_stay(result, rows, places) }
+
+  var stays = Logs()
   for (location, row) in rows {
     stay = read_stay(location, row, places)
     stays.get_or_insert(row.part, []).push(LoggedStay { location, stay })
@@ -194,30 +201,117 @@ fn history_of(part: Str, logged: [LoggedStay]) -> History {
   }
 }
 
-// Returns the parts in the order that they're listed, or fails with the first problem.
-pub fn Tables.read_parts(self) -> List<Part> {
-  places = index_places(read_rows<PlaceRow>(:places, @places))
-  materials = group_rates(read_rows<RateRow>(:rates, @rates))
-  stays = group_stays(read_rows<StayRow>(:stays, @stays), places)
+spec fn can_join(row: PartRow, materials: Materials, stays: Logs) -> Bool {
+  materials.has(row.material)
+    and stays.get(row.part) is some(logged)
+    and history.accounts_for_all_time(logged.map(entry => entry.stay))
+}
 
-  var parts = Map<Text, Part>()
-  for (location, row) in read_rows<PartRow>(:parts, @parts) {
-    if parts.has(row.part) { fail location.problem("{row.part} is listed twice") }
-    isotopes =
-      materials.get(row.material) else fail location.problem("{row.material} isn't in rates.csv")
-    logged = stays.get(row.part) else fail location.problem("{row.part} isn't in stays.csv")
-    parts[row.part] = Part {
-      name: row.part,
-      limit: row.limit,
-      isotopes,
-      history: history_of(row.part, logged),
-    }
+spec fn Part.is_joined_from(self, row: PartRow, materials: Materials, stays: Logs) -> Bool {
+  @name == row.part
+    and identical(@limit, row.limit)
+    and identical(materials.get(row.material), @isotopes)
+    and stays.get(row.part) is some(logged)
+    and @history.is_made_from(logged.map(entry => entry.stay))
+}
+
+fn join_part(location: Location, row: PartRow, materials: Materials, stays: Logs) -> Part {
+  claim succeeds == can_join(row, materials, stays)
+  claim if succeeds { result.is_joined_from(row, materials, stays) }
+
+  isotopes =
+    materials.get(row.material) else fail location.problem("{row.material} isn't in rates.csv")
+  logged = stays.get(row.part) else fail location.problem("{row.part} isn't in stays.csv")
+  Part { name: row.part, limit: row.limit, isotopes, history: history_of(row.part, logged) }
+}
+
+spec fn lists(rows: [(Location, PartRow)], part: Text) -> Bool {
+  any (_, row) in rows { row.part == part }
+}
+
+spec fn can_join_all(rows: [(Location, PartRow)], materials: Materials, stays: Logs) -> Bool {
+  rows.all_distinct(((_, row)) => row.part)
+    and (every (_, row) in rows { can_join(row, materials, stays) })
+    and every name, _ in stays { lists(rows, name) }
+}
+
+fn join_parts(rows: [(Location, PartRow)], materials: Materials, stays: Logs) -> List<Part> {
+  claim succeeds == can_join_all(rows, materials, stays)
+  claim if succeeds {
+    result.size == rows.size
+      and every i, part in result { part.is_joined_from(rows[i].1, materials, stays) }
+  }
+
+  var parts = List<Part>(), names = Set<Text>()
+  for at, (location, row) in rows {
+    invariant every name: Text { names.has(name) == lists(rows[..at], name) }
+    invariant rows[..at].all_distinct(((_, done)) => done.part)
+    invariant every i in 0..at { can_join(rows[i].1, materials, stays) }
+    invariant parts.size == at
+    invariant every i, part in parts { part.is_joined_from(rows[i].1, materials, stays) }
+
+    if names.has(row.part) { fail location.problem("{row.part} is listed twice") }
+    names.add(row.part)
+    parts.push(join_part(location, row, materials, stays))
   }
 
   // If a part's name is misspelled on its first stay, the rest would pass as a whole history.
   for name, logged in stays {
-    if not parts.has(name) { fail logged[0].location.problem("{name} isn't in parts.csv") }
+    if not names.has(name) { fail logged[0].location.problem("{name} isn't in parts.csv") }
   }
 
-  parts.values()
+  parts
+}
+
+// Returns the parts in the order that they're listed, or fails with the first problem.
+pub fn Tables.read_parts(self) -> List<Part> {
+  // Each part has its own limit, all the isotopes of its material, and all its stays and no others.
+  claim if succeeds {
+    read_rows<PlaceRow>(:places, @places) returns place_rows
+      and index_places(place_rows) returns places
+      and read_rows<RateRow>(:rates, @rates) returns rate_rows
+      and read_rows<StayRow>(:stays, @stays) returns stay_rows
+      and read_rows<PartRow>(:parts, @parts) returns part_rows
+      and result.size == part_rows.size
+      and every i, part in result {
+        row = part_rows[i].1
+        part.name == row.part
+          and identical(part.limit, row.limit)
+          and identical(part.isotopes, isotopes_of(rate_rows, row.material))
+          and part.history.is_made_from(stays_of(stay_rows, places, row.part))
+      }
+  }
+
+  // Rows that can be decoded are accepted exactly when they fit together.
+  claim if read_rows<PlaceRow>(:places, @places) returns place_rows
+      and index_places(place_rows) returns places
+      and read_rows<RateRow>(:rates, @rates) returns rate_rows
+      and read_rows<StayRow>(:stays, @stays) returns stay_rows
+      and read_rows<PartRow>(:parts, @parts) returns part_rows {
+    succeeds == fit_together(places, rate_rows, stay_rows, part_rows)
+  }
+
+  places = index_places(read_rows<PlaceRow>(:places, @places))
+  rate_rows = read_rows<RateRow>(:rates, @rates)
+  materials = group_rates(rate_rows)
+  stays = group_stays(read_rows<StayRow>(:stays, @stays), places)
+  part_rows = read_rows<PartRow>(:parts, @parts)
+  spec stay_rows = read_rows<StayRow>(:stays, @stays) catch _ { [] }
+  proof joining_decides(places, rate_rows, stay_rows, part_rows, materials, stays)
+  join_parts(part_rows, materials, stays)
+}
+
+spec fn fit_together(
+  places: Map<Text, Place>,
+  rates: [(Location, RateRow)],
+  stays: [(Location, StayRow)],
+  parts: [(Location, PartRow)],
+) -> Bool {
+  rates.all_distinct(((_, row)) => (row.material, row.isotope))
+    and parts.all_distinct(((_, row)) => row.part)
+    and (every (_, row) in stays { stay_of(row, places) is not none and lists(parts, row.part) })
+    and every (_, row) in parts {
+      isotopes_of(rates, row.material).size > 0
+        and history.accounts_for_all_time(stays_of(stays, places, row.part))
+    }
 }

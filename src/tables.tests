@@ -1,3 +1,6 @@
+import random
+import ./samples { Journey, Site }
+
 fn sample() -> Tables {
   Tables {
     places: "place,underground,flux\nshop,no,1\ntunnel,yes,1e-6\n",
@@ -95,4 +98,26 @@ test "a table that's empty, or lacks a column or a cell, is refused" {
     == "stays.csv:2: to: there's no column with this name"
   expect complaint(with_stays("can,shop,1970-01-01"))
     == "stays.csv:2: a row has a different number of cells than the header"
+}
+
+// The proofs begin at decoded rows, so this checks that each line of the text becomes one.
+test "each part gets its own stays from a shuffled table" (journeys: [Journey; 3], seed: u64) {
+  var rows = List<Text>()
+  for i, journey in journeys {
+    for stay in journey.stays() {
+      to = stay.to.map(minute_text) else ""
+      rows.push("p{i},{stay.place.name},{minute_text(stay.from)},{to}\n")
+    }
+  }
+
+  var rng = random.new(seed)
+  rng.shuffle(edit rows)
+  sites = Site.all.map(site => "{site.name},{site.is_underground},{site.flux}\n")
+  parts = Tables {
+    ..with_stays(rows.join("")),
+    places: "place,underground,flux\n" + sites.join(""),
+    parts: "part,material,limit_uBq_per_kg\np0,copper,1\np1,copper,1\np2,copper,1\n",
+  }.read_parts()
+
+  expect parts.map(part => part.history) == journeys.map(journey => History.of(journey.stays()))
 }

@@ -1,0 +1,42 @@
+// Why joining the grouped rows succeeds just if the rows themselves fit together.
+part of tables
+
+proof fn joining_decides(
+  places: Map<Text, Place>,
+  rate_rows: [(Location, RateRow)],
+  stay_rows: [(Location, StayRow)],
+  part_rows: [(Location, PartRow)],
+  materials: Materials,
+  stays: Logs,
+) {
+  require rate_rows.all_distinct(((_, row)) => (row.material, row.isotope))
+  require every (_, row) in stay_rows { stay_of(row, places) is not none }
+  require has_every_rate(materials, rate_rows), has_every_stay(stays, stay_rows, places)
+  claim can_join_all(part_rows, materials, stays)
+    == fit_together(places, rate_rows, stay_rows, part_rows)
+
+  prove every (_, row) in part_rows {
+    can_join(row, materials, stays)
+      == (isotopes_of(rate_rows, row.material).size > 0
+        and history.accounts_for_all_time(stays_of(stay_rows, places, row.part)))
+  }
+
+  prove every (_, row) in stay_rows { stays.has(row.part) } by {
+    a_part_has_stays_if_it_has_rows(stay_rows, places, row.part)
+  }
+
+  prove every name, _ in stays {
+    any (_, row) in stay_rows { row.part == name }
+  } by {
+    a_part_has_stays_if_it_has_rows(stay_rows, places, name)
+  }
+}
+
+proof fn a_part_has_stays_if_it_has_rows(
+  rows: [(Location, StayRow)],
+  places: Map<Text, Place>,
+  part: Text,
+) {
+  require every (_, row) in rows { stay_of(row, places) is not none }
+  claim (stays_of(rows, places, part).size > 0) == any (_, row) in rows { row.part == part }
+}
