@@ -3,6 +3,7 @@
 
 The model adds up each stay's contribution in 40-digit decimals, and tries every day.
 """
+import functools
 import math
 import os
 import random
@@ -16,49 +17,88 @@ LN2 = Decimal(2).ln()
 DAY = 1440
 START = datetime(2026, 1, 1)
 FACTOR = "2.7"
-FLUX = {"shop": "1", "hill": "3.5", "plane": "120", "mine": "1e-4", "tunnel": "1e-7"}
-UNDERGROUND = {"mine", "tunnel"}
-ISOTOPES = {"quick": ("3.1", "400"), "medium": ("17", "90"), "slow": ("60.5", "11")}
+LAST_DAY = (datetime(9999, 12, 31) - START).days
+UNDERGROUND = {"cellar": "0.05", "mine": "1e-4", "tunnel": "1e-7"}
+FLUX = {"shop": "1", "hill": "3.5", "plane": "120", **UNDERGROUND}
+MATERIALS = {
+    "tin": {"quick": ("3.1", "400"), "medium": ("17", "90"), "slow": ("60.5", "11")},
+    "lead": {"slow": ("60.5", "300"), "brief": ("1.2", "25")},
+}
+
+# In this many days, every isotope has leveled off, so the model looks no further.
+DAYS_TO_SETTLE = 1200
 
 
 def when(minute):
     return (START + timedelta(minutes=minute)).strftime("%Y-%m-%d %H:%M").removesuffix(" 00:00")
 
 
-def made(isotope, stay, minute):
-    half_life, rate = map(Decimal, ISOTOPES[isotope])
+@functools.cache
+def left_after_a_minute(half_life):
+    return (-LN2 / DAY / Decimal(half_life)).exp()
+
+
+def made(isotope, stay, day):
+    half_life, rate = isotope
     place, start, end = stay
+    minute = day * DAY
     if start >= minute:
         return 0
     end = minute if end is None else min(end, minute)
-
-    def left(since):
-        return (-LN2 * (minute - since) / DAY / half_life).exp()
-
-    return rate * Decimal(FLUX[place]) * 10**6 / 86400 * (left(end) - left(start))
+    left = left_after_a_minute(half_life)
+    saturation = Decimal(rate) * Decimal(FLUX[place]) * 10**6 / 86400
+    return saturation * (left ** (minute - end) - left ** (minute - start))
 
 
-def expected_rows(stays, limit):
-    def level(isotope, day):
-        return sum(made(isotope, stay, day * DAY) for stay in stays)
+def difference(ready, old):
+    if ready is None:
+        return "too early"
+    days = f"{abs(ready - old):,} day" + ("" if abs(ready - old) == 1 else "s")
+    return "the same" if old == ready else f"{days} early" if old < ready else f"{days} late"
+
+
+def expected_report(stays, isotopes, limit):
+    """Returns a part's cells in both tables, its warning's date, and if it's let out early."""
+
+    def level(name, day):
+        return sum(made(isotopes[name], stay, day) for stay in stays)
+
+    def total(day):
+        return sum(level(name, day) for name in isotopes)
+
+    def cause(day):
+        name = max(isotopes, key=lambda each: level(each, day))
+        place, start, end = stay = max(stays, key=lambda each: made(isotopes[name], each, day))
+        return [
+            name,
+            f"{level(name, day) / total(day):.0%}",
+            f"{place}, {when(start)} to {when(end)}" if end else f"{place}, since {when(start)}",
+            f"{made(isotopes[name], stay, day) / level(name, day):.0%}",
+        ]
+
+    if stays[-1][0] not in UNDERGROUND:
+        return ["above ground"], None, None, False
 
     above = [stay for stay in stays if stay[0] not in UNDERGROUND]
     first = math.ceil((above[-1][2] if above else stays[0][1]) / DAY)
-    ready = first
-    while sum(level(isotope, ready) for isotope in ISOTOPES) > limit:
-        ready += 1
-
-    wait = math.ceil(Decimal(FACTOR) * sum(end - start for _, start, end in above) / DAY)
-    dates = [when(ready * DAY), when((first + wait) * DAY)]
-    if ready == first:
-        return dates, None
-    isotope = max(ISOTOPES, key=lambda name: level(name, ready - 1))
-    place, start, end = max(stays, key=lambda stay: made(isotope, stay, (ready - 1) * DAY))
-    return dates, [isotope, f"{place}, {when(start)} to {when(end)}"]
+    settled = stays[-1][1] // DAY + DAYS_TO_SETTLE
+    assert (total(settled) <= limit) == (total(LAST_DAY) <= limit)
+    ready = next((day for day in range(first, settled) if total(day) <= limit), None)
+    old = first + math.ceil(Decimal(FACTOR) * sum(end - start for _, start, end in above) / DAY)
+    dates = [
+        "never" if ready is None else when(ready * DAY),
+        when(old * DAY),
+        difference(ready, old),
+        f"{math.ceil(total(old) / limit * 100)}% of limit",
+    ]
+    if ready is None:
+        return dates, cause(LAST_DAY), None, total(old) > limit
+    relapse = next((when(day * DAY) for day in range(ready, settled) if total(day) > limit), None)
+    return dates, cause(ready - 1) if ready > first else None, relapse, total(old) > limit
 
 
 def random_stays(rng):
-    places = [rng.choice(sorted(UNDERGROUND))]
+    places = [rng.choice(sorted(UNDERGROUND) * 3 + ["shop"])]
     for _ in range(rng.randrange(6)):
         places.insert(0, rng.choice([place for place in FLUX if place != places[0]]))
     stays, minute = [], rng.randrange(5 * DAY)
@@ -83,26 +123,44 @@ def write(name, heading, rows):
 
 
 rng = random.Random(1)
-parts = {f"p{n}": (random_stays(rng), rng.choice([2, 20, 200, 2000])) for n in range(80)}
-logged = [row for part, (stays, _) in parts.items() for s in stays for row in stay_rows(rng, part, s)]
+parts = {
+    f"p{n}": (random_stays(rng), rng.choice(list(MATERIALS)), rng.choice([2, 20, 150, 200, 2000]))
+    for n in range(120)
+}
+logged = [row for part in parts for stay in parts[part][0] for row in stay_rows(rng, part, stay)]
+rates = [f"{m},{name},{','.join(MATERIALS[m][name])}" for m in MATERIALS for name in MATERIALS[m]]
+rng.shuffle(rates)
 rng.shuffle(logged)
 write("stays.csv", "part,place,from,to", logged)
 write("places.csv", "place,underground,flux", [f"{p},{p in UNDERGROUND},{FLUX[p]}" for p in FLUX])
-write("parts.csv", "part,material,limit_uBq_per_kg", [f"{p},tin,{parts[p][1]}" for p in parts])
-write(
-    "rates.csv",
-    "material,isotope,half_life_days,atoms_per_kg_day",
-    [f"tin,{name},{half_life},{rate}" for name, (half_life, rate) in ISOTOPES.items()],
-)
+limits = [f"{part},{material},{limit}" for part, (_, material, limit) in parts.items()]
+write("parts.csv", "part,material,limit_uBq_per_kg", limits)
+write("rates.csv", "material,isotope,half_life_days,atoms_per_kg_day", rates)
 
 output = subprocess.check_output([os.environ["PROGRAM"], ".", "--factor", FACTOR], text=True)
-date_table, holdup_table = (
-    {row[0]: row for row in (re.split(r"  +", line) for line in table.splitlines()[1:])}
-    for table in output.split("\n\n")[:2]
-)
-assert list(date_table) == sorted(parts, key=lambda part: date_table[part][1])
-for part, (stays, limit) in parts.items():
-    holdup = holdup_table.get(part)
-    actual = date_table[part][1:3], holdup and [holdup[1], holdup[3]]
-    expected = expected_rows(stays, limit)
-    assert actual == expected, f"{part}: expected {expected}, but got {actual}"
+date_table, holdup_table, warnings, summary = (block.splitlines() for block in output.split("\n\n"))
+expected = {part: expected_report(s, MATERIALS[m], limit) for part, (s, m, limit) in parts.items()}
+dates, causes, relapses, is_early = ({p: expected[p][i] for p in parts} for i in range(4))
+in_order = sorted(parts, key=lambda part: (dates[part][0] == "above ground", dates[part][0]))
+
+
+def check_table(lines, cells):
+    rows = [[part, *cells[part]] for part in in_order if cells[part]]
+    for line, row in zip(lines[1:], rows, strict=True):
+        assert re.split(r"  +", line) == row, f"expected {row}, but got {line}"
+
+
+check_table(date_table, dates)
+check_table(holdup_table, causes)
+assert warnings == [
+    f"Warning: {part} goes back over its limit on {relapses[part]}, from activation underground."
+    for part in in_order
+    if relapses[part]
+], warnings
+assert summary == [
+    f"The old rule would release {sum(is_early.values())} of {len(parts)} parts over the limit."
+], summary
+
+# The laboratory has several parts with each outcome.
+assert len(warnings) >= 3
+assert all(sum(row[0] == word for row in dates.values()) >= 3 for word in ["never", "above ground"])
