@@ -7,6 +7,7 @@ test "a date means its midnight, and may have a time" {
 test "anything else is refused" {
   expect read_minute(each("", "2026-02-29", "1/3/2026", "2026-03-01T", "9999-12-31 00:01")) is none
   expect read_minute("2026-03-01 " + each("24:00", "12:60", "1:30", "+1:30", "12:00Z")) is none
+  expect read_minute("2026-03-01 " + each("12:3", "12:030", "12:30:00", "12")) is none
 }
 
 test "the calendar has every four-digit year" {

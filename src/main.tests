@@ -66,6 +66,44 @@ test "a part that meets its limit and then builds up again gets a warning" with 
   })
 }
 
+test "a lone part gets its cause and its warning, and its name can't add a line" with scenarios {
+  with_example(() => {
+    name = "\"a\nb\""
+    write_file("lab/parts.csv", "part,material,limit_uBq_per_kg\n{name},copper,50\n")
+    write_file(
+      "lab/stays.csv",
+      "part,place,from,to\n{name},workshop,2026-01-01,2026-01-08\n{name},cellar,2026-01-08,\n",
+    )
+    write_file(
+      "lab/rates.csv",
+      "material,isotope,half_life_days,atoms_per_kg_day\ncopper,quick,1,8.64\ncopper,slow,1000,86.4\n",
+    )
+    printed = """
+      Part  Ready       Old rule    Old rule is  Activity on old date
+      a\u{fffd}b   2026-01-10  2026-01-15  5 days late          32% of limit
+
+      Part  Held back by  Share  Most of it made on                  Share
+      a\u{fffd}b   quick           92%  workshop, 2026-01-01 to 2026-01-08    91%
+
+      Warning: a\u{fffd}b goes back over its limit on 2027-11-05, from activation underground.
+
+      The old rule would release 0 of 1 part over the limit.
+
+      """
+    expect run_command("lab --factor 1") == CommandResult { stdout: printed }
+  })
+}
+
+test "a history that just ends is refused, with advice" with scenarios {
+  with_example(() => {
+    write_file("lab/stays.csv", stays.replace("2026-11-02,", "2026-11-02,2026-12-01"))
+    expect run_command("lab --factor 8") == CommandResult {
+      exit_code: 1,
+      stderr: "cooling: stays.csv, line 17: flange: no stay covers the time after 2026-12-01 (leave `to` blank where the part is now)\n",
+    }
+  })
+}
+
 test "a wrong option or a missing file exits with 2" with scenarios {
   with_example(() => {
     expect run_command(each("lab", "lab --factor -1", "lab --factor 0.0001")).exit_code == 2

@@ -74,6 +74,14 @@ test "a name that another table lacks is refused" {
   expect complaint(with_row(:parts, "lid,copper,1")) == "parts.csv:3: lid isn't in stays.csv"
 }
 
+test "a blank name is refused, and its row isn't skipped" {
+  expect complaint(with_row(:places, " ,no,1")) == "places.csv:4: place: can't be blank"
+  expect complaint(with_row(:rates, "copper,,1,1")) == "rates.csv:3: isotope: can't be blank"
+  expect complaint(with_row(:parts, ",copper,1")) == "parts.csv:3: part: can't be blank"
+  expect complaint(with_row(:stays, ",shop,1969-01-01,1970-01-01"))
+    == "stays.csv:4: part: can't be blank"
+}
+
 test "a name that's listed twice is refused" {
   expect complaint(with_row(:places, "shop,yes,0")) == "places.csv:4: shop is listed twice"
   expect complaint(with_row(:parts, "can,copper,9")) == "parts.csv:3: can is listed twice"
@@ -90,6 +98,11 @@ test "a cell that's out of range is refused, with its column" {
   expect complaint(with_row(:parts, "lid,copper,{each(bad, "0")}"))
     .starts_with("parts.csv:3: limit_uBq_per_kg: ")
   expect complaint(with_row(:stays, "can,shop,{bad},")).starts_with("stays.csv:4: from: ")
+}
+
+test "two columns with one name are refused" {
+  stays = "part,place,from,to, to\ncan,tunnel,1970-01-01,,1971-01-01"
+  expect complaint(Tables { ..sample(), stays }) == "stays.csv:1: two columns have the same name"
 }
 
 test "a table that's empty, or lacks a column or a cell, is refused" {

@@ -35,3 +35,4 @@ assert len(ready) == 10_002
 assert sum(day == "never" for day in ready.values()) == 1_000
 assert "3668" < ready["restless"] < "3800", ready["restless"]
 assert "6000" < ready["millennia"] < "7000", ready["millennia"]
+assert output.endswith("would release 10,001 of 10,002 parts over the limit.\n")

@@ -13,3 +13,11 @@ code=0
 test "$code" = 1
 test ! -s out
 grep -qF 'stays.csv, line 18: bolts: the stay overlaps the one on line 13' err
+
+# A report that can't be written mustn't pass for a finished one.
+if [ -w /dev/full ]; then
+  code=0
+  "$PROGRAM" "$example" --factor 8 > /dev/full 2> err || code=$?
+  test "$code" = 3
+  grep -qF 'cooling: the output is incomplete' err
+fi
