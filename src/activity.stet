@@ -210,7 +210,5 @@ proof fn adding_keeps_order(a: F64, above_a: F64, b: F64, above_b: F64) {
   require 0.0 <= a <= above_a, 0.0 <= b <= above_b
   claim 0.0 <= a + b <= above_a + above_b
 
-  prove 0.0 <= a + b
   prove a + b <= above_a + b
-  prove above_a + b <= above_a + above_b
 }

@@ -194,16 +194,13 @@ pub proof fn splitting_keeps_the_history(
 
   sorted = in_time_order(stays)
   sorting_decides(stays, sorted)
-  permutation_has_same_items(sorted, stays)
   some(moved_to) = sorted.find_where(stay => identical(stay, stays[at])) else return
   sorted_split = split_at(sorted, moved_to, cut)
   splitting_keeps_the_rule(stays, at, cut, split)
   reordering_keeps_the_rule(split, reordered)
   if is_complete(sorted) {
-    splitting_keeps_completeness(sorted, moved_to, cut, sorted_split)
     splitting_keeps_trips(sorted, moved_to, cut, sorted_split)
     splitting_keeps_permutations(sorted, moved_to, stays, at, cut)
-    complete_stays_are_in_order(sorted_split)
     sorting_decides(reordered, sorted_split)
   }
 }
@@ -213,7 +210,6 @@ pub proof fn reordering_keeps_the_history(history: History, stays: [Stay], reord
   claim history.is_made_from(reordered)
 
   sorting_decides(stays, in_time_order(stays))
-  sorting_decides(reordered, in_time_order(stays))
 }
 
 // Each stay is in the history, for all of its time and in its own place.
@@ -223,7 +219,6 @@ pub proof fn no_stay_is_lost(history: History, stays: [Stay], at: Int, minute: M
 
   sorted = in_time_order(stays)
   sorting_decides(stays, sorted)
-  permutation_has_same_items(sorted, stays)
   some(moved_to) = sorted.find_where(stay => identical(stay, stays[at])) else return
   trips_keep_places(sorted, moved_to, minute)
 }

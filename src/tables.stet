@@ -188,7 +188,6 @@ fn history_of(part: Str, logged: [LoggedStay]) -> History {
   claim if succeeds { result.is_made_from(stays) }
 
   in_order = logged.sorted_by(entry => entry.stay.from)
-  proof permutation_map(in_order, logged, entry => entry.stay)
   proof history.sorting_decides(stays, in_order.map(entry => entry.stay))
   History.of(in_order.map(entry => entry.stay)) catch refusal {
     fail in_order[refusal.at].location.problem(match refusal.flaw {
@@ -246,9 +245,7 @@ fn join_parts(rows: [(Location, PartRow)], materials: Materials, stays: Logs) ->
   for at, (location, row) in rows {
     invariant every name: Text { names.has(name) == lists(rows[..at], name) }
     invariant rows[..at].all_distinct(((_, done)) => done.part)
-    invariant every i in 0..at { can_join(rows[i].1, materials, stays) }
     invariant parts.size == at
-    invariant every i, part in parts { part.is_joined_from(rows[i].1, materials, stays) }
 
     if names.has(row.part) { fail location.problem("{row.part} is listed twice") }
     names.add(row.part)

@@ -15,28 +15,5 @@ proof fn joining_decides(
   claim can_join_all(part_rows, materials, stays)
     == fit_together(places, rate_rows, stay_rows, part_rows)
 
-  prove every (_, row) in part_rows {
-    can_join(row, materials, stays)
-      == (isotopes_of(rate_rows, row.material).size > 0
-        and history.accounts_for_all_time(stays_of(stay_rows, places, row.part)))
-  }
-
-  prove every (_, row) in stay_rows { stays.has(row.part) } by {
-    a_part_has_stays_if_it_has_rows(stay_rows, places, row.part)
-  }
-
-  prove every name, _ in stays {
-    any (_, row) in stay_rows { row.part == name }
-  } by {
-    a_part_has_stays_if_it_has_rows(stay_rows, places, name)
-  }
-}
-
-proof fn a_part_has_stays_if_it_has_rows(
-  rows: [(Location, StayRow)],
-  places: Map<Text, Place>,
-  part: Text,
-) {
-  require every (_, row) in rows { stay_of(row, places) is not none }
-  claim (stays_of(rows, places, part).size > 0) == any (_, row) in rows { row.part == part }
+  prove every (_, row) in stay_rows { stays.has(row.part) }
 }

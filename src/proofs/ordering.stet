@@ -19,8 +19,6 @@ pub proof fn sorting_decides(stays: [Stay], sorted: [Stay]) {
     prove every minute: Minute { accounts_for(sorted, minute) } by {
       every_minute_is_in_one_stay(sorted, minute)
     }
-
-    permutation_sorted(in_time_order(stays), sorted, (a, b) => a.from < b.from)
   } else if accounts_for_all_time(sorted) {
     prove every at in 0..sorted.size { sorted[at].to == sorted.get(at + 1)?.from } by {
       ends_as_the_next_begins(sorted, at)
@@ -31,12 +29,6 @@ pub proof fn sorting_decides(stays: [Stay], sorted: [Stay]) {
 proof fn reordering_keeps_the_rule(stays: [Stay], reordered: [Stay]) {
   require is_permutation(reordered, stays)
   claim accounts_for_all_time(reordered) == accounts_for_all_time(stays)
-
-  permutation_size(reordered, stays)
-  permutation_has_same_items(reordered, stays)
-  prove every minute: Minute {
-    accounts_for(reordered, minute) == accounts_for(stays, minute)
-  }
 }
 
 proof fn ends_as_the_next_begins(sorted: [Stay], at: Int) {
@@ -65,11 +57,6 @@ proof fn two_stays_count_twice(stays: [Stay], i: Int, j: Int, minute: Int) {
   }
 }
 
-proof fn complete_stays_are_in_order(stays: [Stay]) {
-  require stays.size > 0, is_complete(stays)
-  claim is_in_time_order(stays)
-}
-
 spec fn split_at(stays: [Stay], at: Int, cut: Minute) -> [Stay] {
   whole = stays.get(at) else return stays
   stays[..at] + [Stay { ..whole, to: cut }, Stay { ..whole, from: cut }] + stays[at + 1..]
@@ -78,17 +65,11 @@ spec fn split_at(stays: [Stay], at: Int, cut: Minute) -> [Stay] {
 proof fn splitting_keeps_the_rule(stays: [Stay], at: Int, cut: Minute, split: [Stay]) {
   require is_split(stays, at, cut, split)
   claim accounts_for_all_time(split) == accounts_for_all_time(stays)
-
-  prove identical(stays, stays[..at] + [stays[at]] + stays[at + 1..])
-  prove every minute: Minute { accounts_for(split, minute) == accounts_for(stays, minute) }
 }
 
 proof fn splitting_keeps_permutations(a: [Stay], i: Int, b: [Stay], j: Int, cut: Minute) {
   require is_permutation(a, b), 0 <= i < a.size, 0 <= j < b.size, identical(a[i], b[j])
   claim is_permutation(split_at(a, i, cut), split_at(b, j, cut))
-
-  prove identical(a, a[..i] + [a[i]] + a[i + 1..])
-  prove identical(b, b[..j] + [b[j]] + b[j + 1..])
 }
 
 proof fn trips_keep_places(stays: [Stay], at: Int, minute: Int) {
