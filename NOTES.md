@@ -12,6 +12,8 @@ SPEC.md is a brief, so these were decided without the owner.
   kilogram. Radioactive daughters, and impurities such as uranium, aren't counted.
 - **What is a trip?** It's taken as one unbroken stay in one place, which may be a workshop.
 - **May a history just end?** No. The days after it would be missing, so the last stay has no end.
+- **How small may a limit be?** Any number above 0 is accepted. Under about 1e-300 µBq/kg, floats
+  run out of digits, so a percentage can print as Infinity or NaN, and the cause is unreliable.
 
 ## Rules that must always hold
 1. A part is never declared ready on a day when its calculated activity is over its limit.
@@ -21,12 +23,14 @@ SPEC.md is a brief, so these were decided without the owner.
 5. Splitting one stay into two identical ones never changes the ready date.
 6. The isotope and the trip that are named are the ones that contribute most.
 7. The old rule is only shown for comparison, and has no say in the calculated date.
+8. A part is calculated from all of its own stays and isotopes, and from no others.
+9. A ready part that later goes back over its limit gets a warning, and no other part does.
 
 ## Other rules
 - One problem in the tables refuses the whole run, and only the first is reported.
 - Names have to match exactly, apart from spaces around them. A name that's listed twice or missing
   from another table is refused, and so is a table with no rows.
-- Rows may come in any order, and extra columns are ignored.
+- Rows may come in any order, and extra columns are ignored. Two columns can't share a name.
 - Stays may be planned for the future. Today's date plays no part.
 - A limit is met by an activity that equals it.
 - Both rules start on the first midnight at or after the part's last descent. A part that's now
