@@ -48,6 +48,16 @@ test "a missing day is refused, and no dates are printed" with scenarios {
   })
 }
 
+test "a misspelled material is refused, and its isotope isn't left out" with scenarios {
+  with_example(() => {
+    write_file("lab/rates.csv", rates.replace("copper,Co-60", "Copper,Co-60"))
+    expect run_command("lab --factor 8") == CommandResult {
+      exit_code: 1,
+      stderr: "cooling: rates.csv, line 2: Copper isn't in parts.csv (correct it, or remove its rows if no part is made of it)\n",
+    }
+  })
+}
+
 test "the old rule may agree, be a day out, or run off the calendar" with scenarios {
   with_example(() => {
     expect run_command("lab --factor 0").stdout.contains("2026-05-06    2026-05-06        the same")
