@@ -279,6 +279,19 @@ pub fn Tables.read_parts(self) -> List<Part> {
       }
   }
 
+  // No rate or stay goes uncounted, as one would if its name were misspelled.
+  claim if succeeds {
+    read_rows<RateRow>(:rates, @rates) returns rate_rows
+      and read_rows<StayRow>(:stays, @stays) returns stay_rows
+      and read_rows<PartRow>(:parts, @parts) returns part_rows
+      and (every (_, rate) in rate_rows {
+        any (_, row) in part_rows { row.material == rate.material }
+      })
+      and every (_, stay) in stay_rows {
+        any (_, row) in part_rows { row.part == stay.part }
+      }
+  }
+
   // Rows that can be decoded are accepted exactly when they fit together.
   claim if read_rows<PlaceRow>(:places, @places) returns place_rows
       and index_places(place_rows) returns places
