@@ -12,6 +12,8 @@ SPEC.md is a brief, so these were decided without the owner.
   kilogram. Radioactive daughters, and impurities such as uranium, aren't counted.
 - **What is a trip?** It's taken as one unbroken stay in one place, which may be a workshop.
 - **May a history just end?** No. The days after it would be missing, so the last stay has no end.
+- **May rates.csv list a material that no part is made of?** It's refused, since it can't be told
+  from a misspelling, which would drop an isotope. A warning instead would allow one master table.
 - **How small may a limit be?** Any number above 0 is accepted. Under about 1e-300 µBq/kg, floats
   run out of digits, so a percentage can print as Infinity or NaN, and the cause is unreliable.
 
@@ -29,7 +31,7 @@ SPEC.md is a brief, so these were decided without the owner.
 ## Other rules
 - One problem in the tables refuses the whole run, and only the first is reported.
 - Names have to match exactly, apart from spaces around them. A name that's listed twice or missing
-  from another table is refused, and so is a table with no rows.
+  from another table is refused, and so is a table with no rows. Only a place may go unused.
 - Rows may come in any order, and extra columns are ignored. Two columns can't share a name.
 - Stays may be planned for the future. Today's date plays no part.
 - A limit is met by an activity that equals it.

@@ -260,6 +260,26 @@ fn join_parts(rows: [(Location, PartRow)], materials: Materials, stays: Logs) ->
   parts
 }
 
+spec fn uses_every_rate(parts: [(Location, PartRow)], rates: [(Location, RateRow)]) -> Bool {
+  every (_, rate) in rates {
+    any (_, row) in parts { row.material == rate.material }
+  }
+}
+
+// If a material is misspelled on one row, the rest would pass as all of its isotopes.
+fn check_rates_are_used(parts: [(Location, PartRow)], rates: [(Location, RateRow)]) {
+  claim succeeds == uses_every_rate(parts, rates)
+
+  used = Set.of(parts.map(((_, row)) => row.material))
+  for (location, rate) in rates {
+    if not used.has(rate.material) {
+      fail location.problem(
+        "{rate.material} isn't in parts.csv (correct it, or remove its rows if no part is made of it)"
+      )
+    }
+  }
+}
+
 // Returns the parts in the order that they're listed, or fails with the first problem.
 pub fn Tables.read_parts(self) -> List<Part> {
   // Each part has its own limit, all the isotopes of its material, and all its stays and no others.
@@ -292,13 +312,15 @@ pub fn Tables.read_parts(self) -> List<Part> {
       }
   }
 
-  // Rows that can be decoded are accepted exactly when they fit together.
+  // Rows that can be decoded are accepted exactly when they fit together, and none is left over.
   claim if read_rows<PlaceRow>(:places, @places) returns place_rows
       and index_places(place_rows) returns places
       and read_rows<RateRow>(:rates, @rates) returns rate_rows
       and read_rows<StayRow>(:stays, @stays) returns stay_rows
       and read_rows<PartRow>(:parts, @parts) returns part_rows {
-    succeeds == fit_together(places, rate_rows, stay_rows, part_rows)
+    succeeds
+      == (fit_together(places, rate_rows, stay_rows, part_rows)
+        and uses_every_rate(part_rows, rate_rows))
   }
 
   places = index_places(read_rows<PlaceRow>(:places, @places))
@@ -308,7 +330,9 @@ pub fn Tables.read_parts(self) -> List<Part> {
   part_rows = read_rows<PartRow>(:parts, @parts)
   spec stay_rows = read_rows<StayRow>(:stays, @stays) catch _ { [] }
   proof joining_decides(places, rate_rows, stay_rows, part_rows, materials, stays)
-  join_parts(part_rows, materials, stays)
+  parts = join_parts(part_rows, materials, stays)
+  check_rates_are_used(part_rows, rate_rows)
+  parts
 }
 
 spec fn fit_together(

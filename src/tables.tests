@@ -70,8 +70,14 @@ test "a name that another table lacks is refused" {
     == "stays.csv:4: moon isn't in places.csv"
   expect complaint(with_row(:stays, "Can,shop,1969-01-01,1970-01-01"))
     == "stays.csv:4: Can isn't in parts.csv"
+  expect complaint(with_row(:rates, "coper,Co-58,71,70"))
+    .starts_with("rates.csv:3: coper isn't in parts.csv")
   expect complaint(with_row(:parts, "lid,tin,1")) == "parts.csv:3: tin isn't in rates.csv"
   expect complaint(with_row(:parts, "lid,copper,1")) == "parts.csv:3: lid isn't in stays.csv"
+}
+
+test "a place that no part has been to is allowed" {
+  expect complaint(with_row(:places, "aircraft,no,100")) == "accepted"
 }
 
 test "a blank name is refused, and its row isn't skipped" {
