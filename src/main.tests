@@ -58,6 +58,16 @@ test "a misspelled material is refused, and its isotope isn't left out" with sce
   })
 }
 
+test "a limit that's too small to calculate with is refused" with scenarios {
+  with_example(() => {
+    write_file("lab/parts.csv", parts.replace("bolts,copper,50", "bolts,copper,5e-324"))
+    expect run_command("lab --factor 8") == CommandResult {
+      exit_code: 1,
+      stderr: "cooling: parts.csv, line 5: limit_uBq_per_kg: must be a number that's at least 1e-100\n",
+    }
+  })
+}
+
 test "the old rule may agree, be a day out, or run off the calendar" with scenarios {
   with_example(() => {
     expect run_command("lab --factor 0").stdout.contains("2026-05-06    2026-05-06        the same")
