@@ -168,3 +168,45 @@ test "damaged tables are refused or reported on" (source: Table, position: u16, 
   accepted = texts.read_parts() catch _ { return }
   expect report.text(accepted.map(part => Comparison.of(part, 8))).ends_with("over the limit.\n")
 }
+
+// Multiplies the number that ends each row by 2 to this power.
+fn scaled(table_text: Str, power: Int) -> Text {
+  rows = table_text.lines().map(line => {
+    (start, last) = line.cut_last(',')
+    number = (last else "").to_float() else return "{line}\n"  // It's the heading.
+    "{start},{number.ldexp(power)}\n"
+  })
+
+  rows.join("")
+}
+
+// These reach from the smallest float to beyond the largest rate.
+type Power = Int where -1074 <= it <= 340
+
+test "scaling the rates and the limits together doesn't change the report" (power: Power) {
+  texts = Tables { places, rates: scaled(rates, power), parts: scaled(parts, power), stays }
+  accepted = texts.read_parts() catch _ {
+    expect power.abs() > 300
+    return
+  }
+
+  expect report.text(accepted.map(part => Comparison.of(part, 8))) == example_report
+}
+
+test "each percentage is a number, however far the activity is over the limit" (power: Power) {
+  texts = Tables {
+    places: "place,underground,flux\nshop,no,{each("1", "1e100")}\ntunnel,yes,0\n",
+    rates: "material,isotope,half_life_days,atoms_per_kg_day\ntin,x,1,{each("1", "1e100")}\n",
+    parts: "part,material,limit_uBq_per_kg\ncan,tin,{1.0.ldexp(power)}\n",
+    stays: "part,place,from,to\ncan,shop,2026-01-01,2026-02-01\ncan,tunnel,2026-02-01,\n",
+  }
+
+  accepted = texts.read_parts() catch _ {
+    expect power < -300
+    return
+  }
+
+  for word in report.text(accepted.map(part => Comparison.of(part, 0))).words() {
+    if word.strip_suffix("%") is some(digits) { expect digits.bytes.all(byte => byte.is_digit()) }
+  }
+}
