@@ -14,8 +14,6 @@ SPEC.md is a brief, so these were decided without the owner.
 - **May a history just end?** No. The days after it would be missing, so the last stay has no end.
 - **May rates.csv list a material that no part is made of?** It's refused, since it can't be told
   from a misspelling, which would drop an isotope. A warning instead would allow one master table.
-- **How small may a limit be?** Any number above 0 is accepted. Under about 1e-300 µBq/kg, floats
-  run out of digits, so a percentage can print as Infinity or NaN, and the cause is unreliable.
 
 ## Rules that must always hold
 1. A part is never declared ready on a day when its calculated activity is over its limit.
@@ -45,4 +43,4 @@ SPEC.md is a brief, so these were decided without the owner.
 - Parts are listed by ready date, and ties keep their order in parts.csv.
 - The percentage of the limit is rounded up.
 - The factor is from 0 to 1,000, with up to three decimal places. Rates, fluxes and half-lives are at
-  most 1e100, and a half-life is at least 1e-100 days, so that the arithmetic can't overflow.
+  most 1e100, and half-lives and limits are at least 1e-100, so that the arithmetic can't overflow.

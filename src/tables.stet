@@ -26,9 +26,14 @@ fn Location.problem(self, message: Str) -> Problem { Problem { location: self, m
 
 type Name = Text where not it.is_empty(), "can't be blank"
 
+// Under this, an activity divided by the limit could overflow, and the amounts that decide the
+// cause could run out of digits.
+type ListedLimit = F64
+  where 1e-100 <= it and it.is_finite(), "must be a number that's at least 1e-100"
+
 data PlaceRow { place: Name, underground: Bool, flux: Flux }
 data RateRow { material: Name, isotope: Name, half_life_days: HalfLife, atoms_per_kg_day: Rate }
-data PartRow { part: Name, material: Name, limit: Limit }
+data PartRow { part: Name, material: Name, limit: ListedLimit }
 data StayRow { part: Name, place: Name, from: Text, to: Text? }
 
 PlaceRow is csv.Csv
