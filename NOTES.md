@@ -3,11 +3,25 @@
 ## Open questions
 SPEC.md is a brief, so these were decided without the owner.
 
+- **Does "whole day" mean that the limit is met all day?** A day is judged only at the midnight
+  that starts it. So in a shallow site, a part can pass its limit later on its ready date, and a few
+  hours over the limit between two midnights get no warning. The alternative is to require all 24
+  hours, which would delay or remove some dates.
+- **Is a part ready if it won't stay under its limit?** It keeps its first date, and gets a warning.
+  Copper that's made in the example's cellar and moved to the tunnel two years later is "ready" on
+  its first day, with a limit of 20. It's then over that from three weeks on until August of the
+  year after the move, and the report doesn't give that later date. The alternative is the first
+  day from which it stays under.
+- **Do waits of centuries have to be quick?** Every day of a wait is tried, which is what proves
+  that the date is the first. A thousand parts that wait 1,200 years take a minute. Skipping ahead
+  should take seconds, but that proof would then rest on README.md's tested condition.
 - **The crew's routine wasn't supplied.** legacy/ has one that was written from the spec's sentence.
   It counts flights as surface time, and rounds the wait up to whole days. Its factor isn't given,
   so `--factor` has no default.
 - **Is the metal clean when its history starts?** It's taken to be, so a history has to go back to
-  the day when the metal was refined or grown. One that starts later gives a date that's too early.
+  the day when the metal was refined or grown. One that starts later gives a date that's too early,
+  with no warning: without its first two stays, the example's flown can is ready 845 days sooner.
+  A column in parts.csv for the day when the metal was clean would let that be refused.
 - **Is the limit for each isotope, or for their total?** It's taken as one total for each part, per
   kilogram. Radioactive daughters, and impurities such as uranium, aren't counted.
 - **What is a trip?** It's taken as one unbroken stay in one place, which may be a workshop.
@@ -16,7 +30,7 @@ SPEC.md is a brief, so these were decided without the owner.
   from a misspelling, which would drop an isotope. A warning instead would allow one master table.
 
 ## Rules that must always hold
-1. A part is never declared ready on a day when its calculated activity is over its limit.
+1. A part is never declared ready on a day that starts with its calculated activity over its limit.
 2. A part doesn't wait longer than it has to: its date is the first whole day that meets the limit.
 3. A part is never declared ready before it has gone underground for the last time.
 4. A history with overlapping stays or missing time is refused, and a complete one is accepted.
@@ -24,23 +38,24 @@ SPEC.md is a brief, so these were decided without the owner.
 6. The isotope and the trip that are named are the ones that contribute most.
 7. The old rule is only shown for comparison, and has no say in the calculated date.
 8. A part is calculated from all of its own stays and isotopes, and from no others.
-9. A ready part that later goes back over its limit gets a warning, and no other part does.
+9. A ready part that starts a later day over its limit gets a warning, and no other part does.
 
 ## Other rules
 - One problem in the tables refuses the whole run, and only the first is reported.
 - Names have to match exactly, apart from spaces around them. A name that's listed twice or missing
   from another table is refused, and so is a table with no rows. Only a place may go unused.
+  So Co-60 and co-60 are two isotopes, and both are counted.
+- A table can't be a link to a file outside the folder.
 - Rows may come in any order, and extra columns are ignored. Two columns can't share a name.
 - Stays may be planned for the future. Today's date plays no part.
-- A limit is met by an activity that equals it.
-- Both rules start on the first midnight at or after the part's last descent. A part that's now
-  above ground gets no date from either.
-- A part keeps its ready date even if activation underground later takes it back over its limit. The
-  report then warns of the first such day.
+- A limit is met by an activity that equals it. If a limit is just where the activity levels off,
+  rounding decides whether it's met, and can bring a warning.
+- Both rules start on the first midnight at or after the part's last descent. A part whose last
+  stay is above ground gets no date from either.
 - A part that's never ready is blamed on what's most active on 9999-12-31. One that's ready on its
   first whole day underground isn't blamed on anything. A tie goes to the isotope that's listed
   first, and to the earlier trip.
 - Parts are listed by ready date, and ties keep their order in parts.csv.
 - The percentage of the limit is rounded up.
 - The factor is from 0 to 1,000, with up to three decimal places. Rates, fluxes and half-lives are at
-  most 1e100, and half-lives and limits are at least 1e-100, so that the arithmetic can't overflow.
+  most 1e100, and half-lives and limits are at least 1e-100, to keep the arithmetic finite.
