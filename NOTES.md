@@ -12,22 +12,10 @@ SPEC.md is a brief, so these were decided without the owner.
   its first day, with a limit of 20. It's then over that from three weeks on until August of the
   year after the move, and the report doesn't give that later date. The alternative is the first
   day from which it stays under.
-- **Do waits of centuries have to be quick?** Every day of a wait is tried, which is what proves
-  that the date is the first. A thousand parts that wait 1,200 years take a minute. Skipping ahead
-  should take seconds, but that proof would then rest on README.md's tested condition.
-- **The crew's routine wasn't supplied.** legacy/ has one that was written from the spec's sentence.
-  It counts flights as surface time, and rounds the wait up to whole days. Its factor isn't given,
-  so `--factor` has no default.
 - **Is the metal clean when its history starts?** It's taken to be, so a history has to go back to
   the day when the metal was refined or grown. One that starts later gives a date that's too early,
   with no warning: without its first two stays, the example's flown can is ready 845 days sooner.
   A column in parts.csv for the day when the metal was clean would let that be refused.
-- **Is the limit for each isotope, or for their total?** It's taken as one total for each part, per
-  kilogram. Radioactive daughters, and impurities such as uranium, aren't counted.
-- **What is a trip?** It's taken as one unbroken stay in one place, which may be a workshop.
-- **May a history just end?** No. The days after it would be missing, so the last stay has no end.
-- **May rates.csv list a material that no part is made of?** It's refused, since it can't be told
-  from a misspelling, which would drop an isotope. A warning instead would allow one master table.
 
 ## Rules that must always hold
 1. A part is never declared ready on a day that starts with its calculated activity over its limit.
@@ -41,6 +29,14 @@ SPEC.md is a brief, so these were decided without the owner.
 9. A ready part that starts a later day over its limit gets a warning, and no other part does.
 
 ## Other rules
+- Metal is clean when its history starts, and the last stay has no end.
+- A part has one limit, on its total per kilogram. Radioactive daughters, and impurities such as
+  uranium, aren't counted.
+- A trip is one unbroken stay in one place, which may be a workshop.
+- The routine in legacy/ stands in for the crew's. It counts flights as surface time, and rounds the
+  wait up to whole days. `--factor` is required.
+- Waits of centuries may be slow, since the proof that a date is the first matters more.
+- A material that no part is made of is refused, and so is a limit under 1e-100.
 - One problem in the tables refuses the whole run, and only the first is reported.
 - Names have to match exactly, apart from spaces around them. A name that's listed twice or missing
   from another table is refused, and so is a table with no rows. Only a place may go unused.
@@ -58,4 +54,4 @@ SPEC.md is a brief, so these were decided without the owner.
 - Parts are listed by ready date, and ties keep their order in parts.csv.
 - The percentage of the limit is rounded up.
 - The factor is from 0 to 1,000, with up to three decimal places. Rates, fluxes and half-lives are at
-  most 1e100, and half-lives and limits are at least 1e-100, to keep the arithmetic finite.
+  most 1e100, and half-lives are at least 1e-100, to keep the arithmetic finite.
