@@ -114,6 +114,77 @@ test "a lone part gets its cause and its warning, and its name can't add a line"
   })
 }
 
+const copper_rates = """
+  material,isotope,half_life_days,atoms_per_kg_day
+  copper,Co-60,1925.3,30
+  copper,Co-58,70.86,70
+  copper,Co-57,271.7,45
+  copper,Mn-54,312.2,13
+
+  """
+
+// Runs the command on the example's places, with these tables for the rest.
+fn run_with(rate_table: Str, part_rows: [Str], stay_rows: [Str]) -> CommandResult {
+  write_file("lab/rates.csv", rate_table)
+  write_file("lab/parts.csv", "part,material,limit_uBq_per_kg\n" + part_rows.join("\n"))
+  write_file("lab/stays.csv", "part,place,from,to\n" + stay_rows.join("\n"))
+  run_command("lab --factor 8")
+}
+
+test "a part isn't ready on a day that it ends over its limit" with scenarios {
+  with_example(() => {
+    printed = """
+      Part  Ready       Old rule       Old rule is  Activity on old date
+      foil  2027-10-28  2026-03-01  606 days early         194% of limit
+
+      Part  Held back by  Share  Most of it made on                Share
+      foil  Co-57           58%  cellar, 2026-03-01 to 2026-03-11   100%
+
+      The old rule would release 1 of 1 part over the limit.
+
+      """
+    expect run_with(
+      copper_rates,
+      ["foil,copper,0.5"],
+      [
+        "foil,cellar,2026-03-01,2026-03-11",
+        "foil,tunnel,2026-03-11,",
+      ],
+    ) == CommandResult { stdout: printed }
+  })
+}
+
+test "a part that's over its limit at a move between midnights fails that day" with scenarios {
+  with_example(() => {
+    printed = """
+      Part   Ready       Old rule    Old rule is  Activity on old date
+      clamp  2026-03-01  2026-03-01     the same           1% of limit
+      pin    2026-04-02  2026-04-01  1 day early         163% of limit
+
+      Part  Held back by  Share  Most of it made on                            Share
+      pin   Cu-64           99%  cellar, 2026-04-01 06:00 to 2026-04-01 12:00   100%
+
+      Warning: clamp goes back over its limit on 2026-04-01, from activation underground.
+
+      The old rule would release 1 of 2 parts over the limit.
+
+      """
+    expect run_with(
+      copper_rates + "copper,Cu-64,0.529,100",
+      ["clamp,copper,20", "pin,copper,20"],
+      [
+        "clamp,tunnel,2026-03-01,2026-04-01 06:00",
+        "clamp,cellar,2026-04-01 06:00,2026-04-01 12:00",
+        "clamp,tunnel,2026-04-01 12:00,",
+        "pin,tunnel,2026-04-01,2026-04-01 06:00",
+        "pin,cellar,2026-04-01 06:00,2026-04-01 09:00",
+        "pin,cellar,2026-04-01 09:00,2026-04-01 12:00",
+        "pin,tunnel,2026-04-01 12:00,",
+      ],
+    ) == CommandResult { stdout: printed }
+  })
+}
+
 test "a history that just ends is refused, with advice" with scenarios {
   with_example(() => {
     write_file("lab/stays.csv", stays.replace("2026-11-02,", "2026-11-02,2026-12-01"))
