@@ -1,5 +1,5 @@
 // The buildup and decay of isotopes through a history. Every activity is in µBq/kg.
-import ./calendar { Minute, minutes_per_day }
+import ./calendar { Instant, minutes_per_day }
 import ./history { History, Place, Trip }
 
 // These bounds only keep products and quotients finite.
@@ -49,7 +49,7 @@ fn Isotope.after_stay(self, on_arrival: F64, place: Place, minutes: Int) -> F64 
 
 // An isotope's activity at a minute, starting from clean metal and going through each trip that has
 // begun. This is the plain version of what an Activity works out ahead and looks up.
-pub spec fn level_after(trips: [Trip], isotope: Isotope, minute: Minute) -> F64 {
+pub spec fn level_after(trips: [Trip], isotope: Isotope, minute: Instant) -> F64 {
   last = trips.last() else return 0.0
   earlier = trips[..trips.size - 1]
   if minute < last.from { return level_after(earlier, isotope, minute) }
@@ -86,7 +86,7 @@ pub fn Activity.of(history: History, isotopes: [Isotope]) -> Activity {
 }
 
 // The activity of each isotope, in their order.
-pub fn Activity.levels(self, minute: Minute) -> List<F64> {
+pub fn Activity.levels(self, minute: Instant) -> List<F64> {
   require minute >= @history.trips[0].from
   claim result.size == @isotopes.size
   claim every i, isotope in @isotopes {
@@ -100,29 +100,41 @@ pub fn Activity.levels(self, minute: Minute) -> List<F64> {
   })
 }
 
-pub fn Activity.total(self, minute: Minute) -> F64 {
-  claim identical(
-    result,
-    @isotopes.map(isotope => level_after(@history.trips, isotope, minute)).sum(),
-  )
+pub spec fn Activity.plain_total(self, minute: Instant) -> F64 {
+  @isotopes.map(isotope => level_after(@history.trips, isotope, minute)).sum()
+}
+
+pub fn Activity.total(self, minute: Instant) -> F64 {
+  claim identical(result, @plain_total(minute))
 
   @levels(minute).sum()
 }
 
+// No moment of the day has a higher total than `peak`, and no earlier one has as high a total.
+pub spec fn Activity.is_peak_of(self, day: Int, peak: Instant) -> Bool {
+  highest = @plain_total(peak)
+  @history.is_moment_of(day, peak) and every minute: Instant {
+    total = @plain_total(minute)
+    if @history.is_moment_of(day, minute) and not total.is_nan() {
+      if minute < peak { total < highest } else { total <= highest }
+    }
+  }
+}
+
 // What's left of the activity that one trip by itself would make in clean metal.
-spec fn left_from(trips: [Trip], at: Int, isotope: Isotope, minute: Minute) -> F64 {
+spec fn left_from(trips: [Trip], at: Int, isotope: Isotope, minute: Instant) -> F64 {
   trip = trips.get(at) else return 0.0
   end = if trips.get(at + 1) is some(next) and next.from < minute { next.from } else { minute }
   isotope.decayed(level_after([trip], isotope, end), minute - end)
 }
 
-pub spec fn origins_after(trips: [Trip], isotope: Isotope, minute: Minute) -> [F64] {
+pub spec fn origins_after(trips: [Trip], isotope: Isotope, minute: Instant) -> [F64] {
   begun = trips.count(trip => trip.from <= minute)
   range_list(0, begun).map(at => left_from(trips, at, isotope, minute))
 }
 
 // How much of the activity of the isotope at position `i` was made on each trip that has begun.
-pub fn Activity.origins(self, i: Size, minute: Minute) -> List<F64> {
+pub fn Activity.origins(self, i: Size, minute: Instant) -> List<F64> {
   require i < @isotopes.size, minute >= @history.trips[0].from
   claim identical(result, origins_after(@history.trips, @isotopes[i], minute))
 
@@ -145,7 +157,7 @@ spec fn is_between(level: F64, first: F64, last: F64) -> Bool {
 }
 
 // In one place, each isotope only rises or only falls, so its extremes are at the ends.
-spec fn Activity.is_steady_at(self, from: Minute, minute: Minute, to: Minute) -> Bool {
+spec fn Activity.is_steady_at(self, from: Instant, minute: Instant, to: Instant) -> Bool {
   trips = @history.trips
   if not (trips[trips.size - 1].from <= from <= minute <= to) { return true }
   every isotope in @isotopes {
@@ -160,9 +172,9 @@ spec fn Activity.is_steady_at(self, from: Minute, minute: Minute, to: Minute) ->
 // This is true of every Activity, but the prover can't follow exp. So it's tested, and the claims
 // that rely on it name it as their condition.
 pub spec fn Activity.is_steady(self) -> Bool {
-  every from: Minute {
-    every minute: Minute {
-      every to: Minute { @is_steady_at(from, minute, to) }
+  every from: Instant {
+    every minute: Instant {
+      every to: Instant { @is_steady_at(from, minute, to) }
     }
   }
 }
@@ -170,10 +182,10 @@ pub spec fn Activity.is_steady(self) -> Bool {
 pub data Bounds { low: F64, high: F64 }
 
 // Bounds the total between two times in the last trip.
-pub fn Activity.bounds_between(self, from: Minute, to: Minute) -> Bounds {
+pub fn Activity.bounds_between(self, from: Instant, to: Instant) -> Bounds {
   require @history.current_trip().from <= from <= to
   claim if @is_steady() {
-    every minute: Minute {
+    every minute: Instant {
       if from <= minute <= to { result.low <= @total(minute) <= result.high }
     }
   }
@@ -182,7 +194,7 @@ pub fn Activity.bounds_between(self, from: Minute, to: Minute) -> Bounds {
   last = @levels(to)
   lows = List.filled_by(first.size, i => with_margin_below(min(first[i], last[i])))
   highs = List.filled_by(first.size, i => with_margin_above(max(first[i], last[i])))
-  prove every minute: Minute {
+  prove every minute: Instant {
     if @is_steady() and from <= minute <= to { lows.sum() <= @total(minute) <= highs.sum() }
   } by {
     levels = @isotopes.map(isotope => level_after(@history.trips, isotope, minute))

@@ -1,3 +1,4 @@
+import ./calendar { Minute }
 import ./history { Stay }
 import ./samples { Journey, day, isotope, mixture, stay }
 

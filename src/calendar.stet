@@ -11,6 +11,9 @@ pub const last_day = 2_932_896
 pub type Day = Int where first_day <= it <= last_day
 pub type Minute = Int where first_day * minutes_per_day <= it <= last_day * minutes_per_day
 
+// A time at which an activity is calculated. These go on to the midnight that ends the last day.
+pub type Instant = Int where first_day * minutes_per_day <= it <= (last_day + 1) * minutes_per_day
+
 pub fn start_of(day: Day) -> Minute { day * minutes_per_day }
 
 pub fn first_whole_day(from: Minute) -> Day {

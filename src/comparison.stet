@@ -1,6 +1,6 @@
 // Sets a part's calculated date beside the one that the old rule gives.
 import ./activity { Activity }
-import ./calendar { Day }
+import ./calendar { Day, Instant }
 import ./history { History }
 import ./holdup { Holdup }
 import ./old_rule { Factor, OldRule, Spell }
@@ -45,11 +45,14 @@ pub fn Comparison.of(part: Part, factor: Factor) -> Comparison {
   // is.
   claim if part.history.last_descent() is some(descent) {
     (result.holdup is none)
-      == (judged.total(calendar.first_whole_day(descent) * 1440) <= part.limit)
+      == readiness.meets_all_day(judged, part.limit, calendar.first_whole_day(descent))
   }
 
   claim if result.old_release is some(release) {
-    identical(release.of_limit, judged.total(release.day * 1440) / part.limit)
+    any peak: Instant {
+      judged.is_peak_of(release.day, peak)
+        and identical(release.of_limit, judged.plain_total(peak) / part.limit)
+    }
   }
 
   activity = Activity.of(part.history, part.isotopes)

@@ -1,7 +1,7 @@
 // Where a part has been. A History can only be made from stays that account for every minute once.
 part proofs/ordering
 
-import ./calendar { Minute }
+import ./calendar { Instant, Minute }
 
 // How fast a place activates metal, as a multiple of the rate at sea level. The bound only keeps
 // products finite.
@@ -119,7 +119,7 @@ pub fn History.of(stays: [Stay]) -> History {
 pub fn History.current_trip(self) -> read Trip { @trips[@trips.size - 1] }
 
 // The position of the trip that the part is on at this minute.
-pub fn History.trip_at(self, minute: Minute) -> Size {
+pub fn History.trip_at(self, minute: Instant) -> Size {
   require minute >= @trips[0].from
   claim result < @trips.size
     and every at, trip in @trips { (trip.from <= minute) == (at <= result) }
@@ -130,6 +130,13 @@ pub fn History.trip_at(self, minute: Minute) -> Size {
 
 // Returns none for the last trip, which hasn't ended.
 pub fn History.end_of(self, trip: Size) -> Minute? { @trips.get(trip + 1)?.from }
+
+// A day is judged at the midnights that start and end it, and at each move between them.
+pub spec fn History.is_moment_of(self, day: Int, minute: Int) -> Bool {
+  minute == day * 1440
+    or minute == (day + 1) * 1440
+    or (day * 1440 < minute < (day + 1) * 1440 and any trip in @trips { trip.from == minute })
+}
 
 // When the part went underground for the last time, or none if it's above ground now.
 pub fn History.last_descent(self) -> Minute? {

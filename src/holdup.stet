@@ -1,6 +1,6 @@
 // Which isotope, and which trip, holds a part back.
 import ./activity { Activity, level_after, origins_after }
-import ./calendar { Day }
+import ./calendar { Day, Instant }
 import ./readiness { Verdict }
 
 // `isotope` and `trip` are positions in the part's Activity.
@@ -18,9 +18,8 @@ spec fn is_first_largest(amounts: [F64], at: Int) -> Bool {
   }
 }
 
-// The holdup names the most active isotope as this day starts, and the trip that made most of it.
-pub spec fn Holdup.is_cause_on(self, activity: Activity, day: Int) -> Bool {
-  minute = calendar.Minute.of(day * 1440) else return false
+// The holdup names the most active isotope at this minute, and the trip that made most of it.
+spec fn Holdup.is_cause_at(self, activity: Activity, minute: Instant) -> Bool {
   trips = activity.history.trips
   levels = activity.isotopes.map(isotope => level_after(trips, isotope, minute))
   if not is_first_largest(levels, @isotope) { return false }
@@ -30,6 +29,12 @@ pub spec fn Holdup.is_cause_on(self, activity: Activity, day: Int) -> Bool {
     and trips[@trip].from <= minute
     and identical(@isotope_share, levels[@isotope] / levels.sum())
     and identical(@trip_share, origins[@trip] / origins.sum())
+}
+
+pub spec fn Holdup.is_cause_on(self, activity: Activity, day: Int) -> Bool {
+  any peak: Instant {
+    activity.is_peak_of(day, peak) and @is_cause_at(activity, peak)
+  }
 }
 
 // The last day on which the part was underground and kept waiting by its activity, if there's one.

@@ -1,6 +1,6 @@
 // The first whole day on which a part meets its limit.
 import ./activity { Activity, Isotope }
-import ./calendar { Day, last_day, start_of }
+import ./calendar { Day, Instant, last_day, start_of }
 import ./history { History, Stay }
 
 // The most activity that a part may have, in µBq/kg. Decay never reaches zero, so it's above that.
@@ -13,6 +13,12 @@ pub type Verdict =
 
 // How often a search looks ahead, to see whether it can stop. This only affects speed.
 const days_between_looks = 256
+
+pub spec fn meets_all_day(activity: Activity, limit: Limit, day: Int) -> Bool {
+  every minute: Instant {
+    if activity.history.is_moment_of(day, minute) { activity.plain_total(minute) <= limit }
+  }
+}
 
 fn meets(activity: Activity, limit: Limit, day: Day) -> Bool {
   activity.total(start_of(day)) <= limit
@@ -63,32 +69,37 @@ pub fn judge(activity: Activity, limit: Limit) -> Verdict {
   claim (result is :above_ground) == not trips[trips.size - 1].place.is_underground
 
   // A ready part meets its limit, and has no time above ground ahead of it.
-  claim if result is :ready(day) { activity.total(day * 1440) <= limit }
+  claim if result is :ready(day) { meets_all_day(activity, limit, day) }
   claim if result is :ready(day) {
     every i, trip in trips { trip.place.is_underground or trips[i + 1].from <= day * 1440 }
+  }
+
+  // Nobody who takes it as that day starts or ends, or moves it that day, finds it over the limit.
+  claim if result is :ready(day) {
+    activity.total(day * 1440) <= limit
+      and activity.total(day * 1440 + 1440) <= limit
+      and every trip in trips {
+        if trip.from.floor_div(1440) == day { activity.total(trip.from) <= limit }
+      }
   }
 
   // It was over the limit on each earlier day since it came down.
   claim if result is :ready(day) and activity.history.last_descent() is some(descent) {
     every earlier: Day {
-      if descent <= earlier * 1440 and earlier < day {
-        not (activity.total(earlier * 1440) <= limit)
-      }
+      if descent <= earlier * 1440 and earlier < day { not meets_all_day(activity, limit, earlier) }
     }
   }
 
   // A part that meets its limit on its first whole day underground doesn't wait at all.
   claim if activity.history.last_descent() is some(descent) {
     first = calendar.first_whole_day(descent)
-    (result == :ready(first)) == (activity.total(first * 1440) <= limit)
+    (result == :ready(first)) == meets_all_day(activity, limit, first)
   }
 
   // No part is written off if there's a day on which it could be used.
   claim if result is :stays_over and activity.history.last_descent() is some(descent) {
     every day: Day {
-      if activity.is_steady() and descent <= day * 1440 {
-        not (activity.total(day * 1440) <= limit)
-      }
+      if activity.is_steady() and descent <= day * 1440 { not meets_all_day(activity, limit, day) }
     }
   }
 
@@ -104,14 +115,14 @@ pub fn relapse(activity: Activity, limit: Limit, verdict: Verdict) -> Day? {
   claim if result is some(over) {
     verdict is :ready(ready)
       and ready <= over
-      and not (activity.total(over * 1440) <= limit)
-      and every day in ready..over { activity.total(day * 1440) <= limit }
+      and not meets_all_day(activity, limit, over)
+      and every day in ready..over { meets_all_day(activity, limit, day) }
   }
 
   // A ready part that has no warning can be used on any later day.
   claim if result is none and verdict is :ready(ready) and activity.is_steady() {
     every day: Day {
-      if ready <= day { activity.total(day * 1440) <= limit }
+      if ready <= day { meets_all_day(activity, limit, day) }
     }
   }
 

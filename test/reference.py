@@ -23,6 +23,7 @@ FLUX = {"shop": "1", "hill": "3.5", "plane": "120", **UNDERGROUND}
 MATERIALS = {
     "tin": {"quick": ("3.1", "400"), "medium": ("17", "90"), "slow": ("60.5", "11")},
     "lead": {"slow": ("60.5", "300"), "brief": ("1.2", "25")},
+    "zinc": {"fleeting": ("0.2", "500"), "medium": ("17", "60")},
 }
 
 # In this many days, every isotope has leveled off, so the model looks no further.
@@ -38,10 +39,9 @@ def left_after_a_minute(half_life):
     return (-LN2 / DAY / Decimal(half_life)).exp()
 
 
-def made(isotope, stay, day):
+def made(isotope, stay, minute):
     half_life, rate = isotope
     place, start, end = stay
-    minute = day * DAY
     if start >= minute:
         return 0
     end = minute if end is None else min(end, minute)
@@ -60,20 +60,29 @@ def difference(ready, old):
 def expected_report(stays, isotopes, limit):
     """Returns a part's cells in both tables, its warning's date, and if it's let out early."""
 
-    def level(name, day):
-        return sum(made(isotopes[name], stay, day) for stay in stays)
+    def level(name, minute):
+        return sum(made(isotopes[name], stay, minute) for stay in stays)
+
+    @functools.cache
+    def total_at(minute):
+        return sum(level(name, minute) for name in isotopes)
+
+    def peak(day):
+        moves = [start for _, start, _ in stays[1:] if start // DAY == day]
+        return max([day * DAY, *moves, (day + 1) * DAY], key=total_at)
 
     def total(day):
-        return sum(level(name, day) for name in isotopes)
+        return total_at(peak(day))
 
     def cause(day):
-        name = max(isotopes, key=lambda each: level(each, day))
-        place, start, end = stay = max(stays, key=lambda each: made(isotopes[name], each, day))
+        minute = peak(day)
+        name = max(isotopes, key=lambda each: level(each, minute))
+        place, start, end = stay = max(stays, key=lambda each: made(isotopes[name], each, minute))
         return [
             name,
-            f"{level(name, day) / total(day):.0%}",
+            f"{level(name, minute) / total_at(minute):.0%}",
             f"{place}, {when(start)} to {when(end)}" if end else f"{place}, since {when(start)}",
-            f"{made(isotopes[name], stay, day) / level(name, day):.0%}",
+            f"{made(isotopes[name], stay, minute) / level(name, minute):.0%}",
         ]
 
     if stays[-1][0] not in UNDERGROUND:
@@ -109,6 +118,16 @@ def random_stays(rng):
     return stays[:-1] + [(places[-1], stays[-1][1], None)]
 
 
+def random_visits(rng):
+    """Hours in the cellar, whose activity may be gone again by midnight."""
+    stays, minute = [], rng.randrange(DAY)
+    for place in ["shop"] + ["tunnel", "cellar"] * rng.randrange(1, 5):
+        end = minute + rng.randrange(2, 2 * DAY if place == "tunnel" else DAY // 3)
+        stays.append((place, minute, end))
+        minute = end
+    return stays + [("tunnel", minute, None)]
+
+
 def stay_rows(rng, part, stay):
     """Half of the stays are written as two, which the model doesn't see."""
     place, start, end = stay
@@ -124,9 +143,10 @@ def write(name, heading, rows):
 
 rng = random.Random(1)
 parts = {
-    f"p{n}": (random_stays(rng), rng.choice(list(MATERIALS)), rng.choice([2, 20, 150, 200, 2000]))
+    f"p{n}": (random_stays(rng), rng.choice(["tin", "lead"]), rng.choice([2, 20, 150, 200, 2000]))
     for n in range(120)
 }
+parts |= {f"v{n}": (random_visits(rng), "zinc", rng.choice([20, 60, 150])) for n in range(40)}
 logged = [row for part in parts for stay in parts[part][0] for row in stay_rows(rng, part, stay)]
 rates = [f"{m},{name},{','.join(MATERIALS[m][name])}" for m in MATERIALS for name in MATERIALS[m]]
 rng.shuffle(rates)
