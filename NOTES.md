@@ -3,10 +3,6 @@
 ## Open questions
 SPEC.md is a brief, so these were decided without the owner.
 
-- **Does "whole day" mean that the limit is met all day?** A day is judged only at the midnight
-  that starts it. So in a shallow site, a part can pass its limit later on its ready date, and a few
-  hours over the limit between two midnights get no warning. The alternative is to require all 24
-  hours, which would delay or remove some dates.
 - **Is a part ready if it won't stay under its limit?** It keeps its first date, and gets a warning.
   Copper that's made in the example's cellar and moved to the tunnel two years later is "ready" on
   its first day, with a limit of 20. It's then over that from three weeks on until August of the
@@ -18,15 +14,16 @@ SPEC.md is a brief, so these were decided without the owner.
   A column in parts.csv for the day when the metal was clean would let that be refused.
 
 ## Rules that must always hold
-1. A part is never declared ready on a day that starts with its calculated activity over its limit.
+1. A part is never declared ready on a day whose activity is over its limit. A day's activity is the
+   highest total at the midnights that start and end it, and at each move between places during it.
 2. A part doesn't wait longer than it has to: its date is the first whole day that meets the limit.
 3. A part is never declared ready before it has gone underground for the last time.
 4. A history with overlapping stays or missing time is refused, and a complete one is accepted.
-5. Splitting one stay into two identical ones never changes the ready date.
+5. Splitting one stay into two identical ones changes nothing in the report.
 6. The isotope and the trip that are named are the ones that contribute most.
 7. The old rule is only shown for comparison, and has no say in the calculated date.
 8. A part is calculated from all of its own stays and isotopes, and from no others.
-9. A ready part that starts a later day over its limit gets a warning, and no other part does.
+9. A ready part that's over its limit on a later day gets a warning, and no other part does.
 
 ## Other rules
 - Metal is clean when its history starts, and the last stay has no end.

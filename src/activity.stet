@@ -1,5 +1,5 @@
 // The buildup and decay of isotopes through a history. Every activity is in µBq/kg.
-import ./calendar { Instant, minutes_per_day }
+import ./calendar { Day, Instant, minutes_per_day }
 import ./history { History, Place, Trip }
 
 // These bounds only keep products and quotients finite.
@@ -119,6 +119,14 @@ pub spec fn Activity.is_peak_of(self, day: Int, peak: Instant) -> Bool {
       if minute < peak { total < highest } else { total <= highest }
     }
   }
+}
+
+// The moment that gives a day its activity.
+pub fn Activity.peak_of(self, day: Day) -> Instant {
+  claim @is_peak_of(day, result)
+
+  moments = [Instant(calendar.start_of(day))] + @history.moves_during(day) + [calendar.end_of(day)]
+  moments.max_by(minute => @total(minute)) else panic("a day has two midnights")
 }
 
 // What's left of the activity that one trip by itself would make in clean metal.

@@ -18,6 +18,16 @@ test "a place's flux scales the rate" {
   expect is_close(activity.total(360), 50_000.0)
 }
 
+test "a day peaks at its end, at a move or at its start, and a tie goes to the earliest" {
+  history = History.of([stay(:cellar, 0, day(1) + 720), stay(:tunnel, day(1) + 720, none)])
+  slow = Activity.of(history, [isotope("x", 10.0)])
+  expect [0, 1, 2].map(number => slow.peak_of(number)) == [day(1), day(1) + 720, day(2)]
+
+  saturated = Activity.of(history, [isotope("x", 1e-6)])
+  expect saturated.total(day(1)) == saturated.total(day(1) + 720)
+  expect saturated.peak_of(1) == day(1)
+}
+
 test "a very long half-life doesn't round the buildup to nothing" {
   activity = Activity.of(History.of([stay(:workshop, 0, none)]), [isotope("x", 1e20)])
   expect is_close(activity.total(day(1)), 6.931471805599453e-18)

@@ -15,6 +15,7 @@ pub type Minute = Int where first_day * minutes_per_day <= it <= last_day * minu
 pub type Instant = Int where first_day * minutes_per_day <= it <= (last_day + 1) * minutes_per_day
 
 pub fn start_of(day: Day) -> Minute { day * minutes_per_day }
+pub fn end_of(day: Day) -> Instant { (day + 1) * minutes_per_day }
 
 pub fn first_whole_day(from: Minute) -> Day {
   claim (result - 1) * 1440 < from <= result * 1440

@@ -7,7 +7,7 @@ import ./old_rule { Factor, OldRule, Spell }
 import ./readiness { Verdict }
 import ./tables { Part }
 
-// The old rule's date, and the part's calculated activity then, as a multiple of its limit.
+// The old rule's date, and the part's activity that day, as a multiple of its limit.
 pub data OldRelease { day: Day, of_limit: F64 }
 
 pub data Comparison {
@@ -58,7 +58,7 @@ pub fn Comparison.of(part: Part, factor: Factor) -> Comparison {
   activity = Activity.of(part.history, part.isotopes)
   verdict = readiness.judge(activity, part.limit)
   old_release = old_rule_day(part.history, factor).map(day => {
-    OldRelease { day, of_limit: activity.total(calendar.start_of(day)) / part.limit }
+    OldRelease { day, of_limit: activity.total(activity.peak_of(day)) / part.limit }
   })
 
   relapse = readiness.relapse(activity, part.limit, verdict)

@@ -1,7 +1,7 @@
 // Where a part has been. A History can only be made from stays that account for every minute once.
 part proofs/ordering
 
-import ./calendar { Instant, Minute }
+import ./calendar { Day, Instant, Minute, end_of, start_of }
 
 // How fast a place activates metal, as a multiple of the rate at sea level. The bound only keeps
 // products finite.
@@ -136,6 +136,19 @@ pub spec fn History.is_moment_of(self, day: Int, minute: Int) -> Bool {
   minute == day * 1440
     or minute == (day + 1) * 1440
     or (day * 1440 < minute < (day + 1) * 1440 and any trip in @trips { trip.from == minute })
+}
+
+// The times of the moves between the day's two midnights, earliest first.
+pub fn History.moves_during(self, day: Day) -> List<Instant> {
+  require start_of(day) >= @trips[0].from
+  claim every minute: Instant {
+    result.has(minute) == (start_of(day) < minute < end_of(day) and @is_moment_of(day, minute))
+  }
+
+  claim result.is_sorted()
+
+  later = @trips[@trip_at(start_of(day)) + 1..]
+  List.filled_by(later.partition_point(trip => trip.from < end_of(day)), i => later[i].from)
 }
 
 // When the part went underground for the last time, or none if it's above ground now.

@@ -6,6 +6,19 @@ test "stays in one place become one trip" {
   expect history.end_of(0) == 9 and history.end_of(1) is none
 }
 
+test "a day's moves are its changes of place between the midnights" {
+  history = History.of([
+    stay(:workshop, -1440, 0),
+    stay(:cellar, 0, 1),
+    stay(:tunnel, 1, 720),
+    stay(:tunnel, 720, 1439),
+    stay(:cellar, 1439, 1440),
+    stay(:tunnel, 1440, none),
+  ])
+  expect history.moves_during(0) == [1, 1439]
+  expect history.moves_during(each(-1, 1, 2)).is_empty()
+}
+
 test "overlapping stays are refused" {
   expect History.of([
     stay(:workshop, 0, each(some(6), none)),

@@ -55,10 +55,9 @@ fn find_largest(amounts: [F64]) -> Size {
   amounts.find_max_by(amount => amount) else panic("the list isn't empty")
 }
 
-fn on_day(activity: Activity, day: Day) -> Holdup {
-  claim result.is_cause_on(activity, day)
+fn cause_at(activity: Activity, minute: Instant) -> Holdup {
+  claim result.is_cause_at(activity, minute)
 
-  minute = calendar.start_of(day)
   levels = activity.levels(minute)
   prove identical(
     levels,
@@ -93,5 +92,5 @@ pub fn find(activity: Activity, verdict: Verdict) -> Holdup? {
     holdup.is_cause_on(activity, calendar.last_day)
   }
 
-  on_day(activity, try last_day_waiting(activity, verdict))
+  cause_at(activity, activity.peak_of(try last_day_waiting(activity, verdict)))
 }

@@ -44,6 +44,12 @@ test "a site that's too shallow is blamed itself" {
   expect holdup(stays, mixture(), 50.0) is some(Holdup { trip: 1, .. })
 }
 
+test "a part that's never ready is blamed at the highest moment of the calendar's last day" {
+  last = day(calendar.last_day)
+  stays = [stay(:tunnel, last - 1, last), stay(:cellar, last, none)]
+  expect holdup(stays, mixture().reversed(), 1.0) is some(Holdup { isotope: 2, trip: 1, .. })
+}
+
 test "the first of two equal isotopes is named" {
   twins = [isotope("a", 10.0), isotope("b", 10.0)]
   expect holdup(early_flight(), twins, 1.0) is some(Holdup { isotope: 0, .. })

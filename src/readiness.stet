@@ -1,6 +1,6 @@
 // The first whole day on which a part meets its limit.
 import ./activity { Activity, Isotope }
-import ./calendar { Day, Instant, last_day, start_of }
+import ./calendar { Day, Instant, end_of, last_day, start_of }
 import ./history { History, Stay }
 
 // The most activity that a part may have, in µBq/kg. Decay never reaches zero, so it's above that.
@@ -20,18 +20,27 @@ pub spec fn meets_all_day(activity: Activity, limit: Limit, day: Int) -> Bool {
   }
 }
 
-fn meets(activity: Activity, limit: Limit, day: Day) -> Bool {
-  activity.total(start_of(day)) <= limit
+fn meets_at_moves(activity: Activity, limit: Limit, day: Day) -> Bool {
+  activity.history.moves_during(day).all(minute => activity.total(minute) <= limit)
 }
 
 // True only if the part stays on the same side of its limit from this day on.
 fn is_settled(activity: Activity, limit: Limit, day: Day) -> Bool {
   claim if result and activity.is_steady() {
-    every later in day..=last_day { meets(activity, limit, later) == meets(activity, limit, day) }
+    every later in day..=last_day {
+      meets_all_day(activity, limit, later) == meets_all_day(activity, limit, day)
+    }
   }
 
   if start_of(day) < activity.history.current_trip().from { return false }
-  bounds = activity.bounds_between(start_of(day), start_of(last_day))
+  bounds = activity.bounds_between(start_of(day), end_of(last_day))
+  prove every later in day..=last_day {
+    if activity.is_steady() and bounds.low > limit { not meets_all_day(activity, limit, later) }
+  } by {
+    prove activity.history.is_moment_of(later, later * 1440)
+    prove activity.total(later * 1440) > limit
+  }
+
   bounds.low > limit or bounds.high <= limit
 }
 
@@ -40,25 +49,33 @@ fn is_settled(activity: Activity, limit: Limit, day: Day) -> Bool {
 fn find_day(activity: Activity, limit: Limit, from: Day, should_meet: Bool) -> Day? {
   claim if result is some(found) {
     from <= found
-      and meets(activity, limit, found) == should_meet
-      and every day in from..found { meets(activity, limit, day) != should_meet }
+      and meets_all_day(activity, limit, found) == should_meet
+      and every day in from..found { meets_all_day(activity, limit, day) != should_meet }
   }
 
   claim if result is none {
     every day in from..=last_day {
-      if meets(activity, limit, day) == should_meet {
+      if meets_all_day(activity, limit, day) == should_meet {
         any earlier in from..day { is_settled(activity, limit, earlier) }
       }
     }
   }
 
   claim if result is none and activity.is_steady() {
-    every day in from..=last_day { meets(activity, limit, day) != should_meet }
+    every day in from..=last_day { meets_all_day(activity, limit, day) != should_meet }
   }
 
+  // Each midnight serves two days, and is calculated once.
+  var meets_at_start = activity.total(start_of(from)) <= limit
   for day in from..last_day + 1 {
-    if meets(activity, limit, day) == should_meet { return day }
+    invariant meets_at_start == (activity.plain_total(day * 1440) <= limit)
+
+    meets_at_end = activity.total(end_of(day)) <= limit
+    meets = meets_at_start and meets_at_end and meets_at_moves(activity, limit, day)
+    prove meets == meets_all_day(activity, limit, day)
+    if meets == should_meet { return day }
     if day % days_between_looks == 0 and is_settled(activity, limit, day) { return none }
+    meets_at_start = meets_at_end
   }
 
   none

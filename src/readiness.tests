@@ -69,23 +69,33 @@ test "the calendar's last day is tried, and none after it" {
   expect verdict(stays, [isotope("x", 10.0)], 249.0) == :stays_over
 }
 
-// The limit is taken from some day's own total, so a day that meets it always exists.
+test "the calendar's last day is judged at the midnight that ends it" {
+  // In the cellar, this is at 50 after one day and at 75 after two.
+  rising = Activity.of(History.of([stay(:cellar, day(last_day - 1), none)]), [isotope("x", 1.0)])
+  expect relapse(rising, 74.0, judge(rising, 74.0)) == last_day
+  expect relapse(rising, 76.0, judge(rising, 76.0)) is none
+  expect verdict([stay(:cellar, day(last_day), none)], [isotope("x", 1.0)], 49.0) == :stays_over
+}
+
+// The limit is taken from some day's own activity, so a day that meets it always exists.
 test "looking ahead never gives up on a day that meets the limit" (journey: Journey, wait: u16) {
   activity = Activity.of(History.of(journey.stays()), mixture())
   descent = activity.history.last_descent() else return
   target = calendar.first_whole_day(descent) + wait / 8
-  limit = Limit.of(activity.total(day(target))) else return
+  limit = Limit.of(activity.total(activity.peak_of(target))) else return
   expect judge(activity, limit) is :ready(found) and found <= target
 }
 
 // Near zero, floats are a fixed distance apart, so a margin that's a fraction rounds to nothing.
 test "looking ahead allows for rounding in the tiniest activities" {
   mine = history.Place { name: "mine", is_underground: true, flux: 1.0 }
-  stays = [stay(:workshop, day(-9000), 0), Stay { place: mine, from: 0, to: none }]
+  stays = [stay(:workshop, day(-9000), day(-2)), Stay { place: mine, from: day(-2), to: none }]
   faint = Isotope { name: "x", half_life: 10.0, rate: 5e-324 }
   activity = Activity.of(History.of(stays), [faint])
-  expect judge(activity, activity.total(day(11))) == :ready(11)
-  expect relapse(activity, activity.total(0), :ready(0)) == 1
+
+  // Both searches look ahead on day 0, when the total is what it will be at the calendar's end.
+  expect judge(activity, activity.total(day(27))) == :ready(27)
+  expect relapse(activity, activity.total(0), :ready(0)) == 6
 }
 
 // The limit is exactly one day's total, so a change in the last bit could move the date.
@@ -109,7 +119,7 @@ test "splitting a stay doesn't move a date that's on the edge" (
 test "a part that builds up again has a relapse, and one that only decays has none" {
   // In the cellar, this is at 75 after 20 days and at 76.7 after 21.
   shallow = Activity.of(History.of([stay(:cellar, 0, none)]), [isotope("x", 10.0)])
-  expect relapse(shallow, 76.0, judge(shallow, 76.0)) == 21
+  expect relapse(shallow, 76.0, judge(shallow, 76.0)) == 20
   expect relapse(shallow, 101.0, judge(shallow, 101.0)) is none
 
   deep = Activity.of(History.of(ten_days_up(:tunnel)), mixture())
