@@ -185,6 +185,59 @@ test "a part that's over its limit at a move between midnights fails that day" w
   })
 }
 
+test "histories that begin at their clean_at, or have none, get the same report" with scenarios {
+  with_example(() => {
+    dated = """
+      part,material,limit_uBq_per_kg,clean_at
+      flown can,copper,20,2026-03-01
+      trucked can,copper,20,2026-03-01 00:00
+      cryostat,titanium,300,
+      bolts,copper,50,2025-01-01
+      spare lid,copper,20,
+      flange,copper,20,2026-11-02
+      """
+    write_file("lab/parts.csv", dated)
+    expect run_command("lab --factor 8") == CommandResult { stdout: example_report }
+  })
+}
+
+// Runs the command on the example's flown can, less its first few stays.
+fn run_flown_can(clean_at: Str, stays_lost: Int) -> CommandResult {
+  rows = [
+    "can,workshop,2026-03-01,2026-03-21",
+    "can,aircraft,2026-03-21,2026-03-21 11:00",
+    "can,truck,2026-03-21 11:00,2026-03-23",
+    "can,tunnel,2026-03-23,",
+  ]
+  write_file("lab/rates.csv", copper_rates)
+  write_file("lab/parts.csv", "part,material,limit_uBq_per_kg,clean_at\ncan,copper,20,{clean_at}\n")
+  write_file("lab/stays.csv", "part,place,from,to\n" + rows[stays_lost..].join("\n"))
+  run_command("lab --factor 8")
+}
+
+test "a history that begins after its clean_at, or before it, is refused" with scenarios {
+  with_example(() => {
+    expect run_flown_can("2026-03-01", stays_lost: 2) == CommandResult {
+      exit_code: 1,
+      stderr: "cooling: parts.csv, line 2: can: clean_at is 2026-03-01, but its earliest stay begins at 2026-03-21 11:00\n",
+    }
+
+    expect run_flown_can("2026-03-01 00:01", stays_lost: 0) == CommandResult {
+      exit_code: 1,
+      stderr: "cooling: parts.csv, line 2: can: clean_at is 2026-03-01 00:01, but its earliest stay begins at 2026-03-01\n",
+    }
+  })
+}
+
+test "an unreadable clean_at is refused, with its file and line" with scenarios {
+  with_example(() => {
+    expect run_flown_can("2026-02-30", stays_lost: 0) == CommandResult {
+      exit_code: 1,
+      stderr: "cooling: parts.csv, line 2: clean_at: expected a time such as 2026-03-01 or 2026-03-01 14:30\n",
+    }
+  })
+}
+
 test "a history that just ends is refused, with advice" with scenarios {
   with_example(() => {
     write_file("lab/stays.csv", stays.replace("2026-11-02,", "2026-11-02,2026-12-01"))
