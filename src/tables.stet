@@ -33,7 +33,7 @@ type ListedLimit = F64
 
 data PlaceRow { place: Name, underground: Bool, flux: Flux }
 data RateRow { material: Name, isotope: Name, half_life_days: HalfLife, atoms_per_kg_day: Rate }
-data PartRow { part: Name, material: Name, limit: ListedLimit }
+data PartRow { part: Name, material: Name, limit: ListedLimit, clean_at: Text? = none }
 data StayRow { part: Name, place: Name, from: Text, to: Text? }
 
 PlaceRow is csv.Csv
@@ -315,6 +315,15 @@ pub fn Tables.read_parts(self) -> List<Part> {
       and every (_, stay) in stay_rows {
         any (_, row) in part_rows { row.part == stay.part }
       }
+  }
+
+  // An accepted history begins at its part's clean_at, where one is given.
+  claim if succeeds {
+    read_rows<PartRow>(:parts, @parts) returns part_rows and every i, part in result {
+      if part_rows[i].1.clean_at is some(cell) {
+        calendar.read_minute(cell) == part.history.trips[0].from
+      }
+    }
   }
 
   // Rows that can be decoded are accepted exactly when they fit together, and none is left over.
