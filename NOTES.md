@@ -8,22 +8,20 @@ SPEC.md is a brief, so these were decided without the owner.
   its first day, with a limit of 20. It's then over that from three weeks on until August of the
   year after the move, and the report doesn't give that later date. The alternative is the first
   day from which it stays under.
-- **Is the metal clean when its history starts?** It's taken to be, so a history has to go back to
-  the day when the metal was refined or grown. One that starts later gives a date that's too early,
-  with no warning: without its first two stays, the example's flown can is ready 845 days sooner.
-  A column in parts.csv for the day when the metal was clean would let that be refused.
 
 ## Rules that must always hold
 1. A part is never declared ready on a day whose activity is over its limit. A day's activity is the
    highest total at the midnights that start and end it, and at each move between places during it.
 2. A part doesn't wait longer than it has to: its date is the first whole day that meets the limit.
 3. A part is never declared ready before it has gone underground for the last time.
-4. A history with overlapping stays or missing time is refused, and a complete one is accepted.
+4. A history with overlapping stays or missing time is refused, and a complete one is accepted if
+   it keeps rule 10.
 5. Splitting one stay into two identical ones changes nothing in the report.
 6. The isotope and the trip that are named are the ones that contribute most.
 7. The old rule is only shown for comparison, and has no say in the calculated date.
 8. A part is calculated from all of its own stays and isotopes, and from no others.
 9. A ready part that's over its limit on a later day gets a warning, and no other part does.
+10. An accepted history begins at its part's `clean_at`, where one is given.
 
 ## Other rules
 - Metal is clean when its history starts, and the last stay has no end.

@@ -232,6 +232,18 @@ pub proof fn reordering_keeps_the_history(history: History, stays: [Stay], reord
   sorting_decides(stays, in_time_order(stays))
 }
 
+// The earliest of the stays begins at this minute.
+pub spec fn begin_at(stays: [Stay], minute: Int) -> Bool {
+  (any stay in stays { stay.from == minute }) and every stay in stays { minute <= stay.from }
+}
+
+pub proof fn begins_with_the_earliest_stay(history: History, stays: [Stay]) {
+  require history.is_made_from(stays)
+  claim begin_at(stays, history.trips[0].from)
+
+  trips_keep_the_start(in_time_order(stays))
+}
+
 // Each stay is in the history, for all of its time and in its own place.
 pub proof fn no_stay_is_lost(history: History, stays: [Stay], at: Int, minute: Minute) {
   require history.is_made_from(stays), 0 <= at < stays.size, covers(stays[at], minute)

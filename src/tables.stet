@@ -33,7 +33,7 @@ type ListedLimit = F64
 
 data PlaceRow { place: Name, underground: Bool, flux: Flux }
 data RateRow { material: Name, isotope: Name, half_life_days: HalfLife, atoms_per_kg_day: Rate }
-data PartRow { part: Name, material: Name, limit: ListedLimit, clean_at: Text? = none }
+data PartRow { part: Name, material: Name, limit: ListedLimit, clean_at: Text? }
 data StayRow { part: Name, place: Name, from: Text, to: Text? }
 
 PlaceRow is csv.Csv
@@ -49,7 +49,7 @@ fn read_rows<T: csv.Csv + Owned>(source: Table, text: Str) -> List<(Location, T)
     while reader.next() {
       // A spreadsheet saves a blank row as a line of commas.
       if reader.row.all(cell => cell.is_blank()) { continue }
-      row = reader.decode<T>(csv.RecordOptions { trim_cells: true })
+      row = reader.decode<T>(csv.RecordOptions { allow_missing: ["clean_at"], trim_cells: true })
       rows.push((Location { source, line: reader.line }, row))
     }
   } catch e {
@@ -205,10 +205,27 @@ fn history_of(part: Str, logged: [LoggedStay]) -> History {
   }
 }
 
+spec fn starts_clean(row: PartRow, stays: [Stay]) -> Bool {
+  cell = row.clean_at else return true
+  calendar.read_minute(cell) is some(clean_at) and history.begin_at(stays, clean_at)
+}
+
+// If a history's first stays are lost, the rest would pass as all of it.
+fn check_clean_start(location: Location, row: PartRow, start: Minute) {
+  cell = row.clean_at else return
+  clean_at = read_time(location, "clean_at", cell)
+  if start != clean_at {
+    fail location.problem(
+      "{row.part}: clean_at is {minute_text(clean_at)}, but its earliest stay begins at {minute_text(start)}"
+    )
+  }
+}
+
 spec fn can_join(row: PartRow, materials: Materials, stays: Logs) -> Bool {
   materials.has(row.material)
     and stays.get(row.part) is some(logged)
     and history.accounts_for_all_time(logged.map(entry => entry.stay))
+    and starts_clean(row, logged.map(entry => entry.stay))
 }
 
 spec fn Part.is_joined_from(self, row: PartRow, materials: Materials, stays: Logs) -> Bool {
@@ -217,6 +234,7 @@ spec fn Part.is_joined_from(self, row: PartRow, materials: Materials, stays: Log
     and identical(materials.get(row.material), @isotopes)
     and stays.get(row.part) is some(logged)
     and @history.is_made_from(logged.map(entry => entry.stay))
+    and (row.clean_at is not some(cell) or calendar.read_minute(cell) == @history.trips[0].from)
 }
 
 fn join_part(location: Location, row: PartRow, materials: Materials, stays: Logs) -> Part {
@@ -226,7 +244,10 @@ fn join_part(location: Location, row: PartRow, materials: Materials, stays: Logs
   isotopes =
     materials.get(row.material) else fail location.problem("{row.material} isn't in rates.csv")
   logged = stays.get(row.part) else fail location.problem("{row.part} isn't in stays.csv")
-  Part { name: row.part, limit: row.limit, isotopes, history: history_of(row.part, logged) }
+  travels = history_of(row.part, logged)
+  proof history.begins_with_the_earliest_stay(travels, logged.map(entry => entry.stay))
+  check_clean_start(location, row, travels.trips[0].from)
+  Part { name: row.part, limit: row.limit, isotopes, history: travels }
 }
 
 spec fn lists(rows: [(Location, PartRow)], part: Text) -> Bool {
@@ -361,5 +382,6 @@ spec fn fit_together(
     and every (_, row) in parts {
       isotopes_of(rates, row.material).size > 0
         and history.accounts_for_all_time(stays_of(stays, places, row.part))
+        and starts_clean(row, stays_of(stays, places, row.part))
     }
 }

@@ -65,6 +65,20 @@ test "two stays that start together are refused, whichever is listed first" {
   expect complaint(with_stays(rows)) == "stays.csv:3: can: the stay overlaps the one on line 2"
 }
 
+fn with_clean_at(cell: Str) -> Tables {
+  Tables {
+    ..with_stays("can,tunnel,1970-01-11,\ncan,shop,1970-01-01 08:30,1970-01-11"),
+    parts: "clean_at,part,material,limit_uBq_per_kg\n{cell},can,copper,2.5",
+  }
+}
+
+test "clean_at is compared with the earliest stay, wherever that's listed" {
+  expect complaint(with_clean_at(each("1970-01-01 08:30", " 1970-01-01T08:30 ", " "))) == "accepted"
+  wrong = each("1970-01-01", "1970-01-01 08:29", "1970-01-01 08:31", "1970-01-11")
+  expect complaint(with_clean_at(wrong))
+    == "parts.csv:2: can: clean_at is {wrong}, but its earliest stay begins at 1970-01-01 08:30"
+}
+
 test "a name that another table lacks is refused" {
   expect complaint(with_row(:stays, "can,moon,1971-01-01,"))
     == "stays.csv:4: moon isn't in places.csv"

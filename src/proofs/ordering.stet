@@ -82,3 +82,10 @@ proof fn trips_keep_places(stays: [Stay], at: Int, minute: Int) {
     trips_keep_places(earlier, min(at, earlier.size - 1), minute)
   }
 }
+
+proof fn trips_keep_the_start(stays: [Stay]) {
+  require stays.size > 0
+  claim trips_of(stays).first()?.from == stays[0].from
+
+  if stays.size > 1 { trips_keep_the_start(stays[..stays.size - 1]) }
+}
