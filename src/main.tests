@@ -164,7 +164,7 @@ test "a part that's over its limit at a move between midnights fails that day" w
       Part  Held back by  Share  Most of it made on                            Share
       pin   Cu-64           99%  cellar, 2026-04-01 06:00 to 2026-04-01 12:00   100%
 
-      Warning: clamp goes back over its limit on 2026-04-01, from activation underground.
+      Warning: clamp goes back over its limit on 2026-04-01, from activation underground. It stays under from 2026-04-02.
 
       The old rule would release 1 of 2 parts over the limit.
 
@@ -180,6 +180,37 @@ test "a part that's over its limit at a move between midnights fails that day" w
         "pin,cellar,2026-04-01 06:00,2026-04-01 09:00",
         "pin,cellar,2026-04-01 09:00,2026-04-01 12:00",
         "pin,tunnel,2026-04-01 12:00,",
+      ],
+    ) == CommandResult { stdout: printed }
+  })
+}
+
+test "a warning says when the part stays under, however often it goes over" with scenarios {
+  with_example(() => {
+    printed = """
+      Part   Ready       Old rule    Old rule is  Activity on old date
+      lid    2026-03-01  2026-03-01     the same           5% of limit
+      ring   2026-03-01  2026-03-01     the same           5% of limit
+      plate  2026-03-01  2026-03-01     the same           5% of limit
+
+      Warning: lid goes back over its limit on 2026-03-23, from activation underground. It stays under from 2029-10-07.
+      Warning: ring goes back over its limit on 2026-03-23, from activation underground. It stays under from 2027-05-23.
+      Warning: plate goes back over its limit on 2026-03-23, from activation underground. It never stays under.
+
+      The old rule would release 0 of 3 parts over the limit.
+
+      """
+    expect run_with(
+      copper_rates,
+      ["lid,copper,20", "ring,copper,20", "plate,copper,20"],
+      [
+        "lid,cellar,2026-03-01,2028-03-01",
+        "lid,tunnel,2028-03-01,",
+        "ring,cellar,2026-03-01,2026-04-01",
+        "ring,tunnel,2026-04-01,2027-03-01",
+        "ring,cellar,2027-03-01,2027-04-01",
+        "ring,tunnel,2027-04-01,",
+        "plate,cellar,2026-03-01,",
       ],
     ) == CommandResult { stdout: printed }
   })
