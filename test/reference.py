@@ -57,8 +57,17 @@ def difference(ready, old):
     return "the same" if old == ready else f"{days} early" if old < ready else f"{days} late"
 
 
+def warning(days_over):
+    if not days_over:
+        return None
+    start = f"goes back over its limit on {when(days_over[0] * DAY)}, from activation underground."
+    if days_over[-1] == LAST_DAY:
+        return f"{start} It never stays under."
+    return f"{start} It stays under from {when((days_over[-1] + 1) * DAY)}."
+
+
 def expected_report(stays, isotopes, limit):
-    """Returns a part's cells in both tables, its warning's date, and if it's let out early."""
+    """Returns a part's cells in both tables, its warning, and if it's let out early."""
 
     def level(name, minute):
         return sum(made(isotopes[name], stay, minute) for stay in stays)
@@ -102,7 +111,7 @@ def expected_report(stays, isotopes, limit):
     ]
     if ready is None:
         return dates, cause(LAST_DAY), None, total(old) > limit
-    relapse = next((when(day * DAY) for day in range(ready, settled) if total(day) > limit), None)
+    relapse = warning([day for day in [*range(ready, settled), LAST_DAY] if total(day) > limit])
     return dates, cause(ready - 1) if ready > first else None, relapse, total(old) > limit
 
 
@@ -172,15 +181,12 @@ def check_table(lines, cells):
 
 check_table(date_table, dates)
 check_table(holdup_table, causes)
-assert warnings == [
-    f"Warning: {part} goes back over its limit on {relapses[part]}, from activation underground."
-    for part in in_order
-    if relapses[part]
-], warnings
+for line, part in zip(warnings, filter(relapses.get, in_order), strict=True):
+    assert line == f"Warning: {part} {relapses[part]}", f"expected {relapses[part]}, but got {line}"
 assert summary == [
     f"The old rule would release {sum(is_early.values())} of {len(parts)} parts over the limit."
 ], summary
 
 # The laboratory has several parts with each outcome.
-assert len(warnings) >= 3
+assert all(sum(end in line for line in warnings) >= 3 for end in ["It stays", "It never stays"])
 assert all(sum(row[0] == word for row in dates.values()) >= 3 for word in ["never", "above ground"])
