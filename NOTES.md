@@ -1,13 +1,7 @@
 # Notes
 
 ## Open questions
-SPEC.md is a brief, so these were decided without the owner.
-
-- **Is a part ready if it won't stay under its limit?** It keeps its first date, and gets a warning.
-  Copper that's made in the example's cellar and moved to the tunnel two years later is "ready" on
-  its first day, with a limit of 20. It's then over that from three weeks on until August of the
-  year after the move, and the report doesn't give that later date. The alternative is the first
-  day from which it stays under.
+None.
 
 ## Rules that must always hold
 1. A part is never declared ready on a day whose activity is over its limit. A day's activity is the
@@ -22,6 +16,7 @@ SPEC.md is a brief, so these were decided without the owner.
 8. A part is calculated from all of its own stays and isotopes, and from no others.
 9. A ready part that's over its limit on a later day gets a warning, and no other part does.
 10. An accepted history begins at its part's `clean_at`, where one is given.
+11. No day is over the limit from a warning's "stays under" date on, and that date is the first such.
 
 ## Other rules
 - Metal is clean when its history starts, and the last stay has no end.
@@ -46,6 +41,7 @@ SPEC.md is a brief, so these were decided without the owner.
 - A part that's never ready is blamed on what's most active on 9999-12-31. One that's ready on its
   first whole day underground isn't blamed on anything. A tie goes to the isotope that's listed
   first, and to the earlier trip.
+- A part has one warning at most, and keeps its first ready date and its place in the list.
 - Parts are listed by ready date, and ties keep their order in parts.csv.
 - The percentage of the limit is rounded up.
 - The factor is from 0 to 1,000, with up to three decimal places. Rates, fluxes and half-lives are at

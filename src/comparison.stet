@@ -4,7 +4,7 @@ import ./calendar { Day, Instant }
 import ./history { History }
 import ./holdup { Holdup }
 import ./old_rule { Factor, OldRule, Spell }
-import ./readiness { Verdict }
+import ./readiness { Relapse, Verdict }
 import ./tables { Part }
 
 // The old rule's date, and the part's activity that day, as a multiple of its limit.
@@ -13,7 +13,7 @@ pub data OldRelease { day: Day, of_limit: F64 }
 pub data Comparison {
   part: Part,
   verdict: Verdict,
-  relapse: Day?,
+  relapse: Relapse?,
   holdup: Holdup?,
   old_release: OldRelease?,  // none if the part is above ground, or the date is past the calendar
 }

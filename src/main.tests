@@ -81,7 +81,7 @@ test "a part that meets its limit and then builds up again gets a warning" with 
   with_example(() => {
     write_file("lab/stays.csv", stays.replace("bolts,tunnel,2026-05-06", "bolts,cellar,2026-05-06"))
     expect run_command("lab --factor 8").stdout.contains(
-      "\nWarning: bolts goes back over its limit on 2026-06-20, from activation underground.\n"
+      "\nWarning: bolts goes back over its limit on 2026-06-20, from activation underground. It never stays under.\n"
     )
   })
 }
@@ -105,7 +105,7 @@ test "a lone part gets its cause and its warning, and its name can't add a line"
       Part  Held back by  Share  Most of it made on                  Share
       a\u{fffd}b   quick           92%  workshop, 2026-01-01 to 2026-01-08    91%
 
-      Warning: a\u{fffd}b goes back over its limit on 2027-11-04, from activation underground.
+      Warning: a\u{fffd}b goes back over its limit on 2027-11-04, from activation underground. It never stays under.
 
       The old rule would release 0 of 1 part over the limit.
 

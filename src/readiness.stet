@@ -11,6 +11,12 @@ pub type Verdict =
   | stays_over    // It doesn't meet the limit on any day of the calendar.
   | above_ground  // It can't begin to wait until it's underground.
 
+// A ready part that goes back over its limit, as it can at a shallow site.
+pub data Relapse {
+  day: Day,                // the first on which it's over
+  stays_under_from: Day?,  // none if it's over on the calendar's last day
+}
+
 // How often a search looks ahead, to see whether it can stop. This only affects speed.
 const days_between_looks = 256
 
@@ -22,6 +28,14 @@ pub spec fn meets_all_day(activity: Activity, limit: Limit, day: Int) -> Bool {
 
 fn meets_at_moves(activity: Activity, limit: Limit, day: Day) -> Bool {
   activity.history.moves_during(day).all(minute => activity.total(minute) <= limit)
+}
+
+fn meets(activity: Activity, limit: Limit, day: Day) -> Bool {
+  claim result == meets_all_day(activity, limit, day)
+
+  activity.total(start_of(day)) <= limit
+    and activity.total(end_of(day)) <= limit
+    and meets_at_moves(activity, limit, day)
 }
 
 // True only if the part stays on the same side of its limit from this day on.
@@ -65,20 +79,54 @@ fn find_day(activity: Activity, limit: Limit, from: Day, should_meet: Bool) -> D
     every day in from..=last_day { meets_all_day(activity, limit, day) != should_meet }
   }
 
-  // Each midnight serves two days, and is calculated once.
+  // Calling `meets` would calculate each midnight twice, and double the time of a long search.
   var meets_at_start = activity.total(start_of(from)) <= limit
   for day in from..last_day + 1 {
     invariant meets_at_start == (activity.plain_total(day * 1440) <= limit)
 
     meets_at_end = activity.total(end_of(day)) <= limit
-    meets = meets_at_start and meets_at_end and meets_at_moves(activity, limit, day)
-    prove meets == meets_all_day(activity, limit, day)
-    if meets == should_meet { return day }
+    is_met = meets_at_start and meets_at_end and meets_at_moves(activity, limit, day)
+    prove is_met == meets_all_day(activity, limit, day)
+    if is_met == should_meet { return day }
     if day % days_between_looks == 0 and is_settled(activity, limit, day) { return none }
     meets_at_start = meets_at_end
   }
 
   none
+}
+
+// True only if the part meets its limit on both these days, and on all between them.
+fn is_safely_under(activity: Activity, limit: Limit, first: Day, last: Day) -> Bool {
+  require first <= last
+  claim if result and activity.is_steady() {
+    every day in first..=last { meets_all_day(activity, limit, day) }
+  }
+
+  start_of(first) >= activity.history.current_trip().from
+    and activity.bounds_between(start_of(first), end_of(last)).high <= limit
+}
+
+// Searches the later half of the days and then the earlier, and skips any that are safely under.
+fn find_last_day_over(activity: Activity, limit: Limit, first: Day, last: Day) -> Day? {
+  require first <= last
+  claim if result is some(found) {
+    first <= found <= last and not meets_all_day(activity, limit, found)
+  }
+
+  claim if activity.is_steady() {
+    every day in first..=last {
+      meets_all_day(activity, limit, day) or (result is some(found) and day <= found)
+    }
+  }
+
+  if first == last {
+    return if meets(activity, limit, first) { none } else { first }
+  }
+
+  if is_safely_under(activity, limit, first, last) { return none }
+  middle = first + (last - first) / 2
+  find_last_day_over(activity, limit, middle + 1, last)
+    else find_last_day_over(activity, limit, first, middle)
 }
 
 pub fn judge(activity: Activity, limit: Limit) -> Verdict {
@@ -126,14 +174,13 @@ pub fn judge(activity: Activity, limit: Limit) -> Verdict {
   :ready(day)
 }
 
-// The first day on which a ready part is over its limit again, as it can be at a shallow site.
-pub fn relapse(activity: Activity, limit: Limit, verdict: Verdict) -> Day? {
+pub fn relapse(activity: Activity, limit: Limit, verdict: Verdict) -> Relapse? {
   // There's no false alarm, and the day is the first.
   claim if result is some(over) {
     verdict is :ready(ready)
-      and ready <= over
-      and not meets_all_day(activity, limit, over)
-      and every day in ready..over { meets_all_day(activity, limit, day) }
+      and ready <= over.day
+      and not meets_all_day(activity, limit, over.day)
+      and every day in ready..over.day { meets_all_day(activity, limit, day) }
   }
 
   // A ready part that has no warning can be used on any later day.
@@ -143,8 +190,26 @@ pub fn relapse(activity: Activity, limit: Limit, verdict: Verdict) -> Day? {
     }
   }
 
-  :ready(day) = verdict else return none
-  find_day(activity, limit, day, should_meet: false)
+  // It couldn't be said to stay under from any earlier day.
+  claim if result is some(over) {
+    if over.stays_under_from is some(under) {
+      over.day < under and not meets_all_day(activity, limit, under - 1)
+    } else {
+      not meets_all_day(activity, limit, last_day)
+    }
+  }
+
+  // Once it's said to stay under, it can be used on any day.
+  claim if result?.stays_under_from is some(under) and activity.is_steady() {
+    every day: Day {
+      if under <= day { meets_all_day(activity, limit, day) }
+    }
+  }
+
+  :ready(ready) = verdict else return none
+  day = try find_day(activity, limit, ready, should_meet: false)
+  last_over = find_last_day_over(activity, limit, day, last_day) else panic("the first day is over")
+  Relapse { day, stays_under_from: Day.of(last_over + 1) }
 }
 
 pub proof fn splitting_keeps_the_verdict(

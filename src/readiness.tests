@@ -72,7 +72,8 @@ test "the calendar's last day is tried, and none after it" {
 test "the calendar's last day is judged at the midnight that ends it" {
   // In the cellar, this is at 50 after one day and at 75 after two.
   rising = Activity.of(History.of([stay(:cellar, day(last_day - 1), none)]), [isotope("x", 1.0)])
-  expect relapse(rising, 74.0, judge(rising, 74.0)) == last_day
+  expect relapse(rising, 74.0, judge(rising, 74.0))
+    == Relapse { day: last_day, stays_under_from: none }
   expect relapse(rising, 76.0, judge(rising, 76.0)) is none
   expect verdict([stay(:cellar, day(last_day), none)], [isotope("x", 1.0)], 49.0) == :stays_over
 }
@@ -95,7 +96,7 @@ test "looking ahead allows for rounding in the tiniest activities" {
 
   // Both searches look ahead on day 0, when the total is what it will be at the calendar's end.
   expect judge(activity, activity.total(day(27))) == :ready(27)
-  expect relapse(activity, activity.total(0), :ready(0)) == 6
+  expect relapse(activity, activity.total(0), :ready(0))?.day == 6
 }
 
 // The limit is exactly one day's total, so a change in the last bit could move the date.
@@ -119,7 +120,7 @@ test "splitting a stay doesn't move a date that's on the edge" (
 test "a part that builds up again has a relapse, and one that only decays has none" {
   // In the cellar, this is at 75 after 20 days and at 76.7 after 21.
   shallow = Activity.of(History.of([stay(:cellar, 0, none)]), [isotope("x", 10.0)])
-  expect relapse(shallow, 76.0, judge(shallow, 76.0)) == 20
+  expect relapse(shallow, 76.0, judge(shallow, 76.0)) == Relapse { day: 20, stays_under_from: none }
   expect relapse(shallow, 101.0, judge(shallow, 101.0)) is none
 
   deep = Activity.of(History.of(ten_days_up(:tunnel)), mixture())
@@ -133,6 +134,35 @@ test "looking ahead never misses a relapse" (journey: Journey, wait: u16) {
   limit = Limit.of(activity.total(day(target)) * 0.999) else return
   judged = judge(activity, limit)
   if judged is :ready(ready) and ready < target {
-    expect relapse(activity, limit, judged) is some(found) and ready < found <= target
+    expect relapse(activity, limit, judged) is some(found) and ready < found.day <= target
   }
+}
+
+test "a part may stay under from the calendar's last day, but from none after it" {
+  stays = [
+    stay(:cellar, day(last_day - 30), day(last_day - 10)),
+    stay(:tunnel, day(last_day - 10), none),
+  ]
+
+  // This leaves the cellar at 75, and starts the last day at 37.5.
+  activity = Activity.of(History.of(stays), [isotope("x", 10.0)])
+  expect relapse(activity, 38.0, judge(activity, 38.0))?.stays_under_from == last_day
+  expect relapse(activity, 37.0, judge(activity, 37.0))
+    is some(Relapse { stays_under_from: none, .. })
+}
+
+test "centuries under the limit don't count, if a slow isotope then takes it over again" {
+  mine = history.Place { name: "mine", is_underground: true, flux: 0.01 }
+  stays = [stay(:cellar, 0, day(10)), Stay { place: mine, from: day(10), to: none }]
+  activity = Activity.of(History.of(stays), [isotope("quick", 10.0), isotope("slow", 500_000.0)])
+  expect meets(activity, 15.0, each(100, 400_000))
+  expect relapse(activity, 15.0, judge(activity, 15.0))
+    == Relapse { day: 2, stays_under_from: none }
+}
+
+test "skipping days never misses one that's over by the last bit" (journey: Journey, wait: u16) {
+  activity = Activity.of(History.of(journey.stays()), mixture())
+  target = Int(wait) / each(8, 512)
+  limit = Limit.of(activity.total(activity.peak_of(target)).nextafter(0.0)) else return
+  expect find_last_day_over(activity, limit, 0, last_day) is some(found) and target <= found
 }

@@ -61,9 +61,15 @@ fn holdup_row(compared: Comparison) -> List<Text>? {
 }
 
 fn relapse_warning(compared: Comparison) -> Text? {
-  date = day_text(try compared.relapse)
+  relapse = try compared.relapse
+  date = day_text(relapse.day)
   name = printf.replace_control_chars(compared.part.name)
-  "Warning: {name} goes back over its limit on {date}, from activation underground.\n"
+  outlook = match relapse.stays_under_from {
+    some(day) => "It stays under from {day_text(day)}."
+    none => "It never stays under."
+  }
+
+  "Warning: {name} goes back over its limit on {date}, from activation underground. {outlook}\n"
 }
 
 pub fn text(comparisons: [Comparison]) -> Text {
