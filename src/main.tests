@@ -58,6 +58,16 @@ test "a misspelled material is refused, and its isotope isn't left out" with sce
   })
 }
 
+test "an isotope that's listed again in another case isn't counted twice" with scenarios {
+  with_example(() => {
+    write_file("lab/rates.csv", rates + "copper,co-60,1925.3,30\n")
+    expect run_command("lab --factor 8") == CommandResult {
+      exit_code: 1,
+      stderr: "cooling: rates.csv, line 7: co-60 is listed twice for copper\n",
+    }
+  })
+}
+
 test "a limit that's too small to calculate with is refused" with scenarios {
   with_example(() => {
     write_file("lab/parts.csv", parts.replace("bolts,copper,50", "bolts,copper,5e-324"))
