@@ -338,6 +338,13 @@ pub fn Tables.read_parts(self) -> List<Part> {
       }
   }
 
+  // No part counts an isotope twice, in whatever case its name is written.
+  claim if succeeds {
+    every part in result {
+      part.isotopes.all_distinct(isotope => isotope.name.lower_ascii())
+    }
+  }
+
   // An accepted history begins at its part's clean_at, where one is given.
   claim if succeeds {
     read_rows<PartRow>(:parts, @parts) returns part_rows and every i, part in result {
