@@ -30,7 +30,8 @@ None.
 - One problem in the tables refuses the whole run, and only the first is reported.
 - Names have to match exactly, apart from spaces around them. A name that's listed twice or missing
   from another table is refused, and so is a table with no rows. Only a place may go unused.
-  So Co-60 and co-60 are two isotopes, and both are counted.
+- Within one material, isotope names that differ only in the case of A to Z count as listed twice.
+  Any other spelling, such as Co60 beside Co-60, is another isotope, and both are counted.
 - A table can't be a link to a file outside the folder.
 - Rows may come in any order, and extra columns are ignored. Two columns can't share a name.
 - Stays may be planned for the future. Today's date plays no part.

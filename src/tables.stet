@@ -111,13 +111,16 @@ spec fn has_every_rate(materials: Materials, rows: [(Location, RateRow)]) -> Boo
 }
 
 fn group_rates(rows: [(Location, RateRow)]) -> Materials {
-  claim succeeds == rows.all_distinct(((_, row)) => (row.material, row.isotope))
+  claim succeeds == rows.all_distinct(((_, row)) => (row.material, row.isotope.lower_ascii()))
   claim if succeeds { has_every_rate(result, rows) }
+  claim if succeeds {
+    every _, isotopes in result { isotopes.all_distinct(isotope => isotope.name.lower_ascii()) }
+  }
 
   var materials = Materials()
   for (location, row) in rows {
     edit isotopes = materials.get_or_insert(row.material, [])
-    if isotopes.any(isotope => isotope.name == row.isotope) {
+    if isotopes.any(isotope => isotope.name.lower_ascii() == row.isotope.lower_ascii()) {
       fail location.problem("{row.isotope} is listed twice for {row.material}")
     }
 
@@ -383,7 +386,7 @@ spec fn fit_together(
   stays: [(Location, StayRow)],
   parts: [(Location, PartRow)],
 ) -> Bool {
-  rates.all_distinct(((_, row)) => (row.material, row.isotope))
+  rates.all_distinct(((_, row)) => (row.material, row.isotope.lower_ascii()))
     and parts.all_distinct(((_, row)) => row.part)
     and (every (_, row) in stays { stay_of(row, places) is not none and lists(parts, row.part) })
     and every (_, row) in parts {

@@ -109,6 +109,17 @@ test "a name that's listed twice is refused" {
     == "rates.csv:3: Co-60 is listed twice for copper"
 }
 
+test "an isotope's case is ignored only within one material, and only for A to Z" {
+  again = each("co-60", "CO-60", "cO-60")
+  expect complaint(with_row(:rates, "copper,Co-58,1,1\ncopper,{again},1,1"))
+    == "rates.csv:4: {again} is listed twice for copper"
+
+  var tables = with_row(:rates, "tin,CO-60,1,1\ntin,é,1,1\ntin,É,1,1")
+  tables.parts += "lid,tin,1"
+  tables.stays += "lid,tunnel,1970-01-01,"
+  expect tables.read_parts()[1].isotopes.map(isotope => isotope.name) == ["CO-60", "é", "É"]
+}
+
 test "a cell that's out of range is refused, with its column" {
   bad = each("-1", "nan", "inf", "1e999", "", "lots")
   expect complaint(with_row(:places, "air,no,{bad}")).starts_with("places.csv:4: flux: ")

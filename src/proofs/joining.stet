@@ -9,7 +9,7 @@ proof fn joining_decides(
   materials: Materials,
   stays: Logs,
 ) {
-  require rate_rows.all_distinct(((_, row)) => (row.material, row.isotope))
+  require rate_rows.all_distinct(((_, row)) => (row.material, row.isotope.lower_ascii()))
   require every (_, row) in stay_rows { stay_of(row, places) is not none }
   require has_every_rate(materials, rate_rows), has_every_stay(stays, stay_rows, places)
   claim can_join_all(part_rows, materials, stays)
