@@ -52,7 +52,6 @@ fn is_settled(activity: Activity, limit: Limit, day: Day) -> Bool {
     if activity.is_steady() and bounds.low > limit { not meets_all_day(activity, limit, later) }
   } by {
     prove activity.history.is_moment_of(later, later * 1440)
-    prove activity.total(later * 1440) > limit
   }
 
   bounds.low > limit or bounds.high <= limit
