@@ -1,6 +1,7 @@
 #!/usr/bin/env python3
 """Runs the built program on far more than a laboratory has, and on the longest searches."""
 import os
+import re
 import subprocess
 from datetime import date, timedelta
 
@@ -36,3 +37,22 @@ assert sum(day == "never" for day in ready.values()) == 1_000
 assert "3668" < ready["restless"] < "3800", ready["restless"]
 assert "6000" < ready["millennia"] < "7000", ready["millennia"]
 assert output.endswith("would release 10,001 of 10,002 parts over the limit.\n")
+
+# The search for a "stays under" date, past many moves and across millennia.
+with open("parts.csv", "w") as parts, open("stays.csv", "w") as stays:
+    parts.write("part,material,limit_uBq_per_kg,clean_at\nshuttled,alloy,200,2026-01-01\n")
+    stays.write("part,place,from,to\nshuttled,cellar,2026-01-01,2036-01-01\n")
+    day = date(2036, 1, 1)
+    for n in range(200_000):
+        stays.write(f"shuttled,{('tunnel', 'cellar')[n % 2]},{day},{day + timedelta(3)}\n")
+        day += timedelta(3)
+    stays.write(f"shuttled,tunnel,{day},\n")
+    for n in range(1_000):
+        parts.write(f"p{n},argon,0.01,2026-01-01\n")
+        stays.write(f"p{n},cellar,2026-01-01,2036-01-01\np{n},tunnel,2036-01-01,\n")
+
+output = subprocess.check_output([os.environ["PROGRAM"], ".", "--factor", "8"], text=True)
+under = dict(re.findall(r"Warning: (\w+) .* It stays under from (.*)\.", output))
+assert len(under) == 1_001
+assert "2036" < under["shuttled"] < "2037", under["shuttled"]
+assert "6000" < under["p0"] < "6100", under["p0"]
