@@ -1,7 +1,9 @@
 # Notes
 
 ## Open questions
-None.
+- A journey gives `never` if its last leg would start after 9999-12-31 00:00, but splitting a leg
+  mustn't change the plan. These clash if the last leg is split across that midnight. Rule 14 wins:
+  legs that follow each other in one place count as one. Is that what's wanted?
 
 ## Rules that must always hold
 1. A part is never declared ready on a day whose activity is over its limit. A day's activity is the
@@ -17,6 +19,13 @@ None.
 9. A ready part that's over its limit on a later day gets a warning, and no other part does.
 10. An accepted history begins at its part's `clean_at`, where one is given.
 11. No day is over the limit from a warning's "stays under" date on, and that date is the first such.
+12. A route's "Usable from" is what the report gives once that journey is entered as stays: the
+    ready date, or the "stays under" date if there's a warning.
+13. A part that leaves at any midnight from its first departure through "Leave before" is
+    underground, and meets its limit, on every day from `needed_on` on. Leaving a day later isn't
+    in time.
+14. Splitting a stay or a leg into two identical ones changes nothing in the plan.
+15. Without `--plan`, neither `needed_on` nor routes.csv is read.
 
 ## Other rules
 - Metal is clean when its history starts, and the last stay has no end.
@@ -29,7 +38,8 @@ None.
 - A material that no part is made of is refused, and so is a limit under 1e-100.
 - One problem in the tables refuses the whole run, and only the first is reported.
 - Names have to match exactly, apart from spaces around them. A name that's listed twice or missing
-  from another table is refused, and so is a table with no rows. Only a place may go unused.
+  from another table is refused, and so is a table with no rows, even routes.csv. Only a place or a
+  route may go unused.
 - Within one material, isotope names that differ only in the case of A to Z count as listed twice.
   Any other spelling, such as Co60 beside Co-60, is another isotope, and both are counted.
 - A table can't be a link to a file outside the folder.
@@ -47,3 +57,7 @@ None.
 - The percentage of the limit is rounded up.
 - The factor is from 0 to 1,000, with up to three decimal places. Rates, fluxes and half-lives are at
   most 1e100, and half-lives are at least 1e-100, to keep the arithmetic finite.
+- A part with no `needed_on` has no margin, even if it's never usable.
+- Every route is checked, whether or not a part could take it. Two origins may each have a route of
+  one name. A leg may be in any listed place, including the origin.
+- A part that's underground is planned by its stays alone, whatever `--plan`'s date is.
