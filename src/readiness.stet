@@ -211,6 +211,38 @@ pub fn relapse(activity: Activity, limit: Limit, verdict: Verdict) -> Relapse? {
   Relapse { day, stays_under_from: Day.of(last_over + 1) }
 }
 
+// On this day and on every later one, the part is underground and meets its limit.
+pub spec fn is_usable_from(activity: Activity, limit: Limit, day: Int) -> Bool {
+  activity.history.last_descent() is some(descent)
+    and descent <= day * 1440
+    and every later in day..=last_day { meets_all_day(activity, limit, later) }
+}
+
+// The report's ready date, or its "stays under" date if it has a warning.
+pub spec fn reported_day(verdict: Verdict, warning: Relapse?) -> Day? {
+  :ready(ready) = verdict else return none
+  if warning is some(over) { over.stays_under_from } else { ready }
+}
+
+// The first day from which the part can be used for good. It doesn't need the first ready date, so
+// it doesn't try every day of the wait as `judge` does.
+pub fn usable_from(activity: Activity, limit: Limit) -> Day? {
+  claim if activity.is_steady() {
+    every day: Day {
+      is_usable_from(activity, limit, day) == (result is some(first) and first <= day)
+    }
+  }
+
+  spec verdict = judge(activity, limit)
+  claim if activity.is_steady() {
+    result == reported_day(verdict, relapse(activity, limit, verdict))
+  }
+
+  first = calendar.first_whole_day(try activity.history.last_descent())
+  last_over = find_last_day_over(activity, limit, first, last_day) else return first
+  Day.of(last_over + 1)
+}
+
 pub proof fn splitting_keeps_the_verdict(
   stays: [Stay],
   at: Int,

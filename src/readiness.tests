@@ -166,3 +166,30 @@ test "skipping days never misses one that's over by the last bit" (journey: Jour
   limit = Limit.of(activity.total(activity.peak_of(target)).nextafter(0.0)) else return
   expect find_last_day_over(activity, limit, 0, last_day) is some(found) and target <= found
 }
+
+test "a part is usable from its ready date, or from when it stays under, or never" {
+  isotopes = [isotope("x", 10.0)]
+  expect usable_from(Activity.of(History.of(ten_days_up(:tunnel)), isotopes), 125.001) == 30
+  expect usable_from(Activity.of(History.of(ten_days_up(:tunnel)), isotopes), 501.0) == 10
+  expect usable_from(Activity.of(History.of(ten_days_up(:cellar)), isotopes), 99.0) is none
+  expect usable_from(Activity.of(History.of(ten_days_up(:aircraft)), isotopes), 1e9) is none
+
+  // This is ready at once, leaves the cellar at 75, and is at 37.5 ten days later.
+  moved = History.of([stay(:cellar, 0, day(20)), stay(:tunnel, day(20), none)])
+  expect usable_from(Activity.of(moved, isotopes), 38.0) == 30
+}
+
+test "the usable date is the report's, even on the edge" (journey: Journey, wait: u16) {
+  activity = Activity.of(History.of(journey.stays()), mixture())
+  limit = Limit.of(activity.total(day(Int(wait) / each(8, 512)))) else return
+  judged = judge(activity, limit)
+  reported = if relapse(activity, limit, judged) is some(over) {
+    over.stays_under_from
+  } else if judged is :ready(ready) {
+    some(ready)
+  } else {
+    none
+  }
+
+  expect usable_from(activity, limit) == reported
+}
