@@ -23,10 +23,12 @@ pub fn first_whole_day(from: Minute) -> Day {
   from.ceil_div(minutes_per_day)
 }
 
+pub fn read_day(text: Str) -> Day? { (try time.Date.parse(text)).day_number() }
+
 // Reads 2026-03-01, which means the start of that day, or 2026-03-01 14:30, with a space or a T.
 pub fn read_minute(text: Str) -> Minute? {
   (date, clock) = text.cut(if text.has('T') { 'T' } else { ' ' })
-  midnight = start_of((try time.Date.parse(date)).day_number())
+  midnight = start_of(try read_day(date))
   some(time_of_day) = clock else return midnight
   Minute.of(midnight + try read_time_of_day(time_of_day))
 }

@@ -1,22 +1,27 @@
-// cooling FOLDER --factor N
+// cooling FOLDER --factor N [--plan DATE]
 //
 // Exits with 1 if the tables are refused, with 2 for a wrong option or a file that can't be read,
 // and with 3 if output was lost.
 import cli
 import io
 import system
+import time
 import ./comparison { Comparison }
 import ./old_rule
+import ./plan { PartPlan }
 import ./report
-import ./tables { Table, Tables }
+import ./tables { Part, Table, Tables }
 
 // Calculates when each detector part is ready, and compares that with the days-above-ground rule.
 data Options {
   folder: cli.File,         // holds places.csv, rates.csv, parts.csv and stays.csv
   factor: old_rule.Factor,  // the old rule's days of waiting for each day above ground
+  plan: time.Date?,         // also plan shipments, which can leave from this day on
 }
 
-Options is cli.Cli { folder as "FOLDER", factor as "--factor N" }
+Options is cli.Cli {
+  folder as "FOLDER", factor as "--factor N", plan as "--plan DATE"
+}
 
 fn read_table(folder: Path, source: Table) -> Text { io.read_text("{folder}/{source.file}") }
 
@@ -34,14 +39,26 @@ fn report_error(exit_code: u8, message: Str) -> u8 {
   io.report(exit_code, "cooling: {system.unquoted_line(message)}")
 }
 
+// The report, and then the plan if one is asked for.
+fn output_for(texts: Tables, options: Options) -> Text {
+  parts = texts.read_parts()
+  if options.plan is none { return report_on(parts, options.factor) }
+  needed = texts.read_needed_days()
+  plans = List.filled_by(parts.size, i => PartPlan.of(parts[i], needed[i]))
+  report_on(parts, options.factor) + "\n" + report.plan_text(plans)
+}
+
+fn report_on(parts: [Part], factor: old_rule.Factor) -> Text {
+  report.text(parts.map(part => Comparison.of(part, factor)))
+}
+
 fn main() -> u8 {
   options = cli.read<Options>("cooling") catch e { return cli.report(e) }
   texts = read_tables(options.folder.path()) catch e { return report_error(2, "{e}") }
-  parts = texts.read_parts() catch e {
+  output = output_for(texts, options) catch e {
     return report_error(1, "{e.location.source.file}, line {e.location.line}: {e.message}")
   }
 
-  output = report.text(parts.map(part => Comparison.of(part, options.factor)))
   io.with_stdout(print => print(output)) catch e {
     return report_error(3, "the output is incomplete: {e}")
   }

@@ -307,6 +307,91 @@ test "a reader that goes away ends the tool with 141" with scenarios {
   })
 }
 
+// Writes these parts and their stays, which are of copper, and returns what --plan adds.
+fn plan_for(date: Str, part_rows: [Str], stay_rows: [Str]) -> Text {
+  write_file("lab/rates.csv", copper_rates)
+  write_file("lab/parts.csv", "part,material,limit_uBq_per_kg,needed_on\n" + part_rows.join("\n"))
+  write_file("lab/stays.csv", "part,place,from,to\n" + stay_rows.join("\n"))
+  usual = run_command("lab --factor 8").stdout
+  planned = run_command("lab --factor 8 --plan {date}")
+  expect planned.exit_code == 0 and planned.stderr == ""
+  planned.stdout.strip_prefix(usual + "\n") else panic("the plan follows the usual report")
+}
+
+test "a warned part is usable once it stays under, and one with no route isn't" with scenarios {
+  with_example(() => {
+    printed = """
+      Part  Needed on   Route     Usable from      Margin  Leave before
+      lid   2029-10-06  -         2029-10-07   1 day late  -
+      ring  2030-01-01  no route  -                     -  -
+
+      The plan has 0 of 2 needed parts in time.
+
+      """
+    expect plan_for(
+      "2026-04-01",
+      ["lid,copper,20,2029-10-06", "ring,copper,20,2030-01-01"],
+      ["lid,cellar,2026-03-01,2028-03-01", "lid,tunnel,2028-03-01,", "ring,workshop,2026-03-01,"],
+    ) == printed
+  })
+}
+
+test "only a needed part has a margin, and only needed parts are counted" with scenarios {
+  with_example(() => {
+    printed = """
+      Part  Needed on   Route  Usable from            Margin  Leave before
+      a     2026-03-01  -      2026-03-01       0 days spare  -
+      b     2030-03-01  -      2026-03-01   1,461 days spare  -
+      c     -           -      2026-03-01                  -  -
+      d     2030-03-01  -      never                too late  -
+      e     -           -      never                       -  -
+
+      The plan has 2 of 3 needed parts in time.
+
+      """
+    expect plan_for(
+      each("2020-01-01", "2040-01-01"),
+      [
+        "a,copper,20,2026-03-01", "b,copper,20,2030-03-01", "c,copper,20,",
+        "d,copper,20,2030-03-01", "e,copper,20, ",
+      ],
+      [
+        "e,cellar,2026-03-01,", "d,cellar,2026-03-01,", "c,tunnel,2026-03-01,",
+        "b,tunnel,2026-03-01,", "a,tunnel,2026-03-01,",
+      ],
+    ) == printed
+  })
+}
+
+test "a plan doesn't need the needed_on column" with scenarios {
+  with_example(() => {
+    _ = run_with(copper_rates, ["can,copper,20"], ["can,tunnel,2026-03-01,"])
+    expect run_command("lab --factor 8 --plan 2026-11-20").stdout
+      .ends_with("\nThe plan has 0 of 0 needed parts in time.\n")
+  })
+}
+
+test "a needed_on that isn't just a date is refused, but only by a plan" with scenarios {
+  with_example(() => {
+    cell = each("2029-01-01 12:00", "2029-01-01 00:00", "2029-02-29", "soon")
+    usual = run_with(copper_rates, ["can,copper,20"], ["can,workshop,2026-11-02,"])
+    write_file("lab/parts.csv", "part,material,limit_uBq_per_kg,needed_on\ncan,copper,20,{cell}\n")
+    expect usual.exit_code == 0 and run_command("lab --factor 8") == usual
+    expect run_command("lab --factor 8 --plan 2026-11-20") == CommandResult {
+      exit_code: 1,
+      stderr: "cooling: parts.csv, line 2: needed_on: expected a date such as 2026-03-01, with no time\n",
+    }
+  })
+}
+
+test "a wrong date for the plan exits with 2" with scenarios {
+  with_example(() => {
+    date = each("", "soon", "2026-02-29", "2026-11-20T00:00", "2026-1-2", "10000-01-01")
+    expect run_command("lab --factor 8 --plan {date}")
+      is CommandResult { exit_code: 2, stdout: "", .. }
+  })
+}
+
 // Nearly any other byte gets the tables refused, so it's the digits that reach the calculation.
 type Damage = truncate | byte(u8) | digit(u8)
 

@@ -1,9 +1,10 @@
 // The text that the command prints.
 import printf
 import unicode
-import ./calendar { day_text, minute_text }
+import ./calendar { Day, day_text, minute_text }
 import ./comparison { Comparison }
 import ./history { History }
+import ./plan { PartPlan, Row }
 import ./readiness { Verdict }
 
 // Parts are listed in the order that they become usable.
@@ -97,4 +98,31 @@ pub fn text(comparisons: [Comparison]) -> Text {
   too_active = comparisons.count(compared => compared.is_released_over_limit())
   parts = comparisons.size.with_noun("part", "parts")
   report + "\nThe old rule would release {too_active.with_commas()} of {parts} over the limit.\n"
+}
+
+fn margin_text(usable_from: Day?, needed_on: Day?) -> Text {
+  needed = needed_on else return "-"
+  usable = usable_from else return "too late"
+  days = (needed - usable).abs().with_noun("day", "days")
+  if usable <= needed { "{days} spare" } else { "{days} late" }
+}
+
+fn route_cells(row: Row, needed_on: Day?) -> List<Text> {
+  ["-", row.usable_from.map(day_text) else "never", margin_text(row.usable_from, needed_on), "-"]
+}
+
+fn plan_rows(planned: PartPlan) -> List<List<Text>> {
+  start: List<Text> = [planned.name, planned.needed_on.map(day_text) else "-"]
+  if planned.rows.is_empty() { return [start + ["no route", "-", "-", "-"]] }
+  planned.rows.map(row => start + route_cells(row, planned.needed_on))
+}
+
+pub fn plan_text(plans: [PartPlan]) -> Text {
+  heading: List<Text> = ["Part", "Needed on", "Route", "Usable from", "Margin", "Leave before"]
+  rows = [heading] + plans.flat_map(plan_rows)
+  in_time = plans.count(planned => planned.is_in_time()).with_commas()
+  needed =
+    plans.count(planned => planned.needed_on is not none).with_noun("needed part", "needed parts")
+  unicode.format_table(rows, [:left, :left, :left, :left, :right, :left])
+    + "\nThe plan has {in_time} of {needed} in time.\n"
 }

@@ -1,9 +1,9 @@
 // Reads the laboratory's four CSV tables, and checks them against each other.
-part proofs/joining
+part planning_tables, proofs/joining
 
 import csv
 import ./activity { HalfLife, Isotope, Rate }
-import ./calendar { Minute, minute_text }
+import ./calendar { Day, Minute, minute_text }
 import ./history { Flux, History, Place, Stay }
 import ./readiness { Limit }
 
@@ -49,7 +49,11 @@ fn read_rows<T: csv.Csv + Owned>(source: Table, text: Str) -> List<(Location, T)
     while reader.next() {
       // A spreadsheet saves a blank row as a line of commas.
       if reader.row.all(cell => cell.is_blank()) { continue }
-      row = reader.decode<T>(csv.RecordOptions { allow_missing: ["clean_at"], trim_cells: true })
+      row = reader.decode<T>(csv.RecordOptions {
+        allow_missing: ["clean_at", "needed_on"],
+        trim_cells: true,
+      })
+
       rows.push((Location { source, line: reader.line }, row))
     }
   } catch e {
