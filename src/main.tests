@@ -5,6 +5,7 @@ const places: Str = embed "../example/places.csv"
 const rates: Str = embed "../example/rates.csv"
 const parts: Str = embed "../example/parts.csv"
 const stays: Str = embed "../example/stays.csv"
+const routes: Str = embed "../example/routes.csv"
 const example_report: Str = embed "../example/report.txt"
 
 fn with_example(scene: fn()) {
@@ -397,12 +398,13 @@ type Damage = truncate | byte(u8) | digit(u8)
 
 test "damaged tables are refused or reported on" (source: Table, position: u16, damage: Damage) {
   set_time_limit(120s)
-  var texts = Tables { places, rates, parts, stays }
+  var texts = Tables { places, rates, parts, stays }, legs = copy routes
   edit text = match source {
     :places => texts.places
     :rates => texts.rates
     :parts => texts.parts
     :stays => texts.stays
+    :routes => legs
   }
 
   var bytes = copy text.bytes
@@ -414,9 +416,11 @@ test "damaged tables are refused or reported on" (source: Table, position: u16, 
   }
 
   text = bytes.utf8_lossy()
+  texts.routes = legs
 
   accepted = texts.read_parts() catch _ { return }
   expect report.text(accepted.map(part => Comparison.of(part, 8))).ends_with("over the limit.\n")
+  _ = texts.read_routes() catch _ { return }
 }
 
 // Multiplies the number that ends each row by 2 to this power.

@@ -1,4 +1,4 @@
-// Reads the laboratory's four CSV tables, and checks them against each other.
+// Reads the laboratory's CSV tables, and checks them against each other.
 part planning_tables, proofs/joining
 
 import csv
@@ -6,9 +6,10 @@ import ./activity { HalfLife, Isotope, Rate }
 import ./calendar { Day, Minute, minute_text }
 import ./history { Flux, History, Place, Stay }
 import ./readiness { Limit }
+import ./route { Route }
 
-// The text of each file.
-pub data Tables { places: Text, rates: Text, parts: Text, stays: Text }
+// The text of each file. A folder needn't have routes.
+pub data Tables { places: Text, rates: Text, parts: Text, stays: Text, routes: Text? = none }
 
 pub data Part { name: Text, limit: Limit, isotopes: List<Isotope>, history: History }
 
@@ -17,6 +18,7 @@ pub table Table | file: Str {
   rates         | "rates.csv"
   parts         | "parts.csv"
   stays         | "stays.csv"
+  routes        | "routes.csv"
 }
 
 pub data Location { source: Table, line: Int }

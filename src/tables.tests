@@ -17,6 +17,7 @@ fn with_row(source: Table, row: Str) -> Tables {
     :rates => tables.rates += row
     :parts => tables.parts += row
     :stays => tables.stays += row
+    :routes => tables.routes = "origin,route,place,from_hour,to_hour\n{row}"
   }
 
   tables
@@ -25,7 +26,7 @@ fn with_row(source: Table, row: Str) -> Tables {
 fn with_stays(rows: Str) -> Tables { Tables { ..sample(), stays: "part,place,from,to\n{rows}" } }
 
 fn complaint(tables: Tables) -> Text {
-  _ = tables.read_parts() catch e {
+  _ = (tables.read_parts(), tables.read_routes()) catch e {
     return "{e.location.source.file}:{e.location.line}: {e.message}"
   }
 
@@ -164,4 +165,59 @@ test "each part gets its own stays from a shuffled table" (journeys: [Journey; 3
   }.read_parts()
 
   expect parts.map(part => part.history) == journeys.map(journey => History.of(journey.stays()))
+}
+
+fn route_complaint(rows: Str) -> Text { complaint(with_row(:routes, rows)) }
+
+test "legs may be in any order, and routes keep the order in which they're first listed" {
+  var tables = with_row(:routes, """
+    shop,road,tunnel,60,
+    shed,road,tunnel,0,
+    shop,lift,tunnel,0,100000
+    shop,road,shed,24,60
+    shop,lift,tunnel,100000,
+    shop,road,shed,0,24
+    """)
+  tables.places += "shed,no,1"
+  read = tables.read_routes().map(route => {
+    legs = route.legs.trips.map(leg => "{leg.place.name} at {leg.from}")
+    "{route.name} from {route.origin}: {legs.join(", ")}"
+  })
+
+  expect read == [
+    "road from shop: shed at 0, tunnel at 3600",
+    "road from shed: tunnel at 0",
+    "lift from shop: tunnel at 0",
+  ]
+  expect sample().read_routes().is_empty()
+}
+
+test "a flawed route is refused, with its line" {
+  expect route_complaint("shop,a,tunnel,12,\nshop,a,shop,0,11")
+    == "routes.csv:2: a from shop: no leg covers hours 11 to 12"
+  expect route_complaint("shop,a,shop,0,{each("12", "")}\nshop,a,tunnel,11,")
+    == "routes.csv:3: a from shop: the leg overlaps the one on line 2"
+  expect route_complaint("shop,a,shop,0,0\nshop,a,tunnel,0,")
+    == "routes.csv:2: a from shop: the leg has to end after it starts"
+  expect route_complaint("shop,a,tunnel,5,\nshop,a,shop,1,5")
+    == "routes.csv:3: a from shop: the first leg has to start at hour 0"
+  expect route_complaint("shop,a,tunnel,0,5")
+    == "routes.csv:2: a from shop: the last leg has to have a blank to_hour"
+  expect route_complaint("shop,a,shop,5,\nshop,a,tunnel,0,5")
+    == "routes.csv:2: a from shop: the last leg has to be underground"
+}
+
+test "a route starts above ground, and has a name and listed places" {
+  expect route_complaint("tunnel,a,tunnel,0,")
+    == "routes.csv:2: tunnel is underground, so a route can't start there"
+  expect route_complaint(each("moon,a,tunnel,0,", "shop,a,moon,0,"))
+    == "routes.csv:2: moon isn't in places.csv"
+  expect route_complaint("shop, ,tunnel,0,") == "routes.csv:2: route: can't be blank"
+  expect route_complaint("") == "routes.csv:1: the table has no rows"
+}
+
+test "a leg's hours are whole, and from 0 to 100,000" {
+  bad = each("-1", "100001", "1.5", "1e3", "\"1,000\"", "soon", "99999999999999999999")
+  expect route_complaint("shop,a,tunnel,{each(bad, "")},").starts_with("routes.csv:2: from_hour: ")
+  expect route_complaint("shop,a,tunnel,0,{bad}").starts_with("routes.csv:2: to_hour: ")
 }
