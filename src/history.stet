@@ -116,6 +116,20 @@ pub fn History.of(stays: [Stay]) -> History {
   History { trips }
 }
 
+// The history if the part stays where it is until `departure`, and then takes these legs, which are
+// timed from then. Returns none if one of them would start past the calendar.
+pub fn History.followed_by(self, legs: History, departure: Minute) -> History? {
+  require @current_trip().from < departure, legs.trips[0].from == 0
+
+  var trips = @trips
+  for leg in legs.trips {
+    from = try Minute.of(departure + leg.from)
+    if trips[trips.size - 1].place != leg.place { trips.push(Trip { place: leg.place, from }) }
+  }
+
+  History { trips }
+}
+
 pub fn History.current_trip(self) -> read Trip { @trips[@trips.size - 1] }
 
 // The position of the trip that the part is on at this minute.

@@ -61,3 +61,10 @@ test "a journey is accepted, until one stay ends at another time" (journey: Jour
   changed.to = (changed.to else changed.from) + each(-1, 1)
   expect History.of(stays) fails Refusal { .. }
 }
+
+test "a journey follows the last stay, and a first leg in the same place only prolongs that" {
+  now = History.of([stay(:workshop, 0, none)])
+  legs = History.of([stay(:workshop, 0, 5), stay(:aircraft, 5, 9), stay(:tunnel, 9, none)])
+  expect now.followed_by(legs, 100)
+    == History.of([stay(:workshop, 0, 105), stay(:aircraft, 105, 109), stay(:tunnel, 109, none)])
+}

@@ -14,7 +14,7 @@ import ./tables { Part, Table, Tables }
 
 // Calculates when each detector part is ready, and compares that with the days-above-ground rule.
 data Options {
-  folder: cli.File,         // holds places.csv, rates.csv, parts.csv and stays.csv
+  folder: cli.File,         // holds places.csv, rates.csv, parts.csv, stays.csv and any routes.csv
   factor: old_rule.Factor,  // the old rule's days of waiting for each day above ground
   plan: time.Date?,         // also plan shipments, which can leave from this day on
 }
@@ -25,12 +25,17 @@ Options is cli.Cli {
 
 fn read_table(folder: Path, source: Table) -> Text { io.read_text("{folder}/{source.file}") }
 
-fn read_tables(folder: Path) -> Tables {
+fn read_any_routes(folder: Path) -> Text? {
+  some(read_table(folder, :routes)) catch io.Error { reason: :missing, .. } { none }
+}
+
+fn read_tables(folder: Path, is_planning: Bool) -> Tables {
   Tables {
     places: read_table(folder, :places),
     rates: read_table(folder, :rates),
     parts: read_table(folder, :parts),
     stays: read_table(folder, :stays),
+    routes: if is_planning { read_any_routes(folder) } else { none },
   }
 }
 
@@ -42,9 +47,11 @@ fn report_error(exit_code: u8, message: Str) -> u8 {
 // The report, and then the plan if one is asked for.
 fn output_for(texts: Tables, options: Options) -> Text {
   parts = texts.read_parts()
-  if options.plan is none { return report_on(parts, options.factor) }
+  date = options.plan else return report_on(parts, options.factor)
   needed = texts.read_needed_days()
-  plans = List.filled_by(parts.size, i => PartPlan.of(parts[i], needed[i]))
+  routes = texts.read_routes()
+  plans =
+    List.filled_by(parts.size, i => PartPlan.of(parts[i], needed[i], routes, date.day_number()))
   report_on(parts, options.factor) + "\n" + report.plan_text(plans)
 }
 
@@ -54,7 +61,10 @@ fn report_on(parts: [Part], factor: old_rule.Factor) -> Text {
 
 fn main() -> u8 {
   options = cli.read<Options>("cooling") catch e { return cli.report(e) }
-  texts = read_tables(options.folder.path()) catch e { return report_error(2, "{e}") }
+  texts = read_tables(options.folder.path(), is_planning: options.plan is not none) catch e {
+    return report_error(2, "{e}")
+  }
+
   output = output_for(texts, options) catch e {
     return report_error(1, "{e.location.source.file}, line {e.location.line}: {e.message}")
   }

@@ -385,6 +385,36 @@ test "a needed_on that isn't just a date is refused, but only by a plan" with sc
   })
 }
 
+test "a flawed route is refused, but only by a plan" with scenarios {
+  with_example(() => {
+    write_file("lab/routes.csv", routes.replace("truck,11,48", "truck,12,48"))
+    expect run_command("lab --factor 8") == CommandResult { stdout: example_report }
+    expect run_command("lab --factor 8 --plan 2026-11-20") == CommandResult {
+      exit_code: 1,
+      stderr: "cooling: routes.csv, line 5: air from workshop: no leg covers hours 11 to 12\n",
+    }
+  })
+}
+
+test "a route that ends above ground is refused, though no part could take it" with scenarios {
+  with_example(() => {
+    write_file("lab/routes.csv", routes + "truck,home,truck,0,6\ntruck,home,workshop,6,\n")
+    expect run_command("lab --factor 8 --plan 2026-11-20") == CommandResult {
+      exit_code: 1,
+      stderr: "cooling: routes.csv, line 8: home from truck: the last leg has to be underground\n",
+    }
+  })
+}
+
+test "routes that can't be read don't pass for no routes, or stop a report" with scenarios {
+  with_example(() => {
+    write_file("lab/routes.csv", [u8(0xff)])
+    expect run_command("lab --factor 8") == CommandResult { stdout: example_report }
+    expect run_command("lab --factor 8 --plan 2026-11-20")
+      is CommandResult { exit_code: 2, stdout: "", .. }
+  })
+}
+
 test "a wrong date for the plan exits with 2" with scenarios {
   with_example(() => {
     date = each("", "soon", "2026-02-29", "2026-11-20T00:00", "2026-1-2", "10000-01-01")
@@ -420,7 +450,9 @@ test "damaged tables are refused or reported on" (source: Table, position: u16, 
 
   accepted = texts.read_parts() catch _ { return }
   expect report.text(accepted.map(part => Comparison.of(part, 8))).ends_with("over the limit.\n")
-  _ = texts.read_routes() catch _ { return }
+  ways = texts.read_routes() catch _ { return }
+  plans = accepted.map(part => PartPlan.of(part, 21_550, ways, 20_777))  // in 2029 and 2026
+  expect report.plan_text(plans).ends_with("of 6 needed parts in time.\n")
 }
 
 // Multiplies the number that ends each row by 2 to this power.

@@ -108,7 +108,12 @@ fn margin_text(usable_from: Day?, needed_on: Day?) -> Text {
 }
 
 fn route_cells(row: Row, needed_on: Day?) -> List<Text> {
-  ["-", row.usable_from.map(day_text) else "never", margin_text(row.usable_from, needed_on), "-"]
+  [
+    row.route else "-",
+    row.usable_from.map(day_text) else "never",
+    margin_text(row.usable_from, needed_on),
+    "-",
+  ]
 }
 
 fn plan_rows(planned: PartPlan) -> List<List<Text>> {

@@ -1,0 +1,91 @@
+import ./calendar { last_day }
+import ./history { Stay }
+import ./samples { Journey, Site, day, isotope, mixture, stay }
+
+fn part_with(stays: [Stay], limit: readiness.Limit) -> Part {
+  Part { name: "can", limit, isotopes: mixture(), history: History.of(stays) }
+}
+
+fn route_from(origin: Site, name: Str, legs: [Stay]) -> Route {
+  Route { origin: origin.name, name, legs: History.of(legs) }
+}
+
+fn lift() -> Route { route_from(:workshop, "lift", [stay(:tunnel, 0, none)]) }
+
+fn flight(hours: Int) -> Route {
+  route_from(:workshop, "air", [stay(:aircraft, 0, hours * 60), stay(:tunnel, hours * 60, none)])
+}
+
+// With this limit, a part is usable on its first whole day underground.
+const lax = 1e9
+
+test "a part has a row for each route from where it is, unless it's underground" {
+  routes = [lift(), route_from(:aircraft, "drop", [stay(:cellar, 0, none)]), flight(25)]
+  rows = PartPlan.of(part_with([stay(:workshop, 0, none)], lax), none, routes, 10).rows
+  expect rows.map(row => (row.route else "", row.usable_from else 0)) == [("lift", 10), ("air", 12)]
+  expect PartPlan.of(part_with([stay(:cellar, 0, none)], lax), none, routes, 10).rows
+    is [Row { route: none, usable_from: some(0), .. }]
+}
+
+test "a part can't leave until the midnight after it arrives, even if it arrives at midnight" {
+  arrival = each(day(-5), day(-5) + 1, day(-4) - 1)
+  travels = History.of([stay(:aircraft, day(-9), arrival), stay(:workshop, arrival, none)])
+  expect first_departure(travels, each(-100, -5, -4)) == -4
+  expect first_departure(travels, -3) == -3
+}
+
+fn only_row(part: Part, needed_on: Day?, route: Route, shipping_starts: Day) -> Row {
+  PartPlan.of(part, needed_on, [route], shipping_starts).rows[0]
+}
+
+test "the last leg may start at the calendar's last midnight, but no later" {
+  part = part_with([stay(:workshop, 0, none)], lax)
+  expect only_row(part, none, flight(24), last_day - 1).usable_from == last_day
+  expect only_row(part, none, flight(25), last_day - 1).usable_from is none
+  expect only_row(part, none, lift(), last_day).usable_from == last_day
+
+  arriving = part_with([stay(:workshop, day(last_day), none)], lax)
+  expect only_row(arriving, last_day, lift(), 0).usable_from is none
+
+  // That goes for a move underground too, but not for a leg that only prolongs the one before.
+  moved = route_from(:workshop, "moved", [stay(:cellar, 0, 60), stay(:tunnel, 60, none)])
+  split = route_from(:workshop, "split", [stay(:tunnel, 0, 60), stay(:tunnel, 60, none)])
+  expect only_row(part, none, moved, last_day).usable_from is none
+  expect only_row(part, none, split, last_day).usable_from == last_day
+}
+
+// What the report gives once the journey is typed in as stays.
+fn reported(stays: [Stay], legs: [Stay], departure: Day, limit: readiness.Limit) -> Day? {
+  var entered = copy stays
+  entered[entered.size - 1].to = day(departure)
+  for leg in legs {
+    to = leg.to.map(minute => day(departure) + minute)
+    entered.push(Stay { place: leg.place, from: day(departure) + leg.from, to })
+  }
+
+  activity = Activity.of(History.of(entered), mixture())
+  verdict = readiness.judge(activity, limit)
+  :ready(ready) = verdict else return none
+  if readiness.relapse(activity, limit, verdict) is some(over) {
+    over.stays_under_from
+  } else {
+    ready
+  }
+}
+
+// The limit is 2 to this power.
+type Doublings = Int where 0 <= it <= 14
+
+test "a route's date is the report's, once the journey is entered as stays" (
+  so_far: Journey,
+  onward: Journey,
+  doublings: Doublings,
+  wait: u8,
+) {
+  stays = Journey { ..so_far, now: :workshop }.stays()
+  legs = Journey { ..onward, now: each(Site.cellar, Site.tunnel) }.stays()
+  limit = 1.0.ldexp(doublings)
+  departure = stays[stays.size - 1].from / 1440 + 1 + wait
+  row = only_row(part_with(stays, limit), none, route_from(:workshop, "way", legs), departure)
+  expect row.usable_from == reported(stays, legs, departure, limit)
+}
