@@ -7,6 +7,7 @@ const parts: Str = embed "../example/parts.csv"
 const stays: Str = embed "../example/stays.csv"
 const routes: Str = embed "../example/routes.csv"
 const example_report: Str = embed "../example/report.txt"
+const example_plan: Str = embed "../example/plan.txt"
 
 fn with_example(scene: fn()) {
   scenarios.run(
@@ -308,6 +309,14 @@ test "a reader that goes away ends the tool with 141" with scenarios {
   })
 }
 
+test "the example's plan" with scenarios {
+  with_example(() => {
+    write_file("lab/routes.csv", routes)
+    expect run_command("lab --factor 8 --plan 2026-11-20")
+      == CommandResult { stdout: example_report + "\n" + example_plan }
+  })
+}
+
 // Writes these parts and their stays, which are of copper, and returns what --plan adds.
 fn plan_for(date: Str, part_rows: [Str], stay_rows: [Str]) -> Text {
   write_file("lab/rates.csv", copper_rates)
@@ -334,6 +343,79 @@ test "a warned part is usable once it stays under, and one with no route isn't" 
       ["lid,copper,20,2029-10-06", "ring,copper,20,2030-01-01"],
       ["lid,cellar,2026-03-01,2028-03-01", "lid,tunnel,2028-03-01,", "ring,workshop,2026-03-01,"],
     ) == printed
+  })
+}
+
+test "each part leaves after it has arrived, by the routes from where it is" with scenarios {
+  with_example(() => {
+    legs = """
+      origin,route,place,from_hour,to_hour
+      workshop,road,tunnel,60,
+      shed,road,tunnel,0,
+      workshop,lift,tunnel,0,
+      workshop,road,truck,24,60
+      workshop,road,truck,0,24
+
+      """
+    printed = """
+      Part  Needed on   Route     Usable from          Margin  Leave before
+      rod   2029-01-01  road      2027-08-24   496 days spare  2027-02-19
+      rod   2029-01-01  lift      2027-07-08   543 days spare  2027-02-21
+      pin   2027-03-01  road      2027-02-05    24 days spare  2027-02-26
+      pin   2027-03-01  lift      2027-02-02    27 days spare  2027-03-01
+      nut   -           road      2027-01-21                -  -
+      cap   2029-01-01  no route  -                         -  -
+
+      The plan has 2 of 3 needed parts in time.
+
+      """
+    write_file("lab/places.csv", places + "shed,no,1")
+    write_file("lab/routes.csv", legs)
+    expect plan_for(
+      "2027-01-10",
+      [
+        "rod,copper,20,2029-01-01", "pin,copper,2000,2027-03-01", "nut,copper,20,",
+        "cap,copper,20,2029-01-01",
+      ],
+      [
+        "rod,workshop,2027-01-02,2027-02-15",
+        "rod,workshop,2027-02-15,",
+        "pin,truck,2027-01-30,2027-02-01 09:30",
+        "pin,workshop,2027-02-01 09:30,",
+        "nut,shed,2027-01-20,",
+        "cap,truck,2027-01-05,",
+      ],
+    ) == printed
+  })
+}
+
+test "a route may end at a shallow site, or pass through one" with scenarios {
+  with_example(() => {
+    legs = """
+      origin,route,place,from_hour,to_hour
+      workshop,to cellar,truck,0,5
+      workshop,to cellar,cellar,5,
+      workshop,to gallery,truck,0,30
+      workshop,to gallery,gallery,30,
+      workshop,by cellar,truck,0,5
+      workshop,by cellar,cellar,5,2000
+      workshop,by cellar,truck,2000,2048
+      workshop,by cellar,tunnel,2048,
+
+      """
+    printed = """
+      Part   Needed on   Route       Usable from          Margin  Leave before
+      plate  2029-06-01  to cellar   never              too late  -
+      plate  2029-06-01  to gallery  2027-08-11   660 days spare  2027-02-14
+      plate  2029-06-01  by cellar   2027-12-31   518 days spare  2027-02-28
+
+      The plan has 1 of 1 needed part in time.
+
+      """
+    write_file("lab/places.csv", places + "gallery,yes,0.005")
+    write_file("lab/routes.csv", legs)
+    expect plan_for("2027-01-10", ["plate,copper,20,2029-06-01"], ["plate,workshop,2027-01-04,"])
+      == printed
   })
 }
 
@@ -451,16 +533,20 @@ test "damaged tables are refused or reported on" (source: Table, position: u16, 
   accepted = texts.read_parts() catch _ { return }
   expect report.text(accepted.map(part => Comparison.of(part, 8))).ends_with("over the limit.\n")
   ways = texts.read_routes() catch _ { return }
-  plans = accepted.map(part => PartPlan.of(part, 21_550, ways, 20_777))  // in 2029 and 2026
-  expect report.plan_text(plans).ends_with("of 6 needed parts in time.\n")
+  needed = texts.read_needed_days() catch _ { return }
+  shipping_starts = 20_777  // 2026-11-20
+  plans =
+    List.filled_by(accepted.size, i => PartPlan.of(accepted[i], needed[i], ways, shipping_starts))
+  expect report.plan_text(plans).ends_with(" in time.\n")
 }
 
-// Multiplies the number that ends each row by 2 to this power.
-fn scaled(table_text: Str, power: Int) -> Text {
+// Multiplies the numbers in one column by 2 to this power.
+fn scaled(table_text: Str, column: Int, power: Int) -> Text {
   rows = table_text.lines().map(line => {
-    (start, last) = line.cut_last(',')
-    number = (last else "").to_float() else return "{line}\n"  // It's the heading.
-    "{start},{number.ldexp(power)}\n"
+    var cells: List<Text> = line.split(',').map(cell => "{cell}")
+    number = cells[column].to_float() else return "{line}\n"  // It's the heading.
+    cells[column] = "{number.ldexp(power)}"
+    cells.join(",") + "\n"
   })
 
   rows.join("")
@@ -470,7 +556,7 @@ fn scaled(table_text: Str, power: Int) -> Text {
 type Power = Int where -1074 <= it <= 340
 
 test "scaling the rates and the limits together doesn't change the report" (power: Power) {
-  texts = Tables { places, rates: scaled(rates, power), parts: scaled(parts, power), stays }
+  texts = Tables { places, rates: scaled(rates, 3, power), parts: scaled(parts, 2, power), stays }
   accepted = texts.read_parts() catch _ {
     expect power.abs() > 300
     return

@@ -89,3 +89,51 @@ test "a route's date is the report's, once the journey is entered as stays" (
   row = only_row(part_with(stays, limit), none, route_from(:workshop, "way", legs), departure)
   expect row.usable_from == reported(stays, legs, departure, limit)
 }
+
+test "a part has to leave in time to be underground, however clean it is" {
+  part = part_with([stay(:workshop, 0, none)], lax)
+  expect only_row(part, 20, lift(), 10).leave_before == 20
+  expect only_row(part, 20, flight(24), 10).leave_before == 19
+  expect only_row(part, 20, flight(25), 10).leave_before == 18
+  expect only_row(part, 12, flight(25), 10).leave_before == 10
+  expect only_row(part, each(some(11), some(-50), none), flight(25), 10).leave_before is none
+  expect only_row(part, last_day, flight(25), last_day - 9).leave_before == last_day - 2
+}
+
+// A flight has left this part with 50,000 µBq/kg, which halves each day in the workshop.
+test "there's no day to leave before if the first departure is late, though a later one isn't" {
+  part = Part {
+    ..part_with([stay(:aircraft, 0, day(1)), stay(:workshop, day(1), none)], 2000.0),
+    isotopes: [isotope("x", 1.0)],
+  }
+
+  // It levels off higher in this mine than in the workshop, and only just under its limit.
+  mine = history.Place { name: "mine", is_underground: true, flux: 1.999 }
+  route = route_from(:workshop, "down", [Stay { place: mine, from: 0, to: none }])
+  expect only_row(part, 10, route, 2).leave_before is none
+  expect only_row(part, 10, route, 9).leave_before == 10
+}
+
+test "every departure through the last is in time, and the next isn't" (
+  so_far: Journey,
+  onward: Journey,
+  days_to_spare: u8,
+  pick: u8,
+) {
+  set_time_limit(120s)
+  stays = Journey { ..so_far, now: :workshop }.stays()
+  legs = Journey { ..onward, now: each(Site.cellar, Site.tunnel) }.stays()
+  route = route_from(:workshop, "way", legs)
+  first = stays[stays.size - 1].from / 1440 + 1
+  needed = first + legs[legs.size - 1].from / 1440 + days_to_spare
+
+  // The limit is exactly what some departure gives on the day, so the last bit can decide.
+  edge = shipped(part_with(stays, lax), route, first + Int(pick) % (Int(days_to_spare) + 1))
+    else panic("it's in the calendar")
+  limit = readiness.Limit.of(edge.total(edge.peak_of(needed))) else return
+  last = only_row(part_with(stays, limit), needed, route, first).leave_before else first - 1
+  for departure in first..=last + 1 {
+    is_in_time = reported(stays, legs, departure, limit) is some(usable) and usable <= needed
+    expect is_in_time == (departure <= last)
+  }
+}

@@ -243,6 +243,15 @@ pub fn usable_from(activity: Activity, limit: Limit) -> Day? {
   Day.of(last_over + 1)
 }
 
+// This is quicker than finding the first such day.
+pub fn is_usable_by(activity: Activity, limit: Limit, day: Day) -> Bool {
+  claim if activity.is_steady() { result == is_usable_from(activity, limit, day) }
+
+  activity.history.last_descent() is some(descent)
+    and descent <= start_of(day)
+    and find_last_day_over(activity, limit, day, last_day) is none
+}
+
 pub proof fn splitting_keeps_the_verdict(
   stays: [Stay],
   at: Int,

@@ -112,7 +112,7 @@ fn route_cells(row: Row, needed_on: Day?) -> List<Text> {
     row.route else "-",
     row.usable_from.map(day_text) else "never",
     margin_text(row.usable_from, needed_on),
-    "-",
+    row.leave_before.map(day_text) else "-",
   ]
 }
 

@@ -6,6 +6,9 @@ example=$(dirname "$0")/../example
 "$PROGRAM" "$example" --factor 8 > out
 diff "$example/report.txt" out
 
+"$PROGRAM" "$example" --factor 8 --plan 2026-11-20 > out
+{ cat "$example/report.txt"; echo; cat "$example/plan.txt"; } | diff - out
+
 cp -R "$example" overlapping
 echo 'bolts,aircraft,2026-05-05,2026-05-05 09:00' >> overlapping/stays.csv
 code=0
