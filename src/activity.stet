@@ -167,7 +167,7 @@ spec fn is_between(level: F64, first: F64, last: F64) -> Bool {
 // In one place, each isotope only rises or only falls, so its extremes are at the ends.
 spec fn Activity.is_steady_at(self, from: Instant, minute: Instant, to: Instant) -> Bool {
   trips = @history.trips
-  if not (trips[trips.size - 1].from <= from <= minute <= to) { return true }
+  if not (from <= minute <= to and @history.is_in_one_place(from, to)) { return true }
   every isotope in @isotopes {
     is_between(
       level_after(trips, isotope, minute),
@@ -189,10 +189,10 @@ pub spec fn Activity.is_steady(self) -> Bool {
 
 pub data Bounds { low: F64, high: F64 }
 
-// Bounds the total between two times in the last trip.
+// Bounds the total between two times in one trip.
 pub fn Activity.bounds_between(self, from: Instant, to: Instant) -> Bounds {
-  require @history.current_trip().from <= from <= to
-  claim if @is_steady() {
+  require from <= to
+  claim if @is_steady() and @history.is_in_one_place(from, to) {
     every minute: Instant {
       if from <= minute <= to { result.low <= @total(minute) <= result.high }
     }
@@ -203,7 +203,9 @@ pub fn Activity.bounds_between(self, from: Instant, to: Instant) -> Bounds {
   lows = List.filled_by(first.size, i => with_margin_below(min(first[i], last[i])))
   highs = List.filled_by(first.size, i => with_margin_above(max(first[i], last[i])))
   prove every minute: Instant {
-    if @is_steady() and from <= minute <= to { lows.sum() <= @total(minute) <= highs.sum() }
+    if @is_steady() and @history.is_in_one_place(from, to) and from <= minute <= to {
+      lows.sum() <= @total(minute) <= highs.sum()
+    }
   } by {
     levels = @isotopes.map(isotope => level_after(@history.trips, isotope, minute))
     prove @is_steady_at(from, minute, to)
@@ -212,6 +214,26 @@ pub fn Activity.bounds_between(self, from: Instant, to: Instant) -> Bounds {
   }
 
   Bounds { low: lows.sum(), high: highs.sum() }
+}
+
+// True only if the total is no more than `ceiling` at every minute between these times.
+pub fn Activity.is_bounded_by(self, ceiling: F64, from: Instant, to: Instant) -> Bool {
+  require @history.trips[0].from <= from <= to
+  claim if result and @is_steady() {
+    every minute: Instant {
+      if from <= minute <= to { @total(minute) <= ceiling }
+    }
+  }
+
+  var start = from
+  for at in @history.trip_at(from)..@history.trips.size {
+    end = min(@history.end_of(at) else to, to)
+    if not (@bounds_between(start, end).high <= ceiling) { return false }
+    if end == to { break }
+    start = end
+  }
+
+  true
 }
 
 // Rounding can't put a sum of smaller amounts above a sum of larger ones.

@@ -119,6 +119,33 @@ test "it does so on any journey" (journey: Journey, kind: Isotope, waits: [Wait;
   check_steady(activity, from, minute, waits[2].after(minute))
 }
 
+test "it does so on an earlier trip, right up to the move that ends it" (
+  journey: Journey,
+  kind: Isotope,
+  pick: u8,
+  offsets: [u16; 3],
+) {
+  activity = Activity.of(History.of(journey.stays()), mixture() + [kind])
+  at = Int(pick) % activity.history.trips.size
+  start = activity.history.trips[at].from
+  end = activity.history.end_of(at) else return
+  times = offsets.map(offset => start + Int(offset) % (end - start)).sorted()
+  check_steady(activity, each(start, times[0]), times[1], each(times[2], end))
+}
+
+test "a bound across several trips allows for a peak at a move" {
+  history = History.of([
+    stay(:tunnel, 0, day(10)),
+    stay(:cellar, day(10), day(20)),
+    stay(:tunnel, day(20), none),
+  ])
+  activity = Activity.of(history, [isotope("x", 10.0)])
+  expect activity.is_bounded_by(50.001, 0, day(1000))
+  expect not activity.is_bounded_by(49.999, 0, day(1000))
+  expect activity.is_bounded_by(49.999, 0, day(19))
+    and activity.is_bounded_by(49.999, day(21), day(1000))
+}
+
 // This is for the tested claim on `origins`.
 test "the trips account for any isotope at any time" (journey: Journey, kind: Isotope, wait: Wait) {
   amounts = Activity.of(History.of(journey.stays()), [kind]).origins(0, wait.after(0))

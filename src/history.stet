@@ -145,6 +145,11 @@ pub fn History.trip_at(self, minute: Instant) -> Size {
 // Returns none for the last trip, which hasn't ended.
 pub fn History.end_of(self, trip: Size) -> Minute? { @trips.get(trip + 1)?.from }
 
+// The part doesn't move between these times, though it may at either of them.
+pub spec fn History.is_in_one_place(self, from: Int, to: Int) -> Bool {
+  @trips[0].from <= from and every trip in @trips { trip.from <= from or to <= trip.from }
+}
+
 // A day is judged at the midnights that start and end it, and at each move between them.
 pub spec fn History.is_moment_of(self, day: Int, minute: Int) -> Bool {
   minute == day * 1440

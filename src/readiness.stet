@@ -101,8 +101,7 @@ fn is_safely_under(activity: Activity, limit: Limit, first: Day, last: Day) -> B
     every day in first..=last { meets_all_day(activity, limit, day) }
   }
 
-  start_of(first) >= activity.history.current_trip().from
-    and activity.bounds_between(start_of(first), end_of(last)).high <= limit
+  activity.is_bounded_by(limit, start_of(first), end_of(last))
 }
 
 // Searches the later half of the days and then the earlier, and skips any that are safely under.
