@@ -56,3 +56,26 @@ under = dict(re.findall(r"Warning: (\w+) .* It stays under from (.*)\.", output)
 assert len(under) == 1_001
 assert "2036" < under["shuttled"] < "2037", under["shuttled"]
 assert "6000" < under["p0"] < "6100", under["p0"]
+
+# A plan has to try each departure for five years, since these limits allow all of them. The second
+# route is still on a middle leg underground when the parts are needed.
+with open("routes.csv", "w") as routes:
+    routes.write("origin,route,place,from_hour,to_hour\n")
+    routes.write("shop,road,shop,0,30\nshop,road,tunnel,30,\n")
+    routes.write("shop,stored,cellar,0,100000\nshop,stored,tunnel,100000,\n")
+
+with open("parts.csv", "w") as parts, open("stays.csv", "w") as stays:
+    parts.write("part,material,limit_uBq_per_kg,needed_on\n")
+    stays.write("part,place,from,to\n")
+    for n in range(1_000):
+        add(f"p{n}", "alloy", f"{5000 + n},2032-01-01", 10, "shop")
+    add("someday", "alloy", "5000,9999-12-31", 10, "shop")
+    add("millennia", "argon", "0.00927,2032-01-01", 10, "shop")
+
+command = [os.environ["PROGRAM"], ".", "--factor", "8", "--plan", "2027-01-01"]
+*_, plan, summary = subprocess.check_output(command, text=True, timeout=60).split("\n\n")
+rows = [re.split(r"  +", line) for line in plan.splitlines()[1:]]
+assert [row[5] for row in rows[:2000]] == ["2031-12-30", "2032-01-01"] * 1_000
+assert [row[5] for row in rows[2000:]] == ["9999-12-29", "9988-08-03", "-", "-"], rows[2000:]
+assert "7000" < rows[2002][3] < "9000", rows[2002]
+assert summary == "The plan has 1,001 of 1,002 needed parts in time.\n"
