@@ -39,15 +39,19 @@ def left_after_a_minute(half_life):
     return (-LN2 / DAY / Decimal(half_life)).exp()
 
 
+@functools.cache
+def left_after(half_life, minutes):
+    return left_after_a_minute(half_life) ** minutes
+
+
 def made(isotope, stay, minute):
     half_life, rate = isotope
     place, start, end = stay
     if start >= minute:
         return 0
     end = minute if end is None else min(end, minute)
-    left = left_after_a_minute(half_life)
     saturation = Decimal(rate) * Decimal(FLUX[place]) * 10**6 / 86400
-    return saturation * (left ** (minute - end) - left ** (minute - start))
+    return saturation * (left_after(half_life, minute - end) - left_after(half_life, minute - start))
 
 
 def difference(ready, old):
@@ -190,3 +194,95 @@ assert summary == [
 # The laboratory has several parts with each outcome.
 assert all(sum(end in line for line in warnings) >= 3 for end in ["It stays", "It never stays"])
 assert all(sum(row[0] == word for row in dates.values()) >= 3 for word in ["never", "above ground"])
+
+
+# The plan is modeled as people used to make it: type in the journey, rerun, and try the next date.
+def usable_from(stays, material, limit):
+    dates, _, relapse, _ = expected_report(stays, MATERIALS[material], limit)
+    if relapse:
+        return "never" if "never" in relapse else relapse[-11:-1]
+    return dates[0]
+
+
+def margin(usable, needed):
+    if needed is None:
+        return "-"
+    if usable == "never":
+        return "too late"
+    spare = needed - (datetime.fromisoformat(usable) - START).days
+    return f"{abs(spare):,} day{'' if abs(spare) == 1 else 's'} {'late' if spare < 0 else 'spare'}"
+
+
+def expected_plan(stays, material, limit, needed):
+    """Returns the cells of a part's rows, from Route on."""
+    place, arrival, _ = stays[-1]
+    if place in UNDERGROUND:
+        usable = usable_from(stays, material, limit)
+        return [["-", usable, margin(usable, needed), "-"]]
+
+    def leaving(day, legs):
+        journey = [(at, day * DAY + a * 60, b and day * DAY + b * 60) for at, a, b in legs]
+        return usable_from([*stays[:-1], (place, arrival, day * DAY), *journey], material, limit)
+
+    rows = []
+    first = max(SHIPPING_STARTS, arrival // DAY + 1)
+    for (origin, name), legs in ROUTES.items():
+        if origin == place:
+            usable, day = leaving(first, legs), first
+            while margin(usable if day == first else leaving(day, legs), needed).endswith("spare"):
+                day += 1
+            last = when((day - 1) * DAY) if day > first else "-"
+            rows.append([name, usable, margin(usable, needed), last])
+    return rows or [["no route", "-", "-", "-"]]
+
+
+def leg_rows(route, leg):
+    """Each leg is written as two, which the model doesn't see."""
+    place, start, end = leg
+    cut = rng.randrange(start + 1, end or start + 500)
+    return [f"{','.join(route)},{place},{a},{b}" for a, b in [(start, cut), (cut, end or "")]]
+
+
+SHIPPING_STARTS = 40
+ROUTES = {
+    ("shop", "road"): [("shop", 0, 30), ("hill", 30, 55), ("tunnel", 55, None)],
+    ("shop", "air"): [("plane", 0, 3), ("cellar", 3, 200), ("mine", 200, None)],
+    ("hill", "road"): [("tunnel", 0, 100), ("shop", 100, 120), ("cellar", 120, None)],
+    ("hill", "lift"): [("mine", 0, None)],
+}
+
+parts = dict(list(parts.items())[::5])
+for n in range(20):
+    *earlier, (_, start, _) = random_stays(rng)
+    now = ["shop", "hill", "shop", "hill", "plane"][n % 5]
+    if earlier and earlier[-1][0] == now:
+        _, start, _ = earlier.pop()
+    limit = rng.choice([1000, 3000, 6000, 15000])
+    parts[f"w{n}"] = ([*earlier, (now, start, None)], rng.choice(["tin", "zinc"]), limit)
+needs = {}
+for part, (stays, _, _) in parts.items():
+    wait = rng.choice([None, *range(4, 20)])
+    needs[part] = wait and max(SHIPPING_STARTS, stays[-1][1] // DAY) + wait
+needed_on = {part: "" if day is None else when(day * DAY) for part, day in needs.items()}
+logged = [row for part in parts for stay in parts[part][0] for row in stay_rows(rng, part, stay)]
+legs = [row for route in ROUTES for leg in ROUTES[route] for row in leg_rows(route, leg)]
+rng.shuffle(legs)
+ROUTES = {route: ROUTES[route] for route in (tuple(row.split(",")[:2]) for row in legs)}
+write("stays.csv", "part,place,from,to", logged)
+write("routes.csv", "origin,route,place,from_hour,to_hour", legs)
+limits = [f"{p},{material},{limit},{needed_on[p]}" for p, (_, material, limit) in parts.items()]
+write("parts.csv", "part,material,limit_uBq_per_kg,needed_on", limits)
+
+command = [os.environ["PROGRAM"], ".", "--factor", FACTOR, "--plan", when(SHIPPING_STARTS * DAY)]
+*_, plan_table, summary = subprocess.check_output(command, text=True).split("\n\n")
+plans = {part: expected_plan(*parts[part], needs[part]) for part in parts}
+rows = [[part, needed_on[part] or "-", *row] for part in parts for row in plans[part]]
+for line, row in zip(plan_table.splitlines()[1:], rows, strict=True):
+    assert re.split(r"  +", line) == row, f"expected {row}, but got {line}"
+in_time = sum(any(row[2].endswith("spare") for row in plans[part]) for part in parts)
+needed = sum(day is not None for day in needs.values())
+assert summary == f"The plan has {in_time} of {needed} needed parts in time.\n", summary
+
+# The plan has several rows with each outcome.
+assert sum(row[5] != "-" for row in rows) >= 10
+assert all(plan_table.count(words) >= 3 for words in ["no route", "never", "days late"])
