@@ -221,19 +221,23 @@ pub fn Activity.is_bounded_by(self, ceiling: F64, from: Instant, to: Instant) ->
   require @history.trips[0].from <= from <= to
   claim if result and @is_steady() {
     every minute: Instant {
-      if from <= minute <= to { @total(minute) <= ceiling }
+      if from <= minute <= to { @plain_total(minute) <= ceiling }
     }
   }
 
   var start = from
-  for at in @history.trip_at(from)..@history.trips.size {
-    end = min(@history.end_of(at) else to, to)
+  loop {
+    invariant from <= start <= to
+    invariant every minute: Instant {
+      if @is_steady() and from <= minute < start { @plain_total(minute) <= ceiling }
+    }
+
+    end = min(@history.end_of(@history.trip_at(start)) else to, to)
+    prove @history.is_in_one_place(start, end)
     if not (@bounds_between(start, end).high <= ceiling) { return false }
-    if end == to { break }
+    if end == to { return true }
     start = end
   }
-
-  true
 }
 
 // Rounding can't put a sum of smaller amounts above a sum of larger ones.

@@ -232,19 +232,37 @@ pub fn usable_from(activity: Activity, limit: Limit) -> Day? {
     }
   }
 
-  spec verdict = judge(activity, limit)
-  claim if activity.is_steady() {
-    result == reported_day(verdict, relapse(activity, limit, verdict))
-  }
-
   first = calendar.first_whole_day(try activity.history.last_descent())
   last_over = find_last_day_over(activity, limit, first, last_day) else return first
   Day.of(last_over + 1)
 }
 
+pub proof fn usable_from_is_the_reported_day(activity: Activity, limit: Limit) {
+  require activity.is_steady()
+
+  spec verdict = judge(activity, limit)
+  claim if relapse(activity, limit, verdict) returns warning
+      and usable_from(activity, limit) returns found {
+    found == reported_day(verdict, warning)
+  }
+
+  if relapse(activity, limit, verdict) returns warning
+      and usable_from(activity, limit) returns found {
+    reported = reported_day(verdict, warning)
+    if reported is some(day) { prove is_usable_from(activity, limit, day) }
+    if found is some(first) {
+      prove is_usable_from(activity, limit, first)
+      prove meets_all_day(activity, limit, first) and meets_all_day(activity, limit, last_day)
+      prove verdict is :ready(ready) and ready <= first
+      prove reported is some(day) and day <= first
+    }
+  }
+}
+
 // This is quicker than finding the first such day.
 pub fn is_usable_by(activity: Activity, limit: Limit, day: Day) -> Bool {
-  claim if activity.is_steady() { result == is_usable_from(activity, limit, day) }
+  claim if not result { not is_usable_from(activity, limit, day) }
+  claim if result and activity.is_steady() { is_usable_from(activity, limit, day) }
 
   activity.history.last_descent() is some(descent)
     and descent <= start_of(day)
