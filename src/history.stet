@@ -1,5 +1,5 @@
 // Where a part has been. A History can only be made from stays that account for every minute once.
-part proofs/ordering
+part proofs/journeys, proofs/ordering
 
 import ./calendar { Day, Instant, Minute, end_of, start_of }
 
@@ -116,13 +116,40 @@ pub fn History.of(stays: [Stay]) -> History {
   History { trips }
 }
 
+// These trips, and then one for each leg that takes the part to another place.
+spec fn with_legs(trips: [Trip], legs: [Trip], departure: Int) -> [Trip] {
+  leg = legs.last() else return trips
+  earlier = with_legs(trips, legs[..legs.size - 1], departure)
+  from = Minute.of(departure + leg.from) else return earlier
+  if earlier.last()?.place == leg.place {
+    earlier
+  } else {
+    earlier + [Trip { place: leg.place, from }]
+  }
+}
+
 // The history if the part stays where it is until `departure`, and then takes these legs, which are
 // timed from then. Returns none if one of them would start past the calendar.
 pub fn History.followed_by(self, legs: History, departure: Minute) -> History? {
   require @current_trip().from < departure, legs.trips[0].from == 0
+  claim (result is none) == (departure + legs.current_trip().from > calendar.last_day * 1440)
+  claim if result is some(after) {
+    identical(after.trips, with_legs(@trips, legs.trips, departure))
+  }
 
   var trips = @trips
-  for leg in legs.trips {
+  for at, leg in legs.trips {
+    invariant identical(trips, with_legs(@trips, legs.trips[..at], departure))
+    invariant trips.size > 0 and every j in 0..trips.size {
+      every i in 0..j { trips[i].from < trips[j].from }
+    }
+
+    invariant if at < legs.trips.size {
+      trips[trips.size - 1].from < departure + legs.trips[at].from
+    }
+
+    invariant at == 0 or departure + legs.trips[at - 1].from <= calendar.last_day * 1440
+
     from = try Minute.of(departure + leg.from)
     if trips[trips.size - 1].place != leg.place { trips.push(Trip { place: leg.place, from }) }
   }
@@ -249,6 +276,37 @@ pub proof fn reordering_keeps_the_history(history: History, stays: [Stay], reord
   claim history.is_made_from(reordered)
 
   sorting_decides(stays, in_time_order(stays))
+}
+
+// `entered` begins each of `stays` as before, and then each leg at its time after `departure`.
+pub spec fn is_entered(stays: [Stay], legs: [Stay], departure: Int, entered: [Stay]) -> Bool {
+  entered.size == stays.size + legs.size
+    and (every i, stay in stays {
+      identical(entered[i].place, stay.place) and entered[i].from == stay.from
+    })
+    and every i, leg in legs {
+      identical(entered[stays.size + i].place, leg.place)
+        and entered[stays.size + i].from == departure + leg.from
+    }
+}
+
+// A planned journey has just the history that the tables would give if it were typed in as stays.
+pub proof fn entering_a_journey_gives_its_history(
+  before: History,
+  route: History,
+  after: History,
+  stays: [Stay],
+  legs: [Stay],
+  entered: [Stay],
+  departure: Minute,
+) {
+  require before.is_made_from(stays), route.is_made_from(legs), after.is_made_from(entered)
+  require before.current_trip().from < departure, route.trips[0].from == 0
+  require is_entered(in_time_order(stays), in_time_order(legs), departure, in_time_order(entered))
+  claim if before.followed_by(route, departure) returns planned { identical(planned, after) }
+
+  entering_keeps_trips(in_time_order(stays), in_time_order(legs), departure, in_time_order(entered))
+  last_trip_begins_with_a_stay(in_time_order(legs))
 }
 
 // The earliest of the stays begins at this minute.
