@@ -5,7 +5,12 @@ data NeedRow { needed_on: Text? }
 
 NeedRow is csv.Csv
 
+spec fn needed_day_of(row: NeedRow) -> Day? { calendar.read_day(try row.needed_on) }
+
 fn read_needed_day(location: Location, row: NeedRow) -> Day? {
+  claim succeeds == (row.needed_on is not some(cell) or calendar.read_day(cell) is not none)
+  claim if succeeds { result == needed_day_of(row) }
+
   cell = try row.needed_on
   calendar.read_day(cell)
     else fail location.problem("needed_on: expected a date such as 2026-03-01, with no time")
@@ -13,6 +18,11 @@ fn read_needed_day(location: Location, row: NeedRow) -> Day? {
 
 // The day on which each part is needed, if it has one, in the order that the parts are listed.
 pub fn Tables.read_needed_days(self) -> List<Day?> {
+  claim if succeeds {
+    read_rows<NeedRow>(:parts, @parts) returns rows
+      and result == rows.map(((_, row)) => needed_day_of(row))
+  }
+
   var days = List<Day?>()
   for (location, row) in read_rows<NeedRow>(:parts, @parts) {
     days.push(read_needed_day(location, row))
@@ -27,8 +37,26 @@ data LegRow { origin: Name, route: Name, place: Name, from_hour: Hour, to_hour: 
 
 LegRow is csv.Csv
 
-// A leg is a stay that's timed from the departure.
+// A leg is a stay that's timed from the departure. This is none if the row has a wrong place.
+spec fn leg_of(row: LegRow, places: Map<Text, Place>) -> Stay? {
+  if (try places.get(row.origin)).is_underground { return none }
+  place = try places.get(row.place)
+  some(to_hour) = row.to_hour else return Stay { place, from: row.from_hour * 60, to: none }
+  Stay { place, from: row.from_hour * 60, to: to_hour * 60 }
+}
+
+spec fn legs_of(rows: [(Location, LegRow)], places: Map<Text, Place>, key: (Text, Text)) -> [Stay] {
+  rows.filter_map(((_, row)) => if (row.origin, row.route) == key {
+    leg_of(row, places)
+  } else {
+    none
+  })
+}
+
 fn read_leg(location: Location, row: LegRow, places: Map<Text, Place>) -> Stay {
+  claim succeeds == (leg_of(row, places) is not none)
+  claim if succeeds { identical(leg_of(row, places), result) }
+
   origin = places.get(row.origin) else fail location.problem("{row.origin} isn't in places.csv")
   if origin.is_underground {
     fail location.problem("{row.origin} is underground, so a route can't start there")
@@ -41,7 +69,20 @@ fn read_leg(location: Location, row: LegRow, places: Map<Text, Place>) -> Stay {
 // The legs of each origin and route, in the order that the routes are first listed.
 type LegLogs = Map<(Text, Text), List<LoggedStay>>
 
+spec fn has_every_leg(legs: LegLogs, rows: [(Location, LegRow)], places: Map<Text, Place>) -> Bool {
+  every key: (Text, Text) {
+    if legs.get(key) is some(logged) {
+      logged.size > 0 and identical(logged.map(entry => entry.stay), legs_of(rows, places, key))
+    } else {
+      legs_of(rows, places, key).size == 0
+    }
+  }
+}
+
 fn group_legs(rows: [(Location, LegRow)], places: Map<Text, Place>) -> LegLogs {
+  claim succeeds == every (_, row) in rows { leg_of(row, places) is not none }
+  claim if succeeds { has_every_leg(result, rows, places) }
+
   var legs = LegLogs()
   for (location, row) in rows {
     stay = read_leg(location, row, places)
@@ -53,9 +94,14 @@ fn group_legs(rows: [(Location, LegRow)], places: Map<Text, Place>) -> LegLogs {
 
 fn route_of(origin: Str, name: Str, logged: [LoggedStay]) -> Route {
   require logged.size > 0
+  spec stays = logged.map(entry => entry.stay)
+  claim if succeeds {
+    result.origin == origin and result.name == name and result.legs.is_made_from(stays)
+  }
 
   label = "{name} from {origin}"
   in_order = logged.sorted_by(entry => entry.stay.from)
+  proof history.sorting_decides(stays, in_order.map(entry => entry.stay))
   legs = History.of(in_order.map(entry => entry.stay)) catch refusal {
     fail in_order[refusal.at].location.problem(match refusal.flaw {
       :ends_too_soon => "{label}: the leg has to end after it starts"
@@ -79,10 +125,31 @@ fn route_of(origin: Str, name: Str, logged: [LoggedStay]) -> Route {
 
 // Returns the routes in the order that they're first listed, or fails with the first problem.
 pub fn Tables.read_routes(self) -> List<Route> {
+  // Each route has all its own legs and no others, and every leg is in some route.
+  claim if succeeds and @routes is some(text) {
+    read_rows<PlaceRow>(:places, @places) returns place_rows
+      and index_places(place_rows) returns places
+      and read_rows<LegRow>(:routes, text) returns rows
+      and (every route in result {
+        route.legs.is_made_from(legs_of(rows, places, (route.origin, route.name)))
+      })
+      and every (_, row) in rows {
+        leg_of(row, places) is not none
+          and any route in result { route.origin == row.origin and route.name == row.route }
+      }
+  }
+
   text = @routes else return []
   places = index_places(read_rows<PlaceRow>(:places, @places))
+  rows = read_rows<LegRow>(:routes, text)
+  legs = group_legs(rows, places)
+  prove every (_, row) in rows { legs.has((row.origin, row.route)) }
   var routes = List<Route>()
-  for (origin, name), logged in group_legs(read_rows<LegRow>(:routes, text), places) {
+  for (origin, name), logged in legs {
+    invariant every key, _ in legs {
+      _rest.has(key) or any route in routes { route.origin == key.0 and route.name == key.1 }
+    }
+
     routes.push(route_of(origin, name, logged))
   }
 
