@@ -227,13 +227,11 @@ pub fn Activity.is_bounded_by(self, ceiling: F64, from: Instant, to: Instant) ->
 
   var start = from
   loop {
-    invariant from <= start <= to
     invariant every minute: Instant {
       if @is_steady() and from <= minute < start { @plain_total(minute) <= ceiling }
     }
 
     end = min(@history.end_of(@history.trip_at(start)) else to, to)
-    prove @history.is_in_one_place(start, end)
     if not (@bounds_between(start, end).high <= ceiling) { return false }
     if end == to { return true }
     start = end

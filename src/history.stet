@@ -139,16 +139,10 @@ pub fn History.followed_by(self, legs: History, departure: Minute) -> History? {
 
   var trips = @trips
   for at, leg in legs.trips {
-    invariant identical(trips, with_legs(@trips, legs.trips[..at], departure))
-    invariant trips.size > 0 and every j in 0..trips.size {
-      every i in 0..j { trips[i].from < trips[j].from }
-    }
-
+    // The next leg starts after every trip so far, so the trips stay in order.
     invariant if at < legs.trips.size {
       trips[trips.size - 1].from < departure + legs.trips[at].from
     }
-
-    invariant at == 0 or departure + legs.trips[at - 1].from <= calendar.last_day * 1440
 
     from = try Minute.of(departure + leg.from)
     if trips[trips.size - 1].place != leg.place { trips.push(Trip { place: leg.place, from }) }

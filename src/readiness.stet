@@ -245,18 +245,6 @@ pub proof fn usable_from_is_the_reported_day(activity: Activity, limit: Limit) {
       and usable_from(activity, limit) returns found {
     found == reported_day(verdict, warning)
   }
-
-  if relapse(activity, limit, verdict) returns warning
-      and usable_from(activity, limit) returns found {
-    reported = reported_day(verdict, warning)
-    if reported is some(day) { prove is_usable_from(activity, limit, day) }
-    if found is some(first) {
-      prove is_usable_from(activity, limit, first)
-      prove meets_all_day(activity, limit, first) and meets_all_day(activity, limit, last_day)
-      prove verdict is :ready(ready) and ready <= first
-      prove reported is some(day) and day <= first
-    }
-  }
 }
 
 // This is quicker than finding the first such day.

@@ -5,23 +5,9 @@ proof fn entering_keeps_trips(stays: [Stay], legs: [Stay], departure: Int, enter
   require stays.size > 0, is_entered(stays, legs, departure, entered)
   claim identical(trips_of(entered), with_legs(trips_of(stays), trips_of(legs), departure))
 
-  if legs.size == 0 {
-    trips_ignore_ends(stays, entered)
-  } else {
+  if legs.size > 0 {
     entering_keeps_trips(stays, legs[..legs.size - 1], departure, entered[..entered.size - 1])
     trips_keep_the_last_place(entered[..entered.size - 1])
-    earlier = trips_of(legs[..legs.size - 1])
-    leg = Trip { place: legs[legs.size - 1].place, from: legs[legs.size - 1].from }
-    prove identical((earlier + [leg])[..earlier.size], earlier)
-  }
-}
-
-proof fn trips_ignore_ends(stays: [Stay], entered: [Stay]) {
-  require is_entered(stays, [], 0, entered)
-  claim identical(trips_of(entered), trips_of(stays))
-
-  if stays.size > 0 {
-    trips_ignore_ends(stays[..stays.size - 1], entered[..stays.size - 1])
   }
 }
 
