@@ -42,7 +42,8 @@
   route may go unused.
 - Within one material, isotope names that differ only in the case of A to Z count as listed twice.
   Any other spelling, such as Co60 beside Co-60, is another isotope, and both are counted.
-- A table can't be a link to a file outside the folder.
+- A table can't be a link to a file outside the folder. A routes.csv that links to nothing counts
+  as no routes.
 - Rows may come in any order, and extra columns are ignored. Two columns can't share a name.
 - Stays may be planned for the future. Today's date plays no part.
 - A limit is met by an activity that equals it. If a limit is just where the activity levels off,
