@@ -39,6 +39,12 @@ fn shipped(part: Part, route: Route, departure: Day) -> Activity? {
 }
 
 fn usable_by_route(part: Part, route: Route, departure: Day) -> Day? {
+  claim if shipped(part, route, departure) is some(activity) {
+    result == readiness.usable_from(activity, part.limit)
+  } else {
+    result is none
+  }
+
   readiness.usable_from(try shipped(part, route, departure), part.limit)
 }
 
