@@ -1,9 +1,8 @@
 # Notes
 
 ## Open questions
-- A journey gives `never` if its last leg would start after 9999-12-31 00:00, but splitting a leg
-  mustn't change the plan. These clash if the last leg is split across that midnight. Rule 14 wins:
-  legs that follow each other in one place count as one. Is that what's wanted?
+- Once its seconds are dropped, a stay from 11:00:10 to 11:00:50 is from 11:00 to 11:00, and is
+  refused like any other empty stay. If the trackers log such stays, should they be skipped instead?
 
 ## Rules that must always hold
 1. A part is never declared ready on a day whose activity is over its limit. A day's activity is the
@@ -26,9 +25,14 @@
     in time.
 14. Splitting a stay or a leg into two identical ones changes nothing in the plan.
 15. Without `--plan`, neither `needed_on` nor routes.csv is read.
+16. Tables whose times are all written as `2026-03-21`, `2026-03-21 09:05` or `2026-03-21T09:05` give
+    the same report and plan as they did when those were the only forms.
+17. Adding `:00` for the seconds, or leaving out an hour's leading zero, changes nothing.
 
 ## Other rules
 - Metal is clean when its history starts, and the last stay has no end.
+- Seconds are dropped as a time is read, so every rule here goes by whole minutes. A gap or an
+  overlap within one minute isn't one, and `clean_at` only has to match to the minute.
 - A part has one limit, on its total per kilogram. Radioactive daughters, and impurities such as
   uranium, aren't counted.
 - A trip is one unbroken stay in one place, which may be a workshop.
@@ -62,3 +66,5 @@
 - Every route is checked, whether or not a part could take it. Two origins may each have a route of
   one name. A leg may be in any listed place, including the origin.
 - A part that's underground is planned by its stays alone, whatever `--plan`'s date is.
+- Legs that follow each other in one place count as one. So a last leg that's split across
+  9999-12-31 00:00 starts when its first half does, and doesn't give `never` for starting too late.
