@@ -25,7 +25,7 @@ pub fn first_whole_day(from: Minute) -> Day {
 
 pub fn read_day(text: Str) -> Day? { (try time.Date.parse(text)).day_number() }
 
-// Reads 2026-03-01, which means the start of that day, or 2026-03-01 14:30, with a space or a T.
+// Reads 2026-03-01, which means the start of that day, or 2026-03-01 9:30, with a space or a T.
 pub fn read_minute(text: Str) -> Minute? {
   (date, clock) = text.cut(if text.has('T') { 'T' } else { ' ' })
   midnight = start_of(try read_day(date))
@@ -35,7 +35,7 @@ pub fn read_minute(text: Str) -> Minute? {
 
 fn read_time_of_day(text: Str) -> Int? {
   (hour_digits, some(minute_digits)) = text.cut(':') else return none
-  if hour_digits.size != 2 or minute_digits.size != 2 { return none }
+  if hour_digits.size > 2 or minute_digits.size != 2 { return none }
   hour = try hour_digits.parse_digits(10)
   minute = try minute_digits.parse_digits(10)
   if hour < 24 and minute < 60 { hour * 60 + minute } else { none }

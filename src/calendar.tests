@@ -4,9 +4,15 @@ test "a date means its midnight, and may have a time" {
   expect read_minute("1969-12-31 23:59") == -1
 }
 
+test "the hour may have one digit" {
+  expect read_minute(each("1970-01-02 1:05", "1970-01-02T1:05")) == 1505
+  expect read_minute("1970-01-02 0:00") == 1440
+}
+
 test "anything else is refused" {
   expect read_minute(each("", "2026-02-29", "1/3/2026", "2026-03-01T", "9999-12-31 00:01")) is none
-  expect read_minute("2026-03-01 " + each("24:00", "12:60", "1:30", "+1:30", "12:00Z")) is none
+  expect read_minute("2026-03-01 " + each("24:00", "12:60", "+1:30", "12:00Z")) is none
+  expect read_minute("2026-03-01 " + each(":30", " 1:30", "001:30", "1:3", "1:30 PM")) is none
   expect read_minute("2026-03-01 " + each("12:3", "12:030", "12:30:00", "12")) is none
 }
 
