@@ -25,7 +25,8 @@ pub fn first_whole_day(from: Minute) -> Day {
 
 pub fn read_day(text: Str) -> Day? { (try time.Date.parse(text)).day_number() }
 
-// Reads 2026-03-01, which means the start of that day, or 2026-03-01 9:30, with a space or a T.
+// Reads 2026-03-01, which means the start of that day, or a time such as 2026-03-01 9:30 or
+// 2026-03-01 14:30:59, with a space or a T.
 pub fn read_minute(text: Str) -> Minute? {
   (date, clock) = text.cut(if text.has('T') { 'T' } else { ' ' })
   midnight = start_of(try read_day(date))
@@ -33,12 +34,20 @@ pub fn read_minute(text: Str) -> Minute? {
   Minute.of(midnight + try read_time_of_day(time_of_day))
 }
 
+// Returns the whole minutes since midnight. Any seconds are checked, and then dropped.
 fn read_time_of_day(text: Str) -> Int? {
-  (hour_digits, some(minute_digits)) = text.cut(':') else return none
-  if hour_digits.size > 2 or minute_digits.size != 2 { return none }
+  (hour_digits, some(rest)) = text.cut(':') else return none
+  (minute_digits, second_digits) = rest.cut(':')
+  if second_digits is some(digits) and read_under_sixty(digits) is none { return none }
   hour = try hour_digits.parse_digits(10)
-  minute = try minute_digits.parse_digits(10)
-  if hour < 24 and minute < 60 { hour * 60 + minute } else { none }
+  minute = try read_under_sixty(minute_digits)
+  if hour_digits.size <= 2 and hour < 24 { hour * 60 + minute } else { none }
+}
+
+// Reads two digits, from 00 to 59.
+fn read_under_sixty(digits: Str) -> Int? {
+  number = try digits.parse_digits(10)
+  if digits.size == 2 and number < 60 { number } else { none }
 }
 
 pub fn day_text(day: Day) -> Text { "{time.Date.from_day_number(day)}" }

@@ -281,6 +281,151 @@ test "an unreadable clean_at is refused, with its file and line" with scenarios 
   })
 }
 
+const titanium_rates =
+  "material,isotope,half_life_days,atoms_per_kg_day\ntitanium,Sc-46,83.79,270\n"
+
+test "one part's times may be written in several forms" with scenarios {
+  with_example(() => {
+    printed = """
+      Part  Ready       Old rule       Old rule is  Activity on old date
+      can   2028-05-10  2026-09-15  603 days early         752% of limit
+
+      Part  Held back by  Share  Most of it made on                        Share
+      can   Co-57           53%  aircraft, 2026-03-21 to 2026-03-21 09:05    64%
+
+      The old rule would release 1 of 1 part over the limit.
+
+      """
+    expect run_with(
+      copper_rates,
+      ["can,copper,20"],
+      [
+        "can,workshop,2026-03-01 0:00:00,2026-03-21",
+        "can,aircraft,2026-03-21T00:00:00,2026-03-21 9:05",
+        "can,truck,2026-03-21 09:05:00,2026-03-23 0:00",
+        "can,tunnel,2026-03-23,",
+      ],
+    ) == CommandResult { stdout: printed }
+  })
+}
+
+test "seconds are dropped, and the report prints whole minutes" with scenarios {
+  with_example(() => {
+    printed = """
+      Part  Ready       Old rule       Old rule is  Activity on old date
+      ring  2027-01-24  2026-04-25  274 days early         960% of limit
+
+      Part  Held back by  Share  Most of it made on                              Share
+      ring  Sc-46          100%  aircraft, 2026-03-20 23:59 to 2026-03-21 11:00    93%
+
+      The old rule would release 1 of 1 part over the limit.
+
+      """
+    expect run_with(
+      titanium_rates,
+      ["ring,titanium,100"],
+      [
+        "ring,workshop,2026-03-18T07:12:45,2026-03-20T23:59:45",
+        "ring,aircraft,2026-03-20T23:59:45,2026-03-21T11:00:45",
+        "ring,truck,2026-03-21T11:00:45,2026-03-22T8:30:45",
+        "ring,tunnel,2026-03-22 08:30:45,",
+      ],
+    ) == CommandResult { stdout: printed }
+  })
+}
+
+// Runs the command on titanium parts, whose rows end with their clean_at.
+fn run_titanium(part_rows: [Str], stay_rows: [Str]) -> CommandResult {
+  write_file("lab/rates.csv", titanium_rates)
+  write_file("lab/parts.csv", "part,material,limit_uBq_per_kg,clean_at\n" + part_rows.join("\n"))
+  write_file("lab/stays.csv", "part,place,from,to\n" + stay_rows.join("\n"))
+  run_command("lab --factor 8")
+}
+
+test "clean_at takes the same forms as a stay" with scenarios {
+  with_example(() => {
+    printed = """
+      Part  Ready       Old rule      Old rule is  Activity on old date
+      rod   2026-09-15  2027-01-31  138 days late          32% of limit
+      ring  2026-09-28  2026-08-31  28 days early         126% of limit
+
+      Part  Held back by  Share  Most of it made on                              Share
+      rod   Sc-46          100%  workshop, 2026-02-10 06:15 to 2026-03-21 14:00   100%
+      ring  Sc-46          100%  workshop, 2026-03-01 08:30 to 2026-03-21 14:00   100%
+
+      The old rule would release 1 of 2 parts over the limit.
+
+      """
+    expect run_titanium(
+      ["ring,titanium,100,2026-03-01 8:30:00", "rod,titanium,200,2026-02-10T06:15:20"],
+      [
+        "ring,workshop,2026-03-01T08:30,2026-03-21 14:00:00",
+        "ring,tunnel,2026-03-21 14:00,",
+        "rod,workshop,2026-02-10 6:15:20,2026-03-21 14:00:20",
+        "rod,tunnel,2026-03-21 14:00:20,",
+      ],
+    ) == CommandResult { stdout: printed }
+  })
+}
+
+test "a last second before midnight doesn't delay the first departure" with scenarios {
+  with_example(() => {
+    printed = """
+      Part  Ready         Old rule  Old rule is  Activity on old date
+      ring  above ground
+
+      The old rule would release 0 of 1 part over the limit.
+
+      Part  Needed on   Route  Usable from          Margin  Leave before
+      ring  2027-08-01  road   2026-12-12   232 days spare  2026-12-14
+
+      The plan has 1 of 1 needed part in time.
+
+      """
+    write_file("lab/rates.csv", titanium_rates)
+    write_file(
+      "lab/parts.csv",
+      "part,material,limit_uBq_per_kg,needed_on\nring,titanium,100,2027-08-01\n",
+    )
+    write_file(
+      "lab/stays.csv",
+      "part,place,from,to\nring,truck,2026-11-17 9:00:59,2026-11-19 23:59:59\nring,workshop,2026-11-19 23:59:59,\n",
+    )
+    write_file(
+      "lab/routes.csv",
+      "origin,route,place,from_hour,to_hour\nworkshop,road,truck,0,48\nworkshop,road,tunnel,48,\n",
+    )
+    expect run_command("lab --factor 8 --plan 2026-11-01") == CommandResult { stdout: printed }
+  })
+}
+
+test "a time in any other form is refused, with its file, line and column" with scenarios {
+  with_example(() => {
+    time = "2026-03-21" + each(" 11:00:60", "T11:00:00Z", " 9:05:00 PM", " 24:00")
+    expect run_titanium(
+      ["ring,titanium,100,"],
+      ["ring,workshop,2026-03-01,{time}", "ring,tunnel,{time},"],
+    )
+      == CommandResult {
+        exit_code: 1,
+        stderr: "cooling: stays.csv, line 2: to: expected a time such as 2026-03-01 or 2026-03-01 14:30\n",
+      }
+  })
+}
+
+test "a clean_at with a fraction of a second is refused" with scenarios {
+  with_example(() => {
+    expect run_titanium(
+      ["ring,titanium,100,2026-03-01 08:30:00.000"],
+      ["ring,workshop,2026-03-01 08:30,2026-03-21", "ring,tunnel,2026-03-21,"],
+    )
+      == CommandResult {
+        exit_code: 1,
+        stderr: "cooling: parts.csv, line 2: clean_at: expected a time such as 2026-03-01 or 2026-03-01 14:30\n",
+      }
+  })
+}
+
 test "a history that just ends is refused, with advice" with scenarios {
   with_example(() => {
     write_file("lab/stays.csv", stays.replace("2026-11-02,", "2026-11-02,2026-12-01"))
@@ -456,7 +601,7 @@ test "a plan doesn't need the needed_on column" with scenarios {
 
 test "a needed_on that isn't just a date is refused, but only by a plan" with scenarios {
   with_example(() => {
-    cell = each("2029-01-01 12:00", "2029-01-01 00:00", "2029-02-29", "soon")
+    cell = each("2029-01-01 12:00", "2029-01-01 00:00", "2029-01-01 0:00:00", "2029-02-29", "soon")
     usual = run_with(copper_rates, ["can,copper,20"], ["can,workshop,2026-11-02,"])
     write_file("lab/parts.csv", "part,material,limit_uBq_per_kg,needed_on\ncan,copper,20,{cell}\n")
     expect usual.exit_code == 0 and run_command("lab --factor 8") == usual
@@ -499,7 +644,15 @@ test "routes that can't be read don't pass for no routes, or stop a report" with
 
 test "a wrong date for the plan exits with 2" with scenarios {
   with_example(() => {
-    date = each("", "soon", "2026-02-29", "2026-11-20T00:00", "2026-1-2", "10000-01-01")
+    date = each(
+      "",
+      "soon",
+      "2026-02-29",
+      "2026-11-20T00:00",
+      "2026-11-20T0:00:00",
+      "2026-1-2",
+      "10000-01-01",
+    )
     expect run_command("lab --factor 8 --plan {date}")
       is CommandResult { exit_code: 2, stdout: "", .. }
   })

@@ -80,6 +80,27 @@ test "clean_at is compared with the earliest stay, wherever that's listed" {
     == "parts.csv:2: can: clean_at is {wrong}, but its earliest stay begins at 1970-01-01 08:30"
 }
 
+test "stays and clean_at only have to meet to the minute" {
+  seconds = each("00", "20", "59")
+  expect complaint(with_clean_at("1970-01-01 8:30:{seconds}")) == "accepted"
+  rows = "can,shop,1970-01-01,1970-01-11 0:00:20\ncan,tunnel,1970-01-11T00:00:{seconds},"
+  expect with_stays(rows).read_parts() == sample().read_parts()
+}
+
+test "a gap or an overlap of one second is refused if it crosses into another minute" {
+  expect complaint(
+    with_stays("can,shop,1970-01-01,1970-01-02 9:05:59\ncan,tunnel,1970-01-02 9:06,")
+  ) == "stays.csv:3: can: no stay covers 1970-01-02 09:05 to 1970-01-02 09:06"
+  expect complaint(
+    with_stays("can,shop,1970-01-01,1970-01-02 9:06\ncan,tunnel,1970-01-02 9:05:59,")
+  ) == "stays.csv:3: can: the stay overlaps the one on line 2"
+}
+
+test "a stay within one minute is empty" {
+  rows = "can,shop,1970-01-01 11:00:10,1970-01-01 11:00:50\ncan,tunnel,1970-01-01 11:00:50,"
+  expect complaint(with_stays(rows)) == "stays.csv:2: can: the stay has to end after it starts"
+}
+
 test "a name that another table lacks is refused" {
   expect complaint(with_row(:stays, "can,moon,1971-01-01,"))
     == "stays.csv:4: moon isn't in places.csv"
