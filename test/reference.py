@@ -141,12 +141,21 @@ def random_visits(rng):
     return stays + [("tunnel", minute, None)]
 
 
+def saved(minute):
+    """Writes a time in any of its forms, with any seconds, which the model doesn't see."""
+    time = START + timedelta(minutes=minute)
+    hour = forms.choice([f"{time.hour}", f"{time.hour:02}"])
+    seconds = forms.choice(["", ":00", f":{forms.randrange(60):02}"])
+    in_full = f"{time:%Y-%m-%d}{forms.choice(' T')}{hour}:{time:%M}{seconds}"
+    return forms.choice([when(minute), in_full])
+
+
 def stay_rows(rng, part, stay):
     """Half of the stays are written as two, which the model doesn't see."""
     place, start, end = stay
     cuts = [rng.randrange(start + 1, end or start + 400 * DAY)] if rng.random() < 0.5 else []
-    times = [when(minute) for minute in [start] + cuts] + [when(end) if end else ""]
-    return [f"{part},{place},{a},{b}" for a, b in zip(times, times[1:])]
+    times = [start, *cuts, end]
+    return [f"{part},{place},{saved(a)},{saved(b) if b else ''}" for a, b in zip(times, times[1:])]
 
 
 def write(name, heading, rows):
@@ -154,7 +163,7 @@ def write(name, heading, rows):
         file.write("\n".join([heading, *rows]) + "\n")
 
 
-rng = random.Random(1)
+rng, forms = random.Random(1), random.Random(2)
 parts = {
     f"p{n}": (random_stays(rng), rng.choice(["tin", "lead"]), rng.choice([2, 20, 150, 200, 2000]))
     for n in range(120)
