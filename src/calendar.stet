@@ -25,9 +25,40 @@ pub fn first_whole_day(from: Minute) -> Day {
 
 pub fn read_day(text: Str) -> Day? { (try time.Date.parse(text)).day_number() }
 
+// The spec functions list the forms of a time, byte by byte. The code cuts the text up instead.
+spec fn number_under(limit: Int, tens: u8, ones: u8) -> Int? {
+  number = (tens - '0') * 10 + (ones - '0')
+  if tens.is_digit() and ones.is_digit() and number < limit { number } else { none }
+}
+
+spec fn minutes_at(h1: u8, h2: u8, m1: u8, m2: u8) -> Int? {
+  (try number_under(24, h1, h2)) * 60 + (try number_under(60, m1, m2))
+}
+
+spec fn time_of_day_in(text: [u8]) -> Int? {
+  match text {
+    [h, ':', m1, m2] => minutes_at('0', h, m1, m2)
+    [h1, h2, ':', m1, m2] => minutes_at(h1, h2, m1, m2)
+    [h, ':', m1, m2, ':', '0'..='5', '0'..='9'] => minutes_at('0', h, m1, m2)
+    [h1, h2, ':', m1, m2, ':', '0'..='5', '0'..='9'] => minutes_at(h1, h2, m1, m2)
+    else => none
+  }
+}
+
+spec fn minute_in(text: [u8]) -> Int? {
+  if text.size < 10 { return none }
+  midnight = (try time.Date.parse(text[..10])).day_number() * 1440
+  if text.size == 10 { return midnight }
+  if text[10] is not ' ' | 'T' { return none }
+  minute = midnight + try time_of_day_in(text[11..])
+  if minute <= last_day * 1440 { minute } else { none }
+}
+
 // Reads 2026-03-01, which means the start of that day, or a time such as 2026-03-01 9:30 or
 // 2026-03-01 14:30:59, with a space or a T.
 pub fn read_minute(text: Str) -> Minute? {
+  claim result == minute_in(text.bytes)
+
   (date, clock) = text.cut(if text.has('T') { 'T' } else { ' ' })
   midnight = start_of(try read_day(date))
   some(time_of_day) = clock else return midnight
@@ -36,6 +67,8 @@ pub fn read_minute(text: Str) -> Minute? {
 
 // Returns the whole minutes since midnight. Any seconds are checked, and then dropped.
 fn read_time_of_day(text: Str) -> Int? {
+  claim result == time_of_day_in(text.bytes)
+
   (hour_digits, some(rest)) = text.cut(':') else return none
   (minute_digits, second_digits) = rest.cut(':')
   if second_digits is some(digits) and read_under_sixty(digits) is none { return none }
@@ -46,6 +79,8 @@ fn read_time_of_day(text: Str) -> Int? {
 
 // Reads two digits, from 00 to 59.
 fn read_under_sixty(digits: Str) -> Int? {
+  claim result == if digits.size == 2 { number_under(60, digits[0], digits[1]) } else { none }
+
   number = try digits.parse_digits(10)
   if digits.size == 2 and number < 60 { number } else { none }
 }
