@@ -85,6 +85,20 @@ fn read_under_sixty(digits: Str) -> Int? {
   if digits.size == 2 and number < 60 { number } else { none }
 }
 
+// Adding seconds to a time that ends with its minutes changes nothing, whether they're 00 or 59.
+pub proof fn seconds_change_nothing(short: Str, long: Str, tens: u8, ones: u8) {
+  require short.size == 15 or short.size == 16, short[short.size - 3] == ':'
+  require '0' <= tens <= '5', '0' <= ones <= '9', long.bytes == short.bytes + [':', tens, ones]
+  claim read_minute(long) == read_minute(short)
+}
+
+// The hour starts at byte 11, after the date and the space or T.
+pub proof fn leading_zero_changes_nothing(short: Str, long: Str) {
+  require short.size > 12, short[12] == ':'
+  require long.bytes == short.bytes[..11] + ['0'] + short.bytes[11..]
+  claim read_minute(long) == read_minute(short)
+}
+
 pub fn day_text(day: Day) -> Text { "{time.Date.from_day_number(day)}" }
 
 pub fn minute_text(minute: Minute) -> Text {
