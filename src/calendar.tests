@@ -15,15 +15,29 @@ test "seconds are dropped, without rounding" {
   expect read_minute("9999-12-31 00:00:59") == start_of(last_day)
 }
 
-test "anything else is refused" {
-  expect read_minute(each("", "2026-02-29", "1/3/2026", "2026-03-01T", "9999-12-31 00:01")) is none
-  expect read_minute("2026-03-01 " + each("24:00", "12:60", "+1:30", "12:00Z")) is none
-  expect read_minute("2026-03-01 " + each(":30", " 1:30", "001:30", "1:3", "1:30 PM")) is none
-  expect read_minute("2026-03-01 " + each("12:3", "12:030", "12")) is none
-  expect read_minute("2026-03-01 " + each("24:00:00", "23:59:60", "12:3:00", "12::00")) is none
-  expect read_minute("2026-03-01 12:30:" + each("", "5", "000", "+5", "00:00", "00.0")) is none
-  expect read_minute("2026-03-01T12:30:00" + each("Z", "+01:00", "-05", " GMT", " AM")) is none
-  expect read_minute("2026-03-01:00") is none
+test "a wrong date is refused, and so is a time past the calendar" {
+  text = each("", "2026-02-29", "1/3/2026", "2026-03-01T", "2026-03-01:00", "9999-12-31 00:01")
+  expect read_minute(text) is none
+}
+
+test "a wrong hour is refused" {
+  clock = each("24:00", "24:00:00", "+1:30", ":30", " 1:30", "001:30")
+  expect read_minute("2026-03-01 {clock}") is none
+}
+
+test "wrong minutes are refused" {
+  clock = each("12", "12:60", "12:3", "1:3", "12:030", "12:3:00", "12::00")
+  expect read_minute("2026-03-01 {clock}") is none
+}
+
+test "wrong seconds are refused" {
+  expect read_minute("2026-03-01 23:59:" + each("", "60", "5", "000", "+5", "00:00", "00.0"))
+    is none
+}
+
+test "a time zone, AM or PM is refused" {
+  time_text = "2026-03-01" + each(" 12:00", " 1:30", "T12:30:00")
+  expect read_minute(time_text + each("Z", "+01:00", "-05", " GMT", " AM", " PM")) is none
 }
 
 test "the calendar has every four-digit year" {
