@@ -45,3 +45,43 @@ date that's too early, with no warning.
 8. **Should `Co60` beside `Co-60` be refused?** Both are counted, which moves the flown can from
    2028-07-15 to 2029-01-28. So does a second `Co-60` that ends in a no-break space, and looks the
    same as the first.
+
+## 2027-01-09, at a94cfa4
+**No bug found.** This review looked where the one above didn't. Its eight questions still stand.
+
+### What was tried
+- 4,000 random parts against another new model, with half-lives from 6 days to 700,000 years. They
+  all lie in the calendar's last years, so the model tries every day to the end of 9999 and skips
+  none. Every cell of the report and the plan matched, including 511 warnings.
+- The example moved to 140 other dates, from the year 1 to 5000 and across 1970. Only its dates changed.
+- Other spellings of yes and no, of numbers and of a blank cell, repeated options, wide and combining
+  letters in names, and a refusal's line number after blank rows and a cell of several lines.
+- Odd folder names, a folder inside another, closed standard streams, no environment, the program
+  moved or linked, 40 runs at once, and a rebuild after a change to the C routine.
+- 100,000 parts (3.5 s), 5,000 isotopes, 5,000 routes, 16,000 blank columns and a million blank rows.
+  A search of 6,000 plans with limits near a shallow site's level found none that was slow.
+
+### For the owner to decide
+These follow README.md and NOTES.md, but could hurt a user. The first three give a date that's too
+early, with no warning. Each starts from the example, with `--factor 8 --plan 2026-11-20`.
+
+9. **Do the carriers' trackers give local times?** A time with a zone is refused, but one without is
+   taken as it stands. If the flown can's 11-hour flight lands nine zones to the west, and both its
+   11:00s are pasted as `2:00`, it's ready on 2027-07-19 with "318 days spare". It's really 44 days late.
+10. **Should the report list the isotopes that it counted for each material?** Nothing shows that one
+    is missing. Delete the Co-57 row, or label it `titanium`, and the flown can is ready on 2027-07-08
+    instead of 2028-07-15.
+11. **Should a stays.csv with no final line ending bring a warning?** This widens question 3. Cut
+    short after a comma, a finished stay becomes the last one. If the bolts' rows come last, and the
+    file ends at `bolts,tunnel,2025-01-01,`, their workshop stay is lost and they're ready on
+    2025-01-01 instead of 2026-05-06. A `clean_at` would still match.
+12. **Should stays in one place be added up when the cause is named?** Enter the flown can's 11 hours
+    as flights of 4, 4 and 3 hours, with two hours in the truck between them. Its date is the same,
+    but "Most of it made on" now names the workshop, at 29%, though flying made about 69%.
+13. **Should the plan say when leaving later would be in time?** Add a place `vault,no,0.01`, and a
+    route from it of 24 hours in the truck and then the cellar. A titanium part with a limit of 320
+    is in the workshop from 2026-03-01, in the vault from 2026-11-01, and needed on 2027-10-15. It's
+    "349 days late", with no "Leave before". With `--plan 2027-09-01`, it has "43 days spare".
+14. **Will a material have hundreds of isotopes?** README.md gives about five seconds to plan a
+    thousand parts with ten stays and two routes for five years, and doesn't say for how many
+    isotopes. That took 3.6 s with copper's four, 31 s with 100, 58 s with 200 and 111 s with 400.
