@@ -70,6 +70,25 @@ test "an isotope that's listed again in another case isn't counted twice" with s
   })
 }
 
+test "ditto marks don't hide a row" with scenarios {
+  with_example(() => {
+    sourced = """
+      material,isotope,half_life_days,atoms_per_kg_day,source
+      copper,Co-60,1925.3,30,handbook
+      copper,Co-58,70.86,70,"
+      copper,Co-57,271.7,45,"
+      copper,Mn-54,312.2,13,assay
+      titanium,Sc-46,83.79,270,assay
+
+      """
+    write_file("lab/rates.csv", sourced)
+    expect run_command("lab --factor 8") == CommandResult {
+      exit_code: 1,
+      stderr: "cooling: rates.csv, line 3: a quote isn't closed on this line, and a cell can't run over several lines\n",
+    }
+  })
+}
+
 test "a limit that's too small to calculate with is refused" with scenarios {
   with_example(() => {
     write_file("lab/parts.csv", parts.replace("bolts,copper,50", "bolts,copper,5e-324"))
