@@ -166,6 +166,56 @@ test "a table that's empty, or lacks a column or a cell, is refused" {
     == "stays.csv:2: a row has a different number of cells than the header"
 }
 
+// What people type in a column of their own.
+table Remark | cell: Str    | ends_on_its_line: Bool {
+  blank      | ""           | true
+  plain      | "assay"      | true
+  quoted     | `"a, b"`     | true
+  inches     | `"5"" bolt"` | true
+  ditto      | `"`          | false
+  unclosed   | `"see below` | false
+  with_lf    | "\"a\nb\""   | false
+  with_cr_lf | "\"a\r\nb\"" | false
+  with_cr    | "\"a\rb\""   | false
+}
+
+// A column with a remark for the heading, and for each of the rows.
+data RemarkColumn { remarks: [Remark; 3], is_first: Bool, has_cr_lf: Bool }
+
+fn RemarkColumn.added_to(self, text: Str) -> Text {
+  var added = ""
+  for i, line in text.lines() {
+    cell = @remarks[i].cell
+    added += if @is_first { "{cell},{line}" } else { "{line},{cell}" }
+    added += if @has_cr_lf { "\r\n" } else { "\n" }
+  }
+
+  added
+}
+
+test "each line is a row, or its table is refused where a cell runs on" (column: RemarkColumn) {
+  legs = "origin,route,place,from_hour,to_hour\nshop,road,shop,0,5\nshop,road,tunnel,5,\n"
+  var plain = Tables { ..with_row(:rates, "copper,Co-57,272,45\n"), routes: legs }
+  plain.parts += "lid,copper,1\n"
+  plain.stays = "part,place,from,to\ncan,shop,1970-01-01,\nlid,tunnel,1970-01-01,\n"
+
+  source = each(Table.all)
+  remarked = match source {
+    :places => Tables { ..plain, places: column.added_to(plain.places) }
+    :rates => Tables { ..plain, rates: column.added_to(plain.rates) }
+    :parts => Tables { ..plain, parts: column.added_to(plain.parts) }
+    :stays => Tables { ..plain, stays: column.added_to(plain.stays) }
+    :routes => Tables { ..plain, routes: column.added_to(legs) }
+  }
+
+  if column.remarks.find_where(remark => not remark.ends_on_its_line) is some(at) {
+    expect complaint(remarked).starts_with("{source.file}:{at + 1}: a quote isn't closed")
+  } else {
+    expect remarked.read_parts() == plain.read_parts()
+    expect remarked.read_routes() == plain.read_routes()
+  }
+}
+
 // The proofs begin at decoded rows, so this checks that each line of the text becomes one.
 test "each part gets its own stays from a shuffled table" (journeys: [Journey; 3], seed: u64) {
   var rows = List<Text>()
