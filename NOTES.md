@@ -28,6 +28,7 @@
 16. Tables whose times are all written as `2026-03-21`, `2026-03-21 09:05` or `2026-03-21T09:05` give
     the same report and plan as they did when those were the only forms.
 17. Adding `:00` for the seconds, or leaving out an hour's leading zero, changes nothing.
+18. No row is ever swallowed by another.
 
 ## Other rules
 - Metal is clean when its history starts, and the last stay has no end.
@@ -49,6 +50,7 @@
 - A table can't be a link to a file outside the folder. A routes.csv that links to nothing counts
   as no routes.
 - Rows may come in any order, and extra columns are ignored. Two columns can't share a name.
+- A CR by itself inside quotes counts as a line break, so that cell is refused too.
 - Stays may be planned for the future. Today's date plays no part.
 - A limit is met by an activity that equals it. If a limit is just where the activity levels off,
   rounding decides whether it's met, and can bring a warning.

@@ -119,7 +119,7 @@ test "a part that meets its limit and then builds up again gets a warning" with 
 
 test "a lone part gets its cause and its warning, and its name can't add a line" with scenarios {
   with_example(() => {
-    name = "\"a\nb\""
+    name = "a\u{b}b"  // A terminal moves down a line at a vertical tab.
     write_file("lab/parts.csv", "part,material,limit_uBq_per_kg\n{name},copper,50\n")
     write_file(
       "lab/stays.csv",

@@ -43,10 +43,23 @@ RateRow is csv.Csv
 PartRow is csv.Csv { limit as "limit_uBq_per_kg" }
 StayRow is csv.Csv
 
+// CSV lets a quoted cell run on, so a ditto mark would swallow the rows down to the next one. This
+// ends the text at the first line break inside quotes. The reader then refuses that quote as
+// unclosed, on the line where it opens, whatever the later lines hold.
+fn up_to_quoted_line_break(text: Str) -> Str {
+  var is_quoted = false
+  for at, byte in text.bytes {
+    if byte == '"' { is_quoted = not is_quoted }
+    if is_quoted and byte is '\n' | '\r' { return text[..at] }
+  }
+
+  text
+}
+
 fn read_rows<T: csv.Csv + Owned>(source: Table, text: Str) -> List<(Location, T)> {
   var rows = List<(Location, T)>()
   {
-    var reader = csv.named_reader(text, ',')
+    var reader = csv.named_reader(up_to_quoted_line_break(text), ',')
     reader.rename_columns(name => name.trim())
     while reader.next() {
       // A spreadsheet saves a blank row as a line of commas.
@@ -60,6 +73,9 @@ fn read_rows<T: csv.Csv + Owned>(source: Table, text: Str) -> List<(Location, T)
     }
   } catch e {
     fail match e {
+      csv.ParseError { line, kind: :unclosed_quote } => Location { source, line }.problem(
+        "a quote isn't closed on this line, and a cell can't run over several lines"
+      )
       csv.ParseError(error) =>
         Location { source, line: error.line }.problem("{error.kind.message()}")
       csv.RecordError(error) =>

@@ -166,6 +166,13 @@ test "a table that's empty, or lacks a column or a cell, is refused" {
     == "stays.csv:2: a row has a different number of cells than the header"
 }
 
+test "a cell of several lines is refused in a blank row too, and after any earlier problem" {
+  expect complaint(with_row(:places, "\n,\"\n\",\n"))
+    .starts_with("places.csv:5: a quote isn't closed")
+  expect complaint(with_row(:places, "air,no,lots\n\"a\nb\",no,1\n"))
+    .starts_with("places.csv:4: flux: ")
+}
+
 // What people type in a column of their own.
 table Remark | cell: Str    | ends_on_its_line: Bool {
   blank      | ""           | true
