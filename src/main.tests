@@ -291,6 +291,24 @@ test "a history that begins after its clean_at, or before it, is refused" with s
   })
 }
 
+test "a mistyped clean_at heading doesn't turn its check off" with scenarios {
+  with_example(() => {
+    write_file("lab/rates.csv", copper_rates)
+    write_file(
+      "lab/parts.csv",
+      "part,material,limit_uBq_per_kg,Clean_at\ncan,copper,20,2026-03-01\n",
+    )
+    write_file(
+      "lab/stays.csv",
+      "part,place,from,to\ncan,truck,2026-03-21 11:00,2026-03-23\ncan,tunnel,2026-03-23,\n",
+    )
+    expect run_command("lab --factor 8") == CommandResult {
+      exit_code: 1,
+      stderr: "cooling: parts.csv, line 1: Clean_at: this heading has to be spelled clean_at\n",
+    }
+  })
+}
+
 test "an unreadable clean_at is refused, with its file and line" with scenarios {
   with_example(() => {
     expect run_flown_can("2026-02-30", stays_lost: 0) == CommandResult {
@@ -627,6 +645,17 @@ test "a needed_on that isn't just a date is refused, but only by a plan" with sc
     expect run_command("lab --factor 8 --plan 2026-11-20") == CommandResult {
       exit_code: 1,
       stderr: "cooling: parts.csv, line 2: needed_on: expected a date such as 2026-03-01, with no time\n",
+    }
+  })
+}
+
+test "a mistyped needed_on heading is refused, but only by a plan" with scenarios {
+  with_example(() => {
+    write_file("lab/parts.csv", parts.replace("needed_on", "Needed on"))
+    expect run_command("lab --factor 8") == CommandResult { stdout: example_report }
+    expect run_command("lab --factor 8 --plan 2026-11-20") == CommandResult {
+      exit_code: 1,
+      stderr: "cooling: parts.csv, line 1: Needed on: this heading has to be spelled needed_on\n",
     }
   })
 }
