@@ -26,7 +26,7 @@ fn with_row(source: Table, row: Str) -> Tables {
 fn with_stays(rows: Str) -> Tables { Tables { ..sample(), stays: "part,place,from,to\n{rows}" } }
 
 fn complaint(tables: Tables) -> Text {
-  _ = (tables.read_parts(), tables.read_routes()) catch e {
+  _ = (tables.read_parts(), tables.read_needed_days(), tables.read_routes()) catch e {
     return "{e.location.source.file}:{e.location.line}: {e.message}"
   }
 
@@ -151,6 +151,37 @@ test "a cell that's out of range is refused, with its column" {
   expect complaint(with_row(:parts, "lid,copper,{each(bad, "0")}"))
     .starts_with("parts.csv:3: limit_uBq_per_kg: ")
   expect complaint(with_row(:stays, "can,shop,{bad},")).starts_with("stays.csv:4: from: ")
+}
+
+// How one letter of a heading is typed, and what's typed before it.
+data Keystroke { filler: Filler, is_capital: Bool }
+
+table Filler     | text: Str {
+  nothing        | ""
+  space          | " "
+  underscore     | "_"
+  hyphen         | "-"
+  no_break_space | "\u{a0}"
+  en_dash        | "–"
+}
+
+test "an optional column is never ignored for its case or punctuation" (keys: [Keystroke; 8]) {
+  column = each("clean_at", "needed_on")
+  var heading = ""
+  for i, letter in column.replace("_", "").bytes {
+    typed = "{Char(letter)}"
+    heading += keys[i].filler.text + if keys[i].is_capital { typed.upper_ascii() } else { typed }
+  }
+
+  heading += each("", "?")
+  parts = "part,material,limit_uBq_per_kg,{heading}\ncan,copper,1,soon\n"
+  expect complaint(Tables { ..sample(), parts }).starts_with(
+    if heading.trim() == column {
+      "parts.csv:2: {column}: expected a "
+    } else {
+      "parts.csv:1: {heading.trim()}: this heading has to be spelled {column}"
+    }
+  )
 }
 
 test "two columns with one name are refused" {
