@@ -29,6 +29,7 @@
     the same report and plan as they did when those were the only forms.
 17. Adding `:00` for the seconds, or leaving out an hour's leading zero, changes nothing.
 18. No row is ever swallowed by another.
+19. `clean_at` and `needed_on` are never ignored for the case or punctuation of their headings.
 
 ## Other rules
 - Metal is clean when its history starts, and the last stay has no end.
@@ -50,6 +51,8 @@
 - A table can't be a link to a file outside the folder. A routes.csv that links to nothing counts
   as no routes.
 - Rows may come in any order, and extra columns are ignored. Two columns can't share a name.
+- A mistyped `clean_at` or `needed_on` heading is refused even beside the right one. Letters and
+  digits are those of any script, so `clean_até` is another heading, and is ignored.
 - A CR by itself inside quotes counts as a line break, so that cell is refused too.
 - Stays may be planned for the future. Today's date plays no part.
 - A limit is met by an activity that equals it. If a limit is just where the activity levels off,

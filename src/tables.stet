@@ -2,6 +2,7 @@
 part planning_tables, proofs/joining
 
 import csv
+import unicode
 import ./activity { HalfLife, Isotope, Rate }
 import ./calendar { Day, Minute, minute_text }
 import ./history { Flux, History, Place, Stay }
@@ -56,16 +57,36 @@ fn up_to_quoted_line_break(text: Str) -> Str {
   text
 }
 
+const optional_columns: [Str] = ["clean_at", "needed_on"]
+
+fn letters_and_digits(heading: Str) -> Text {
+  unicode.split_where(heading, c => not (unicode.is_letter(c) or unicode.is_digit(c))).join("")
+}
+
+// If an optional column's heading is mistyped, the table would pass as one that leaves it out.
+fn check_headings(location: Location, headings: [Text], columns: [Text]) {
+  for heading in headings {
+    for column in columns {
+      if optional_columns.has(column)
+          and heading != column
+          and unicode.equals_no_case(letters_and_digits(heading), letters_and_digits(column)) {
+        fail location.problem("{heading}: this heading has to be spelled {column}")
+      }
+    }
+  }
+}
+
 fn read_rows<T: csv.Csv + Owned>(source: Table, text: Str) -> List<(Location, T)> {
   var rows = List<(Location, T)>()
   {
     var reader = csv.named_reader(up_to_quoted_line_break(text), ',')
     reader.rename_columns(name => name.trim())
+    check_headings(Location { source, line: reader.line }, reader.names, csv.column_names<T>())
     while reader.next() {
       // A spreadsheet saves a blank row as a line of commas.
       if reader.row.all(cell => cell.is_blank()) { continue }
       row = reader.decode<T>(csv.RecordOptions {
-        allow_missing: ["clean_at", "needed_on"],
+        allow_missing: optional_columns,
         trim_cells: true,
       })
 
@@ -73,6 +94,7 @@ fn read_rows<T: csv.Csv + Owned>(source: Table, text: Str) -> List<(Location, T)
     }
   } catch e {
     fail match e {
+      Problem(problem) => problem
       csv.ParseError { line, kind: :unclosed_quote } => Location { source, line }.problem(
         "a quote isn't closed on this line, and a cell can't run over several lines"
       )

@@ -184,6 +184,19 @@ test "an optional column is never ignored for its case or punctuation" (keys: [K
   )
 }
 
+test "a mistyped heading is refused beside the right one too, with its own line" {
+  parts = "\npart,material,limit_uBq_per_kg,clean_at,CleanAt\ncan,copper,1,,1969-01-01\n"
+  expect complaint(Tables { ..sample(), parts })
+    == "parts.csv:2: CleanAt: this heading has to be spelled clean_at"
+}
+
+test "a heading with other letters or digits is ignored, and so is one in another table" {
+  heading = each("cleaned_at", "clean_at_2", "clean_até", "needed", "Part")
+  parts = "part,material,limit_uBq_per_kg,{heading}\ncan,copper,1,soon\n"
+  stays = "part,place,from,to,Clean_at,Needed on\ncan,tunnel,1970-01-01,,soon,soon\n"
+  expect complaint(Tables { ..sample(), parts, stays }) == "accepted"
+}
+
 test "two columns with one name are refused" {
   stays = "part,place,from,to, to\ncan,tunnel,1970-01-01,,1971-01-01"
   expect complaint(Tables { ..sample(), stays }) == "stays.csv:1: two columns have the same name"
