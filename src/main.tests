@@ -473,6 +473,34 @@ test "a history that just ends is refused, with advice" with scenarios {
   })
 }
 
+test "a table that's cut short brings a warning, and the same report" with scenarios {
+  with_example(() => {
+    printed = """
+      Part      Ready       Old rule        Old rule is  Activity on old date
+      cryostat  2026-02-05  2031-07-21  1,992 days late           1% of limit
+
+      The old rule would release 0 of 1 part over the limit.
+
+      """
+    write_file("lab/rates.csv", titanium_rates.trim_suffix("0\n"))
+    write_file("lab/parts.csv", "part,material,limit_uBq_per_kg\ncryostat,titanium,300\n")
+    write_file(
+      "lab/stays.csv",
+      """
+        part,place,from,to
+        cryostat,workshop,2025-06-01,2026-02-01
+        cryostat,truck,2026-02-01,2026-02-05
+        cryostat,tunnel,2026-02-05,
+
+        """,
+    )
+    expect run_command("lab --factor 8") == CommandResult {
+      stdout: printed,
+      stderr: "cooling: warning: rates.csv has no final line ending, so it may have been cut short\n",
+    }
+  })
+}
+
 test "a wrong option or a missing file exits with 2" with scenarios {
   with_example(() => {
     expect run_command(each("lab", "lab --factor -1", "lab --factor 0.0001")).exit_code == 2
