@@ -501,6 +501,32 @@ test "a table that's cut short brings a warning, and the same report" with scena
   })
 }
 
+// This reaches the line ending, and the last cell or two.
+type BytesLost = Int where 0 <= it <= 3
+
+test "each table that's read and ends mid-line is named, unless the run is refused" (
+  lost: [BytesLost; 5],
+  is_planning: Bool,
+) with scenarios {
+  with_example(() => {
+    command = "lab --factor 8" + if is_planning { " --plan 2026-11-20" } else { "" }
+    var warnings = "", cut = List<Text>()
+    for i, whole in [places, rates, parts, stays, routes] {
+      cut.push(whole[..whole.size - lost[i]])
+      if lost[i] > 0 and (is_planning or Table.all[i] is not :routes) {
+        warnings += "cooling: warning: {Table.all[i].file} has no final line ending, so it may have been cut short\n"
+      }
+    }
+
+    for i, source in Table.all { write_file("lab/{source.file}", cut[i]) }
+    actual = run_command(command)
+    for i, source in Table.all { write_file("lab/{source.file}", cut[i] + "\n") }
+    ended = run_command(command)
+    expect actual
+      == if ended.exit_code == 0 { CommandResult { ..ended, stderr: warnings } } else { ended }
+  })
+}
+
 test "a wrong option or a missing file exits with 2" with scenarios {
   with_example(() => {
     expect run_command(each("lab", "lab --factor -1", "lab --factor 0.0001")).exit_code == 2
