@@ -30,6 +30,8 @@
 17. Adding `:00` for the seconds, or leaving out an hour's leading zero, changes nothing.
 18. No row is ever swallowed by another.
 19. `clean_at` and `needed_on` are never ignored for the case or punctuation of their headings.
+20. Each table that's read and has no final line ending is named on standard error, unless the run
+    is refused. That changes neither the output nor the exit code.
 
 ## Other rules
 - Metal is clean when its history starts, and the last stay has no end.
@@ -54,6 +56,7 @@
 - A mistyped `clean_at` or `needed_on` heading is refused even beside the right one. Letters and
   digits are those of any script, so `clean_até` is another heading, and is ignored.
 - A CR by itself inside quotes counts as a line break, so that cell is refused too.
+- A file that's cut between a CR and its LF is refused, like any other with a stray CR.
 - Stays may be planned for the future. Today's date plays no part.
 - A limit is met by an activity that equals it. If a limit is just where the activity levels off,
   rounding decides whether it's met, and can bring a warning.

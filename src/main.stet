@@ -69,6 +69,12 @@ fn main() -> u8 {
     return report_error(1, "{e.location.source.file}, line {e.location.line}: {e.message}")
   }
 
+  for source in texts.lacking_final_line_ending() {
+    io.print_error(
+      "cooling: warning: {source.file} has no final line ending, so it may have been cut short"
+    )
+  }
+
   io.with_stdout(print => print(output)) catch e {
     return report_error(3, "the output is incomplete: {e}")
   }

@@ -154,11 +154,15 @@ const copper_rates = """
 
   """
 
+fn write_table(source: Table, heading: Str, rows: [Str]) {
+  write_file("lab/{source.file}", "{heading}\n{rows.join("\n")}\n")
+}
+
 // Runs the command on the example's places, with these tables for the rest.
 fn run_with(rate_table: Str, part_rows: [Str], stay_rows: [Str]) -> CommandResult {
   write_file("lab/rates.csv", rate_table)
-  write_file("lab/parts.csv", "part,material,limit_uBq_per_kg\n" + part_rows.join("\n"))
-  write_file("lab/stays.csv", "part,place,from,to\n" + stay_rows.join("\n"))
+  write_table(:parts, "part,material,limit_uBq_per_kg", part_rows)
+  write_table(:stays, "part,place,from,to", stay_rows)
   run_command("lab --factor 8")
 }
 
@@ -201,7 +205,7 @@ test "a part that's over its limit at a move between midnights fails that day" w
 
       """
     expect run_with(
-      copper_rates + "copper,Cu-64,0.529,100",
+      copper_rates + "copper,Cu-64,0.529,100\n",
       ["clamp,copper,20", "pin,copper,20"],
       [
         "clamp,tunnel,2026-03-01,2026-04-01 06:00",
@@ -257,6 +261,7 @@ test "histories that begin at their clean_at, or have none, get the same report"
       bolts,copper,50,2025-01-01
       spare lid,copper,20,
       flange,copper,20,2026-11-02
+
       """
     write_file("lab/parts.csv", dated)
     expect run_command("lab --factor 8") == CommandResult { stdout: example_report }
@@ -273,7 +278,7 @@ fn run_flown_can(clean_at: Str, stays_lost: Int) -> CommandResult {
   ]
   write_file("lab/rates.csv", copper_rates)
   write_file("lab/parts.csv", "part,material,limit_uBq_per_kg,clean_at\ncan,copper,20,{clean_at}\n")
-  write_file("lab/stays.csv", "part,place,from,to\n" + rows[stays_lost..].join("\n"))
+  write_table(:stays, "part,place,from,to", rows[stays_lost..])
   run_command("lab --factor 8")
 }
 
@@ -374,8 +379,8 @@ test "seconds are dropped, and the report prints whole minutes" with scenarios {
 // Runs the command on titanium parts, whose rows end with their clean_at.
 fn run_titanium(part_rows: [Str], stay_rows: [Str]) -> CommandResult {
   write_file("lab/rates.csv", titanium_rates)
-  write_file("lab/parts.csv", "part,material,limit_uBq_per_kg,clean_at\n" + part_rows.join("\n"))
-  write_file("lab/stays.csv", "part,place,from,to\n" + stay_rows.join("\n"))
+  write_table(:parts, "part,material,limit_uBq_per_kg,clean_at", part_rows)
+  write_table(:stays, "part,place,from,to", stay_rows)
   run_command("lab --factor 8")
 }
 
@@ -527,6 +532,13 @@ test "each table that's read and ends mid-line is named, unless the run is refus
   })
 }
 
+test "a table that ends with CR LF brings no warning" with scenarios {
+  with_example(() => {
+    write_file("lab/rates.csv", rates.replace("\n", "\r\n"))
+    expect run_command("lab --factor 8") == CommandResult { stdout: example_report }
+  })
+}
+
 test "a wrong option or a missing file exits with 2" with scenarios {
   with_example(() => {
     expect run_command(each("lab", "lab --factor -1", "lab --factor 0.0001")).exit_code == 2
@@ -556,8 +568,8 @@ test "the example's plan" with scenarios {
 // Writes these parts and their stays, which are of copper, and returns what --plan adds.
 fn plan_for(date: Str, part_rows: [Str], stay_rows: [Str]) -> Text {
   write_file("lab/rates.csv", copper_rates)
-  write_file("lab/parts.csv", "part,material,limit_uBq_per_kg,needed_on\n" + part_rows.join("\n"))
-  write_file("lab/stays.csv", "part,place,from,to\n" + stay_rows.join("\n"))
+  write_table(:parts, "part,material,limit_uBq_per_kg,needed_on", part_rows)
+  write_table(:stays, "part,place,from,to", stay_rows)
   usual = run_command("lab --factor 8").stdout
   planned = run_command("lab --factor 8 --plan {date}")
   expect planned.exit_code == 0 and planned.stderr == ""
@@ -605,7 +617,7 @@ test "each part leaves after it has arrived, by the routes from where it is" wit
       The plan has 2 of 3 needed parts in time.
 
       """
-    write_file("lab/places.csv", places + "shed,no,1")
+    write_file("lab/places.csv", places + "shed,no,1\n")
     write_file("lab/routes.csv", legs)
     expect plan_for(
       "2027-01-10",
@@ -648,7 +660,7 @@ test "a route may end at a shallow site, or pass through one" with scenarios {
       The plan has 1 of 1 needed part in time.
 
       """
-    write_file("lab/places.csv", places + "gallery,yes,0.005")
+    write_file("lab/places.csv", places + "gallery,yes,0.005\n")
     write_file("lab/routes.csv", legs)
     expect plan_for("2027-01-10", ["plate,copper,20,2029-06-01"], ["plate,workshop,2027-01-04,"])
       == printed

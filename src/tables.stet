@@ -22,6 +22,17 @@ pub table Table | file: Str {
   routes        | "routes.csv"
 }
 
+// A last line with no ending may have lost the rest of its last cell, or the rows after it.
+pub fn Tables.lacking_final_line_ending(self) -> List<Table> {
+  Table.all.filter(source => match source {
+    :places => not @places.ends_with("\n")
+    :rates => not @rates.ends_with("\n")
+    :parts => not @parts.ends_with("\n")
+    :stays => not @stays.ends_with("\n")
+    :routes => @routes is some(text) and not text.ends_with("\n")
+  })
+}
+
 pub data Location { source: Table, line: Int }
 pub data Problem { location: Location, message: Text }
 

@@ -17,6 +17,16 @@ test "$code" = 1
 test ! -s out
 grep -qF 'stays.csv, line 18: bolts: the stay overlaps the one on line 13' err
 
+# A warning that can't be written changes neither the report nor the exit code.
+cp -R "$example" unended
+printf %s "$(cat "$example/rates.csv")" > unended/rates.csv
+"$PROGRAM" unended --factor 8 > out 2> err
+grep -qF 'rates.csv has no final line ending' err
+if [ -w /dev/full ]; then
+  "$PROGRAM" unended --factor 8 > out 2> /dev/full
+  diff "$example/report.txt" out
+fi
+
 # A report that can't be written mustn't pass for a finished one.
 if [ -w /dev/full ]; then
   code=0
