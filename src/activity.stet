@@ -1,5 +1,5 @@
 // The buildup and decay of isotopes through a history. Every activity is in µBq/kg.
-import ./calendar { Day, Instant, minutes_per_day }
+import ./calendar { Day, Instant, seconds_per_day }
 import ./history { History, Place, Trip }
 
 // These bounds only keep products and quotients finite.
@@ -26,34 +26,34 @@ fn Isotope.saturation(self, place: Place) -> F64 {
   @rate * place.flux * microbecquerels_per_daily_decay
 }
 
-fn Isotope.mean_lives(self, minutes: Int) -> F64 {
-  F64(minutes) / F64(minutes_per_day) / @half_life * 2.0.ln()
+fn Isotope.mean_lives(self, seconds: Int) -> F64 {
+  F64(seconds) / F64(seconds_per_day) / @half_life * 2.0.ln()
 }
 
 // What's left of an activity after this time. It takes two steps, since the whole fraction can
 // round to zero while what's left is still over a limit.
-fn Isotope.decayed(self, level: F64, minutes: Int) -> F64 {
-  left_halfway = (-@mean_lives(minutes) / 2.0).exp()
+fn Isotope.decayed(self, level: F64, seconds: Int) -> F64 {
+  left_halfway = (-@mean_lives(seconds) / 2.0).exp()
   level * left_halfway * left_halfway
 }
 
 // What a stay makes in clean metal. expm1 keeps the digits that 1 - exp would lose when the stay is
 // much shorter than the half-life.
-fn Isotope.buildup(self, place: Place, minutes: Int) -> F64 {
-  @saturation(place) * -(-@mean_lives(minutes)).expm1()
+fn Isotope.buildup(self, place: Place, seconds: Int) -> F64 {
+  @saturation(place) * -(-@mean_lives(seconds)).expm1()
 }
 
-fn Isotope.after_stay(self, on_arrival: F64, place: Place, minutes: Int) -> F64 {
-  @decayed(on_arrival, minutes) + @buildup(place, minutes)
+fn Isotope.after_stay(self, on_arrival: F64, place: Place, seconds: Int) -> F64 {
+  @decayed(on_arrival, seconds) + @buildup(place, seconds)
 }
 
-// An isotope's activity at a minute, starting from clean metal and going through each trip that has
+// An isotope's activity at a second, starting from clean metal and going through each trip that has
 // begun. This is the plain version of what an Activity works out ahead and looks up.
-pub spec fn level_after(trips: [Trip], isotope: Isotope, minute: Instant) -> F64 {
+pub spec fn level_after(trips: [Trip], isotope: Isotope, second: Instant) -> F64 {
   last = trips.last() else return 0.0
   earlier = trips[..trips.size - 1]
-  if minute < last.from { return level_after(earlier, isotope, minute) }
-  isotope.after_stay(level_after(earlier, isotope, last.from), last.place, minute - last.from)
+  if second < last.from { return level_after(earlier, isotope, second) }
+  isotope.after_stay(level_after(earlier, isotope, last.from), last.place, second - last.from)
 }
 
 // One part's activity at any time since its history began, when the metal was clean.
@@ -86,37 +86,37 @@ pub fn Activity.of(history: History, isotopes: [Isotope]) -> Activity {
 }
 
 // The activity of each isotope, in their order.
-pub fn Activity.levels(self, minute: Instant) -> List<F64> {
-  require minute >= @history.trips[0].from
+pub fn Activity.levels(self, second: Instant) -> List<F64> {
+  require second >= @history.trips[0].from
   claim result.size == @isotopes.size
   claim every i, isotope in @isotopes {
-    identical(result[i], level_after(@history.trips, isotope, minute))
+    identical(result[i], level_after(@history.trips, isotope, second))
   }
 
-  at = @history.trip_at(minute)
+  at = @history.trip_at(second)
   trip = @history.trips[at]
   List.filled_by(@isotopes.size, i => {
-    @isotopes[i].after_stay(@on_arrival[at][i], trip.place, minute - trip.from)
+    @isotopes[i].after_stay(@on_arrival[at][i], trip.place, second - trip.from)
   })
 }
 
-pub spec fn Activity.plain_total(self, minute: Instant) -> F64 {
-  @isotopes.map(isotope => level_after(@history.trips, isotope, minute)).sum()
+pub spec fn Activity.plain_total(self, second: Instant) -> F64 {
+  @isotopes.map(isotope => level_after(@history.trips, isotope, second)).sum()
 }
 
-pub fn Activity.total(self, minute: Instant) -> F64 {
-  claim identical(result, @plain_total(minute))
+pub fn Activity.total(self, second: Instant) -> F64 {
+  claim identical(result, @plain_total(second))
 
-  @levels(minute).sum()
+  @levels(second).sum()
 }
 
 // No moment of the day has a higher total than `peak`, and no earlier one has as high a total.
 pub spec fn Activity.is_peak_of(self, day: Int, peak: Instant) -> Bool {
   highest = @plain_total(peak)
-  @history.is_moment_of(day, peak) and every minute: Instant {
-    total = @plain_total(minute)
-    if @history.is_moment_of(day, minute) and not total.is_nan() {
-      if minute < peak { total < highest } else { total <= highest }
+  @history.is_moment_of(day, peak) and every second: Instant {
+    total = @plain_total(second)
+    if @history.is_moment_of(day, second) and not total.is_nan() {
+      if second < peak { total < highest } else { total <= highest }
     }
   }
 }
@@ -126,35 +126,35 @@ pub fn Activity.peak_of(self, day: Day) -> Instant {
   claim @is_peak_of(day, result)
 
   moments = [Instant(calendar.start_of(day))] + @history.moves_during(day) + [calendar.end_of(day)]
-  moments.max_by(minute => @total(minute)) else panic("a day has two midnights")
+  moments.max_by(second => @total(second)) else panic("a day has two midnights")
 }
 
 // What's left of the activity that one trip by itself would make in clean metal.
-spec fn left_from(trips: [Trip], at: Int, isotope: Isotope, minute: Instant) -> F64 {
+spec fn left_from(trips: [Trip], at: Int, isotope: Isotope, second: Instant) -> F64 {
   trip = trips.get(at) else return 0.0
-  end = if trips.get(at + 1) is some(next) and next.from < minute { next.from } else { minute }
-  isotope.decayed(level_after([trip], isotope, end), minute - end)
+  end = if trips.get(at + 1) is some(next) and next.from < second { next.from } else { second }
+  isotope.decayed(level_after([trip], isotope, end), second - end)
 }
 
-pub spec fn origins_after(trips: [Trip], isotope: Isotope, minute: Instant) -> [F64] {
-  begun = trips.count(trip => trip.from <= minute)
-  range_list(0, begun).map(at => left_from(trips, at, isotope, minute))
+pub spec fn origins_after(trips: [Trip], isotope: Isotope, second: Instant) -> [F64] {
+  begun = trips.count(trip => trip.from <= second)
+  range_list(0, begun).map(at => left_from(trips, at, isotope, second))
 }
 
 // How much of the activity of the isotope at position `i` was made on each trip that has begun.
-pub fn Activity.origins(self, i: Size, minute: Instant) -> List<F64> {
-  require i < @isotopes.size, minute >= @history.trips[0].from
-  claim identical(result, origins_after(@history.trips, @isotopes[i], minute))
+pub fn Activity.origins(self, i: Size, second: Instant) -> List<F64> {
+  require i < @isotopes.size, second >= @history.trips[0].from
+  claim identical(result, origins_after(@history.trips, @isotopes[i], second))
 
   // The trips account for all of it. Proving this would take exp(a + b) = exp(a) * exp(b).
-  spec level = level_after(@history.trips, @isotopes[i], minute)
+  spec level = level_after(@history.trips, @isotopes[i], second)
   tested claim (result.sum() - level).abs() <= level * 1e-9 + 1e-300
 
   isotope = @isotopes[i]
-  List.filled_by(@history.trip_at(minute) + 1, at => {
+  List.filled_by(@history.trip_at(second) + 1, at => {
     trip = @history.trips[at]
-    end = min(@history.end_of(at) else minute, minute)
-    isotope.decayed(isotope.after_stay(0.0, trip.place, end - trip.from), minute - end)
+    end = min(@history.end_of(at) else second, second)
+    isotope.decayed(isotope.after_stay(0.0, trip.place, end - trip.from), second - end)
   })
 }
 
@@ -165,12 +165,12 @@ spec fn is_between(level: F64, first: F64, last: F64) -> Bool {
 }
 
 // In one place, each isotope only rises or only falls, so its extremes are at the ends.
-spec fn Activity.is_steady_at(self, from: Instant, minute: Instant, to: Instant) -> Bool {
+spec fn Activity.is_steady_at(self, from: Instant, second: Instant, to: Instant) -> Bool {
   trips = @history.trips
-  if not (from <= minute <= to and @history.is_in_one_place(from, to)) { return true }
+  if not (from <= second <= to and @history.is_in_one_place(from, to)) { return true }
   every isotope in @isotopes {
     is_between(
-      level_after(trips, isotope, minute),
+      level_after(trips, isotope, second),
       level_after(trips, isotope, from),
       level_after(trips, isotope, to),
     )
@@ -181,8 +181,8 @@ spec fn Activity.is_steady_at(self, from: Instant, minute: Instant, to: Instant)
 // that rely on it name it as their condition.
 pub spec fn Activity.is_steady(self) -> Bool {
   every from: Instant {
-    every minute: Instant {
-      every to: Instant { @is_steady_at(from, minute, to) }
+    every second: Instant {
+      every to: Instant { @is_steady_at(from, second, to) }
     }
   }
 }
@@ -193,8 +193,8 @@ pub data Bounds { low: F64, high: F64 }
 pub fn Activity.bounds_between(self, from: Instant, to: Instant) -> Bounds {
   require from <= to
   claim if @is_steady() and @history.is_in_one_place(from, to) {
-    every minute: Instant {
-      if from <= minute <= to { result.low <= @total(minute) <= result.high }
+    every second: Instant {
+      if from <= second <= to { result.low <= @total(second) <= result.high }
     }
   }
 
@@ -202,13 +202,13 @@ pub fn Activity.bounds_between(self, from: Instant, to: Instant) -> Bounds {
   last = @levels(to)
   lows = List.filled_by(first.size, i => with_margin_below(min(first[i], last[i])))
   highs = List.filled_by(first.size, i => with_margin_above(max(first[i], last[i])))
-  prove every minute: Instant {
-    if @is_steady() and @history.is_in_one_place(from, to) and from <= minute <= to {
-      lows.sum() <= @total(minute) <= highs.sum()
+  prove every second: Instant {
+    if @is_steady() and @history.is_in_one_place(from, to) and from <= second <= to {
+      lows.sum() <= @total(second) <= highs.sum()
     }
   } by {
-    levels = @isotopes.map(isotope => level_after(@history.trips, isotope, minute))
-    prove @is_steady_at(from, minute, to)
+    levels = @isotopes.map(isotope => level_after(@history.trips, isotope, second))
+    prove @is_steady_at(from, second, to)
     sums_keep_order(lows, levels)
     sums_keep_order(levels, highs)
   }
@@ -216,19 +216,19 @@ pub fn Activity.bounds_between(self, from: Instant, to: Instant) -> Bounds {
   Bounds { low: lows.sum(), high: highs.sum() }
 }
 
-// True only if the total is no more than `ceiling` at every minute between these times.
+// True only if the total is no more than `ceiling` at every second between these times.
 pub fn Activity.is_bounded_by(self, ceiling: F64, from: Instant, to: Instant) -> Bool {
   require @history.trips[0].from <= from <= to
   claim if result and @is_steady() {
-    every minute: Instant {
-      if from <= minute <= to { @plain_total(minute) <= ceiling }
+    every second: Instant {
+      if from <= second <= to { @plain_total(second) <= ceiling }
     }
   }
 
   var start = from
   loop {
-    invariant every minute: Instant {
-      if @is_steady() and from <= minute < start { @plain_total(minute) <= ceiling }
+    invariant every second: Instant {
+      if @is_steady() and from <= second < start { @plain_total(second) <= ceiling }
     }
 
     end = min(@history.end_of(@history.trip_at(start)) else to, to)

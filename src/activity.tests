@@ -1,6 +1,6 @@
-import ./calendar { Minute }
+import ./calendar { Second }
 import ./history { Stay }
-import ./samples { Journey, day, isotope, mixture, stay }
+import ./samples { Journey, Span, day, hours, isotope, mixture, stay }
 
 fn is_close(actual: F64, expected: F64) -> Bool { (actual - expected).abs() <= expected * 1e-9 }
 
@@ -15,16 +15,17 @@ test "activity halves its distance to saturation in each half-life, and then dec
 
 test "a place's flux scales the rate" {
   activity = Activity.of(History.of([stay(:aircraft, 0, none)]), [isotope("x", 0.25)])
-  expect is_close(activity.total(360), 50_000.0)
+  expect is_close(activity.total(hours(6)), 50_000.0)
 }
 
 test "a day peaks at its end, at a move or at its start, and a tie goes to the earliest" {
-  history = History.of([stay(:cellar, 0, day(1) + 720), stay(:tunnel, day(1) + 720, none)])
+  history =
+    History.of([stay(:cellar, 0, day(1) + hours(12)), stay(:tunnel, day(1) + hours(12), none)])
   slow = Activity.of(history, [isotope("x", 10.0)])
-  expect [0, 1, 2].map(number => slow.peak_of(number)) == [day(1), day(1) + 720, day(2)]
+  expect [0, 1, 2].map(number => slow.peak_of(number)) == [day(1), day(1) + hours(12), day(2)]
 
   saturated = Activity.of(history, [isotope("x", 1e-6)])
-  expect saturated.total(day(1)) == saturated.total(day(1) + 720)
+  expect saturated.total(day(1)) == saturated.total(day(1) + hours(12))
   expect saturated.peak_of(1) == day(1)
 }
 
@@ -47,51 +48,51 @@ test "an activity isn't lost when the fraction that's left is too small for a fl
 
 test "the total is finite for any isotope" (journey: Journey, any_isotope: Isotope, later: u32) {
   stays = journey.stays()
-  total = Activity.of(History.of(stays), [any_isotope]).total(Int(later) / 2)
+  total = Activity.of(History.of(stays), [any_isotope]).total(Int(later) * 30)
   expect total.is_finite() and total >= 0.0
 }
 
-// Counts atoms instead: each stay's atoms are integrated by themselves, and decay until `minute`.
-fn counted_activity(stays: [Stay], kind: Isotope, minute: Int) -> F64 {
+// Counts atoms instead: each stay's atoms are integrated by themselves, and decay until `second`.
+fn counted_activity(stays: [Stay], kind: Isotope, second: Int) -> F64 {
   decay_per_second = 0.6931471805599453 / (kind.half_life * 86_400.0)
   var atoms = 0.0
-  for each_stay in stays.filter(one => one.from < minute) {
-    end = min(each_stay.to else minute, minute)
+  for each_stay in stays.filter(one => one.from < second) {
+    end = min(each_stay.to else second, second)
     made_per_second = kind.rate * each_stay.place.flux / 86_400.0
-    left_of_last = 0.5.pow(F64(minute - end) / 1440.0 / kind.half_life)
-    left_of_first = 0.5.pow(F64(minute - each_stay.from) / 1440.0 / kind.half_life)
+    left_of_last = 0.5.pow(F64(second - end) / 86_400.0 / kind.half_life)
+    left_of_first = 0.5.pow(F64(second - each_stay.from) / 86_400.0 / kind.half_life)
     atoms += made_per_second * (left_of_last - left_of_first) / decay_per_second
   }
 
   atoms * decay_per_second * 1e6
 }
 
-test "matches a count of the atoms" (journey: Journey, hours: u16) {
+test "matches a count of the atoms" (journey: Journey, wait: Span) {
   stays = journey.stays()
-  minute = Int(hours) * 7
-  levels = Activity.of(History.of(stays), mixture()).levels(minute)
+  second = wait.in_seconds() * 7
+  levels = Activity.of(History.of(stays), mixture()).levels(second)
   for i, kind in mixture() {
-    expect is_close(levels[i], counted_activity(stays, kind, minute))
+    expect is_close(levels[i], counted_activity(stays, kind, second))
   }
 }
 
-test "the trips' contributions add up to each isotope's activity" (journey: Journey, hours: u16) {
+test "the trips' contributions add up to each isotope's activity" (journey: Journey, wait: Span) {
   activity = Activity.of(History.of(journey.stays()), mixture())
-  minute = Int(hours) * 7
+  second = wait.in_seconds() * 7
   for i in 0..mixture().size {
-    expect is_close(activity.origins(i, minute).sum(), activity.levels(minute)[i])
+    expect is_close(activity.origins(i, second).sum(), activity.levels(second)[i])
   }
 }
 
-fn check_steady(activity: Activity, from: Minute, minute: Minute, to: Minute) {
-  tested claim activity.is_steady_at(from, minute, to)
+fn check_steady(activity: Activity, from: Second, second: Second, to: Second) {
+  tested claim activity.is_steady_at(from, second, to)
 }
 
-// Any number of minutes up to about 2,000 years, with short times as likely as long ones.
-data Wait { minutes: u16, doublings: Doublings }
+// Any number of seconds up to about 2,000 years, with short times as likely as long ones.
+data Wait { length: Span, doublings: Doublings }
 type Doublings = Int where 0 <= it <= 14
 
-fn Wait.after(self, minute: Minute) -> Minute { minute + (Int(@minutes) << @doublings) }
+fn Wait.after(self, second: Second) -> Second { second + (@length.in_seconds() << @doublings) }
 
 // Rounding matters most to a part that arrives close to where its activity will level off.
 type Ratio = F64 where 0.0 <= it <= 2.0
@@ -108,28 +109,28 @@ test "in one place, an isotope only rises or only falls" (
   place = Place { name: "mine", is_underground: true, flux: each(ratio, 1.0, 0.0) }
   history = History.of([stay(:workshop, day(-700_000), 0), Stay { place, from: 0, to: none }])
   from = waits[0].after(0)
-  minute = waits[1].after(from)
-  check_steady(Activity.of(history, [kind]), from, minute, waits[2].after(minute))
+  second = waits[1].after(from)
+  check_steady(Activity.of(history, [kind]), from, second, waits[2].after(second))
 }
 
 test "it does so on any journey" (journey: Journey, kind: Isotope, waits: [Wait; 3]) {
   activity = Activity.of(History.of(journey.stays()), mixture() + [kind])
   from = waits[0].after(activity.history.current_trip().from)
-  minute = waits[1].after(from)
-  check_steady(activity, from, minute, waits[2].after(minute))
+  second = waits[1].after(from)
+  check_steady(activity, from, second, waits[2].after(second))
 }
 
 test "it does so on an earlier trip, right up to the move that ends it" (
   journey: Journey,
   kind: Isotope,
   pick: u8,
-  offsets: [u16; 3],
+  offsets: [Span; 3],
 ) {
   activity = Activity.of(History.of(journey.stays()), mixture() + [kind])
   at = Int(pick) % activity.history.trips.size
   start = activity.history.trips[at].from
   end = activity.history.end_of(at) else return
-  times = offsets.map(offset => start + Int(offset) % (end - start)).sorted()
+  times = offsets.map(offset => start + offset.in_seconds() % (end - start)).sorted()
   check_steady(activity, each(start, times[0]), times[1], each(times[2], end))
 }
 

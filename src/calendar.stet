@@ -1,26 +1,27 @@
-// Days and minutes, counted from the start of 1970. Stays are timed to the minute, since a flight
-// of a few hours can do as much harm as a month in a workshop.
+// Days and seconds, counted from the start of 1970. Stays need a time of day, since a flight of a
+// few hours can do as much harm as a month in a workshop.
 import time
 
-pub const minutes_per_day = 1440
+pub const seconds_per_hour = 3600
+pub const seconds_per_day = 86_400
 
 // These are 0000-01-01 and 9999-12-31, the ends of the calendar.
 const first_day = -719_528
 pub const last_day = 2_932_896
 
 pub type Day = Int where first_day <= it <= last_day
-pub type Minute = Int where first_day * minutes_per_day <= it <= last_day * minutes_per_day
+pub type Second = Int where first_day * seconds_per_day <= it <= last_day * seconds_per_day
 
 // A time at which an activity is calculated. These go on to the midnight that ends the last day.
-pub type Instant = Int where first_day * minutes_per_day <= it <= (last_day + 1) * minutes_per_day
+pub type Instant = Int where first_day * seconds_per_day <= it <= (last_day + 1) * seconds_per_day
 
-pub fn start_of(day: Day) -> Minute { day * minutes_per_day }
-pub fn end_of(day: Day) -> Instant { (day + 1) * minutes_per_day }
+pub fn start_of(day: Day) -> Second { day * seconds_per_day }
+pub fn end_of(day: Day) -> Instant { (day + 1) * seconds_per_day }
 
-pub fn first_whole_day(from: Minute) -> Day {
-  claim (result - 1) * 1440 < from <= result * 1440
+pub fn first_whole_day(from: Second) -> Day {
+  claim (result - 1) * 86_400 < from <= result * 86_400
 
-  from.ceil_div(minutes_per_day)
+  from.ceil_div(seconds_per_day)
 }
 
 pub fn read_day(text: Str) -> Day? { (try time.Date.parse(text)).day_number() }
@@ -45,24 +46,24 @@ spec fn time_of_day_in(text: [u8]) -> Int? {
   }
 }
 
-spec fn minute_in(text: [u8]) -> Int? {
+spec fn second_in(text: [u8]) -> Int? {
   if text.size < 10 { return none }
-  midnight = (try time.Date.parse(text[..10])).day_number() * 1440
+  midnight = (try time.Date.parse(text[..10])).day_number() * 86_400
   if text.size == 10 { return midnight }
   if text[10] is not ' ' | 'T' { return none }
-  minute = midnight + try time_of_day_in(text[11..])
-  if minute <= last_day * 1440 { minute } else { none }
+  second = midnight + (try time_of_day_in(text[11..])) * 60
+  if second <= last_day * 86_400 { second } else { none }
 }
 
 // Reads 2026-03-01, which means the start of that day, or a time such as 2026-03-01 9:30 or
 // 2026-03-01 14:30:59, with a space or a T.
-pub fn read_minute(text: Str) -> Minute? {
-  claim result == minute_in(text.bytes)
+pub fn read_second(text: Str) -> Second? {
+  claim result == second_in(text.bytes)
 
   (date, clock) = text.cut(if text.has('T') { 'T' } else { ' ' })
   midnight = start_of(try read_day(date))
   some(time_of_day) = clock else return midnight
-  Minute.of(midnight + try read_time_of_day(time_of_day))
+  Second.of(midnight + (try read_time_of_day(time_of_day)) * 60)
 }
 
 // Returns the whole minutes since midnight. Any seconds are checked, and then dropped.
@@ -89,21 +90,21 @@ fn read_under_sixty(digits: Str) -> Int? {
 pub proof fn seconds_change_nothing(short: Str, long: Str, tens: u8, ones: u8) {
   require short.size == 15 or short.size == 16, short[short.size - 3] == ':'
   require '0' <= tens <= '5', '0' <= ones <= '9', long.bytes == short.bytes + [':', tens, ones]
-  claim read_minute(long) == read_minute(short)
+  claim read_second(long) == read_second(short)
 }
 
 // The hour starts at byte 11, after the date and the space or T.
 pub proof fn leading_zero_changes_nothing(short: Str, long: Str) {
   require short.size > 12, short[12] == ':'
   require long.bytes == short.bytes[..11] + ['0'] + short.bytes[11..]
-  claim read_minute(long) == read_minute(short)
+  claim read_second(long) == read_second(short)
 }
 
 pub fn day_text(day: Day) -> Text { "{time.Date.from_day_number(day)}" }
 
-pub fn minute_text(minute: Minute) -> Text {
-  date = day_text(minute.floor_div(minutes_per_day))
-  since_midnight = minute.floor_mod(minutes_per_day)
+pub fn time_text(second: Second) -> Text {
+  date = day_text(second.floor_div(seconds_per_day))
+  since_midnight = second.floor_mod(seconds_per_day) / 60
   if since_midnight == 0 { return date }
   "{date} {(since_midnight / 60).zero_pad(2)}:{(since_midnight % 60).zero_pad(2)}"
 }

@@ -21,7 +21,7 @@ pub data Comparison {
 fn finished_spells(history: History) -> List<Spell> {
   trips = history.trips
   List.filled_by(trips.size - 1, at => Spell {
-    minutes: trips[at + 1].from - trips[at].from,
+    minutes: (trips[at + 1].from - trips[at].from) / 60,
     is_above_ground: not trips[at].place.is_underground,
   })
 }

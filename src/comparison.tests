@@ -1,5 +1,5 @@
 import ./history { Stay }
-import ./samples { day, isotope, stay }
+import ./samples { day, hours, isotope, stay }
 
 fn compare(stays: [Stay], factor: Factor) -> Comparison {
   part = Part {
@@ -32,8 +32,8 @@ test "the old rule counts flights like any other time above ground, and no time 
   stays = [
     stay(:workshop, 0, day(3)),
     stay(:cellar, day(3), day(50)),
-    stay(:aircraft, day(50), day(50) + 720),
-    stay(:tunnel, day(50) + 720, none),
+    stay(:aircraft, day(50), day(50) + hours(12)),
+    stay(:tunnel, day(50) + hours(12), none),
   ]
   expect compare(stays, 2).old_release?.day == 51 + 7
 }

@@ -1,7 +1,7 @@
-// Where a part has been. A History can only be made from stays that account for every minute once.
+// Where a part has been. A History can only be made from stays that account for every second once.
 part proofs/journeys, proofs/ordering
 
-import ./calendar { Day, Instant, Minute, end_of, start_of }
+import ./calendar { Day, Instant, Second, end_of, start_of }
 
 // How fast a place activates metal, as a multiple of the rate at sea level. The bound only keeps
 // products finite.
@@ -9,11 +9,11 @@ pub type Flux = F64 where 0.0 <= it <= 1e100
 
 pub data Place { name: Text, is_underground: Bool, flux: Flux }
 
-// A stay includes the minute `from` but not the minute `to`. With no `to`, the part is still there.
-pub data Stay { place: Place, from: Minute, to: Minute? }
+// A stay includes the second `from` but not the second `to`. With no `to`, the part is still there.
+pub data Stay { place: Place, from: Second, to: Second? }
 
 // An unbroken time in one place, which lasts until the next trip begins.
-pub data Trip { place: Place, from: Minute }
+pub data Trip { place: Place, from: Second }
 
 pub type History { pub readonly trips: List<Trip> }
   claim @trips.size > 0
@@ -24,8 +24,8 @@ pub type History { pub readonly trips: List<Trip> }
 pub type Flaw =
   | ends_too_soon                  // It doesn't end after it starts.
   | overlap                        // It starts before the previous stay ends.
-  | gap(from: Minute, to: Minute)  // Time is missing between the previous stay and this one.
-  | nothing_after(Minute)          // It's the last stay, but it ends.
+  | gap(from: Second, to: Second)  // Time is missing between the previous stay and this one.
+  | nothing_after(Second)          // It's the last stay, but it ends.
 
 // `at` is the position of the stay that has the flaw.
 pub data Refusal { at: Size, flaw: Flaw }
@@ -36,19 +36,19 @@ pub spec fn is_complete(stays: [Stay]) -> Bool {
   }
 }
 
-spec fn covers(stay: Stay, minute: Int) -> Bool {
-  stay.from <= minute and (stay.to is not some(to) or minute < to)
+spec fn covers(stay: Stay, second: Int) -> Bool {
+  stay.from <= second and (stay.to is not some(to) or second < to)
 }
 
 // Once a complete history has begun, the part is never nowhere, and never in two places.
-pub proof fn every_minute_is_in_one_stay(stays: [Stay], minute: Int) {
+pub proof fn every_second_is_in_one_stay(stays: [Stay], second: Int) {
   require stays.size > 0, is_complete(stays)
-  claim stays.count(stay => covers(stay, minute)) == if minute < stays[0].from { 0 } else { 1 }
+  claim stays.count(stay => covers(stay, second)) == if second < stays[0].from { 0 } else { 1 }
 
-  if stays.size > 1 { every_minute_is_in_one_stay(stays[1..], minute) }
+  if stays.size > 1 { every_second_is_in_one_stay(stays[1..], second) }
 }
 
-// The rule for stays in any order: none is empty, and once the first has begun, every minute is in
+// The rule for stays in any order: none is empty, and once the first has begun, every second is in
 // exactly one.
 pub spec fn accounts_for_all_time(stays: [Stay]) -> Bool {
   opaque
@@ -57,11 +57,11 @@ pub spec fn accounts_for_all_time(stays: [Stay]) -> Bool {
 
   stays.size > 0
     and (every stay in stays { covers(stay, stay.from) })
-    and every minute: Minute { accounts_for(stays, minute) }
+    and every second: Second { accounts_for(stays, second) }
 }
 
-spec fn accounts_for(stays: [Stay], minute: Int) -> Bool {
-  stays.count(stay => covers(stay, minute)) == 1 or every stay in stays { minute < stay.from }
+spec fn accounts_for(stays: [Stay], second: Int) -> Bool {
+  stays.count(stay => covers(stay, second)) == 1 or every stay in stays { second < stay.from }
 }
 
 pub spec fn in_time_order(stays: [Stay]) -> [Stay] { stays.sorted_by(stay => stay.from) }
@@ -120,7 +120,7 @@ pub fn History.of(stays: [Stay]) -> History {
 spec fn with_legs(trips: [Trip], legs: [Trip], departure: Int) -> [Trip] {
   leg = legs.last() else return trips
   earlier = with_legs(trips, legs[..legs.size - 1], departure)
-  from = Minute.of(departure + leg.from) else return earlier
+  from = Second.of(departure + leg.from) else return earlier
   if earlier.last()?.place == leg.place {
     earlier
   } else {
@@ -130,9 +130,9 @@ spec fn with_legs(trips: [Trip], legs: [Trip], departure: Int) -> [Trip] {
 
 // The history if the part stays where it is until `departure`, and then takes these legs, which are
 // timed from then. Returns none if one of them would start past the calendar.
-pub fn History.followed_by(self, legs: History, departure: Minute) -> History? {
+pub fn History.followed_by(self, legs: History, departure: Second) -> History? {
   require @current_trip().from < departure, legs.trips[0].from == 0
-  claim (result is none) == (departure + legs.current_trip().from > calendar.last_day * 1440)
+  claim (result is none) == (departure + legs.current_trip().from > calendar.last_day * 86_400)
   claim if result is some(after) {
     identical(after.trips, with_legs(@trips, legs.trips, departure))
   }
@@ -144,7 +144,7 @@ pub fn History.followed_by(self, legs: History, departure: Minute) -> History? {
       trips[trips.size - 1].from < departure + legs.trips[at].from
     }
 
-    from = try Minute.of(departure + leg.from)
+    from = try Second.of(departure + leg.from)
     if trips[trips.size - 1].place != leg.place { trips.push(Trip { place: leg.place, from }) }
   }
 
@@ -153,18 +153,18 @@ pub fn History.followed_by(self, legs: History, departure: Minute) -> History? {
 
 pub fn History.current_trip(self) -> read Trip { @trips[@trips.size - 1] }
 
-// The position of the trip that the part is on at this minute.
-pub fn History.trip_at(self, minute: Instant) -> Size {
-  require minute >= @trips[0].from
+// The position of the trip that the part is on at this second.
+pub fn History.trip_at(self, second: Instant) -> Size {
+  require second >= @trips[0].from
   claim result < @trips.size
-    and every at, trip in @trips { (trip.from <= minute) == (at <= result) }
-  claim result + 1 == @trips.count(trip => trip.from <= minute)
+    and every at, trip in @trips { (trip.from <= second) == (at <= result) }
+  claim result + 1 == @trips.count(trip => trip.from <= second)
 
-  @trips.partition_point(trip => trip.from <= minute) - 1
+  @trips.partition_point(trip => trip.from <= second) - 1
 }
 
 // Returns none for the last trip, which hasn't ended.
-pub fn History.end_of(self, trip: Size) -> Minute? { @trips.get(trip + 1)?.from }
+pub fn History.end_of(self, trip: Size) -> Second? { @trips.get(trip + 1)?.from }
 
 // The part doesn't move between these times, though it may at either of them.
 pub spec fn History.is_in_one_place(self, from: Int, to: Int) -> Bool {
@@ -172,17 +172,17 @@ pub spec fn History.is_in_one_place(self, from: Int, to: Int) -> Bool {
 }
 
 // A day is judged at the midnights that start and end it, and at each move between them.
-pub spec fn History.is_moment_of(self, day: Int, minute: Int) -> Bool {
-  minute == day * 1440
-    or minute == (day + 1) * 1440
-    or (day * 1440 < minute < (day + 1) * 1440 and any trip in @trips { trip.from == minute })
+pub spec fn History.is_moment_of(self, day: Int, second: Int) -> Bool {
+  second == day * 86_400
+    or second == (day + 1) * 86_400
+    or (day * 86_400 < second < (day + 1) * 86_400 and any trip in @trips { trip.from == second })
 }
 
 // The times of the moves between the day's two midnights, earliest first.
 pub fn History.moves_during(self, day: Day) -> List<Instant> {
   require start_of(day) >= @trips[0].from
-  claim every minute: Instant {
-    result.has(minute) == (start_of(day) < minute < end_of(day) and @is_moment_of(day, minute))
+  claim every second: Instant {
+    result.has(second) == (start_of(day) < second < end_of(day) and @is_moment_of(day, second))
   }
 
   claim result.is_sorted()
@@ -192,7 +192,7 @@ pub fn History.moves_during(self, day: Day) -> List<Instant> {
 }
 
 // When the part went underground for the last time, or none if it's above ground now.
-pub fn History.last_descent(self) -> Minute? {
+pub fn History.last_descent(self) -> Second? {
   claim (result is none) == not @trips[@trips.size - 1].place.is_underground
 
   // Every trip above ground is over by then, and one of them ends just then, if there are any.
@@ -211,8 +211,8 @@ pub fn History.last_descent(self) -> Minute? {
   @end_of(last_above)
 }
 
-// `split` is `stays`, but with the one at `at` divided in two at the minute `cut`.
-pub spec fn is_split(stays: [Stay], at: Int, cut: Minute, split: [Stay]) -> Bool {
+// `split` is `stays`, but with the one at `at` divided in two at the second `cut`.
+pub spec fn is_split(stays: [Stay], at: Int, cut: Second, split: [Stay]) -> Bool {
   0 <= at < stays.size
     and stays[at].from < cut
     and covers(stays[at], cut)
@@ -224,12 +224,12 @@ pub spec fn is_split(stays: [Stay], at: Int, cut: Minute, split: [Stay]) -> Bool
     )
 }
 
-pub proof fn splitting_keeps_completeness(stays: [Stay], at: Int, cut: Minute, split: [Stay]) {
+pub proof fn splitting_keeps_completeness(stays: [Stay], at: Int, cut: Second, split: [Stay]) {
   require is_split(stays, at, cut, split)
   claim is_complete(split) == is_complete(stays)
 }
 
-pub proof fn splitting_keeps_trips(stays: [Stay], at: Int, cut: Minute, split: [Stay]) {
+pub proof fn splitting_keeps_trips(stays: [Stay], at: Int, cut: Second, split: [Stay]) {
   require is_split(stays, at, cut, split)
   claim identical(trips_of(split), trips_of(stays))
 
@@ -242,7 +242,7 @@ pub proof fn splitting_keeps_trips(stays: [Stay], at: Int, cut: Minute, split: [
 pub proof fn splitting_keeps_the_history(
   stays: [Stay],
   at: Int,
-  cut: Minute,
+  cut: Second,
   split: [Stay],
   reordered: [Stay],
 ) {
@@ -292,7 +292,7 @@ pub proof fn entering_a_journey_gives_its_history(
   stays: [Stay],
   legs: [Stay],
   entered: [Stay],
-  departure: Minute,
+  departure: Second,
 ) {
   require before.is_made_from(stays), route.is_made_from(legs), after.is_made_from(entered)
   require before.current_trip().from < departure, route.trips[0].from == 0
@@ -303,9 +303,9 @@ pub proof fn entering_a_journey_gives_its_history(
   last_trip_begins_with_a_stay(in_time_order(legs))
 }
 
-// The earliest of the stays begins at this minute.
-pub spec fn begin_at(stays: [Stay], minute: Int) -> Bool {
-  (any stay in stays { stay.from == minute }) and every stay in stays { minute <= stay.from }
+// The earliest of the stays begins at this second.
+pub spec fn begin_at(stays: [Stay], second: Int) -> Bool {
+  (any stay in stays { stay.from == second }) and every stay in stays { second <= stay.from }
 }
 
 pub proof fn begins_with_the_earliest_stay(history: History, stays: [Stay]) {
@@ -316,18 +316,18 @@ pub proof fn begins_with_the_earliest_stay(history: History, stays: [Stay]) {
 }
 
 // Each stay is in the history, for all of its time and in its own place.
-pub proof fn no_stay_is_lost(history: History, stays: [Stay], at: Int, minute: Minute) {
-  require history.is_made_from(stays), 0 <= at < stays.size, covers(stays[at], minute)
-  claim place_at(history.trips, minute) == stays[at].place
+pub proof fn no_stay_is_lost(history: History, stays: [Stay], at: Int, second: Second) {
+  require history.is_made_from(stays), 0 <= at < stays.size, covers(stays[at], second)
+  claim place_at(history.trips, second) == stays[at].place
 
   sorted = in_time_order(stays)
   sorting_decides(stays, sorted)
   some(moved_to) = sorted.find_where(stay => identical(stay, stays[at])) else return
-  trips_keep_places(sorted, moved_to, minute)
+  trips_keep_places(sorted, moved_to, second)
 }
 
 // The place of the latest trip that has begun.
-spec fn place_at(trips: [Trip], minute: Int) -> Place? {
+spec fn place_at(trips: [Trip], second: Int) -> Place? {
   last = try trips.last()
-  if last.from <= minute { last.place } else { place_at(trips[..trips.size - 1], minute) }
+  if last.from <= second { last.place } else { place_at(trips[..trips.size - 1], second) }
 }

@@ -1,4 +1,4 @@
-import ./samples { Journey, stay }
+import ./samples { Journey, day, hours, stay }
 
 test "stays in one place become one trip" {
   history = History.of([stay(:workshop, 0, 5), stay(:workshop, 5, 9), stay(:tunnel, 9, none)])
@@ -8,14 +8,14 @@ test "stays in one place become one trip" {
 
 test "a day's moves are its changes of place between the midnights" {
   history = History.of([
-    stay(:workshop, -1440, 0),
+    stay(:workshop, day(-1), 0),
     stay(:cellar, 0, 1),
-    stay(:tunnel, 1, 720),
-    stay(:tunnel, 720, 1439),
-    stay(:cellar, 1439, 1440),
-    stay(:tunnel, 1440, none),
+    stay(:tunnel, 1, hours(12)),
+    stay(:tunnel, hours(12), day(1) - 1),
+    stay(:cellar, day(1) - 1, day(1)),
+    stay(:tunnel, day(1), none),
   ])
-  expect history.moves_during(0) == [1, 1439]
+  expect history.moves_during(0) == [1, day(1) - 1]
   expect history.moves_during(each(-1, 1, 2)).is_empty()
 }
 
@@ -31,7 +31,7 @@ test "overlapping stays are refused" {
   ]) fails Refusal { at: 1, flaw: :overlap }
 }
 
-test "missing time is refused, even a minute" {
+test "missing time is refused, even a second" {
   expect History.of([stay(:workshop, 0, 4), stay(:tunnel, 5, none)]) fails Refusal {
     at: 1,
     flaw: :gap(4, 5),

@@ -18,15 +18,15 @@ spec fn is_first_largest(amounts: [F64], at: Int) -> Bool {
   }
 }
 
-// The holdup names the most active isotope at this minute, and the trip that made most of it.
-spec fn Holdup.is_cause_at(self, activity: Activity, minute: Instant) -> Bool {
+// The holdup names the most active isotope at this second, and the trip that made most of it.
+spec fn Holdup.is_cause_at(self, activity: Activity, second: Instant) -> Bool {
   trips = activity.history.trips
-  levels = activity.isotopes.map(isotope => level_after(trips, isotope, minute))
+  levels = activity.isotopes.map(isotope => level_after(trips, isotope, second))
   if not is_first_largest(levels, @isotope) { return false }
-  origins = origins_after(trips, activity.isotopes[@isotope], minute)
+  origins = origins_after(trips, activity.isotopes[@isotope], second)
   is_first_largest(origins, @trip)
     and @trip < trips.size
-    and trips[@trip].from <= minute
+    and trips[@trip].from <= second
     and identical(@isotope_share, levels[@isotope] / levels.sum())
     and identical(@trip_share, origins[@trip] / origins.sum())
 }
@@ -55,19 +55,19 @@ fn find_largest(amounts: [F64]) -> Size {
   amounts.find_max_by(amount => amount) else panic("the list isn't empty")
 }
 
-fn cause_at(activity: Activity, minute: Instant) -> Holdup {
-  claim result.is_cause_at(activity, minute)
+fn cause_at(activity: Activity, second: Instant) -> Holdup {
+  claim result.is_cause_at(activity, second)
 
-  levels = activity.levels(minute)
+  levels = activity.levels(second)
   prove identical(
     levels,
-    activity.isotopes.map(kind => level_after(activity.history.trips, kind, minute)),
+    activity.isotopes.map(kind => level_after(activity.history.trips, kind, second)),
   )
   isotope = find_largest(levels)
-  origins = activity.origins(isotope, minute)
+  origins = activity.origins(isotope, second)
   trip = find_largest(origins)
-  prove origins.size == activity.history.trip_at(minute) + 1
-  prove trip < activity.history.trips.size and activity.history.trips[trip].from <= minute
+  prove origins.size == activity.history.trip_at(second) + 1
+  prove trip < activity.history.trips.size and activity.history.trips[trip].from <= second
   Holdup {
     isotope,
     isotope_share: levels[isotope] / levels.sum(),
@@ -82,7 +82,7 @@ pub fn find(activity: Activity, verdict: Verdict) -> Holdup? {
   // A part is given a cause exactly when it has to wait past its first whole day underground.
   claim (result is not none)
     == (activity.history.last_descent() is some(descent)
-      and (verdict is :stays_over or (verdict is :ready(day) and descent <= (day - 1) * 1440)))
+      and (verdict is :stays_over or (verdict is :ready(day) and descent <= (day - 1) * 86_400)))
 
   claim if result is some(holdup) and verdict is :ready(day) {
     holdup.is_cause_on(activity, day - 1)

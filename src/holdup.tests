@@ -1,6 +1,6 @@
 import ./activity { Isotope }
 import ./history { History, Stay }
-import ./samples { day, isotope, mixture, stay }
+import ./samples { day, hours, isotope, mixture, stay }
 
 fn holdup(stays: [Stay], isotopes: [Isotope], limit: readiness.Limit) -> Holdup? {
   activity = Activity.of(History.of(stays), isotopes)
@@ -10,8 +10,8 @@ fn holdup(stays: [Stay], isotopes: [Isotope], limit: readiness.Limit) -> Holdup?
 // A flight of 12 hours is worth 50 days in the workshop, but it was long ago.
 fn early_flight() -> List<Stay> {
   [
-    stay(:aircraft, 0, 720),
-    stay(:tunnel, 720, day(300)),
+    stay(:aircraft, 0, hours(12)),
+    stay(:tunnel, hours(12), day(300)),
     stay(:workshop, day(300), day(320)),
     stay(:tunnel, day(320), none),
   ]
@@ -31,8 +31,8 @@ test "a long wait is down to a slow isotope from the strongest trip" {
 
 test "a split stay is blamed as one trip" {
   stays = [
-    stay(:aircraft, 0, 720),
-    stay(:workshop, 720, day(40)),
+    stay(:aircraft, 0, hours(12)),
+    stay(:workshop, hours(12), day(40)),
     stay(:workshop, day(40), day(80)),
     stay(:tunnel, day(80), none),
   ]

@@ -1,6 +1,6 @@
 // Whether each part will be usable by the day that it's needed, and when it has to leave.
 import ./activity { Activity }
-import ./calendar { Day, Minute, minutes_per_day }
+import ./calendar { Day, Second, seconds_per_day }
 import ./history { History, Stay }
 import ./readiness { is_usable_from }
 import ./route { Route }
@@ -23,15 +23,15 @@ pub data PartPlan {
 fn first_departure(history: History, shipping_starts: Day) -> Day? {
   claim every day: Day {
     (result is some(first) and first <= day)
-      == (shipping_starts <= day and history.current_trip().from < day * 1440)
+      == (shipping_starts <= day and history.current_trip().from < day * 86_400)
   }
 
-  Day.of(max(shipping_starts, history.current_trip().from.floor_div(minutes_per_day) + 1))
+  Day.of(max(shipping_starts, history.current_trip().from.floor_div(seconds_per_day) + 1))
 }
 
 // The part's activity if it leaves as this day starts, or none if the journey is past the calendar.
 fn shipped(part: Part, route: Route, departure: Day) -> Activity? {
-  spec journey = part.history.followed_by(route.legs, departure * 1440)
+  spec journey = part.history.followed_by(route.legs, departure * 86_400)
   claim identical(result?.history, journey)
   claim if result is some(activity) { identical(activity.isotopes, part.isotopes) }
 
@@ -156,7 +156,7 @@ pub proof fn splitting_a_stay_keeps_the_plan(
   after: History,
   stays: [Stay],
   at: Int,
-  cut: Minute,
+  cut: Second,
   split: [Stay],
   reordered: [Stay],
   needed_on: Day?,
@@ -176,7 +176,7 @@ pub proof fn splitting_a_leg_keeps_the_row(
   after: Route,
   legs: [Stay],
   at: Int,
-  cut: Minute,
+  cut: Second,
   split: [Stay],
   reordered: [Stay],
   part: Part,

@@ -1,6 +1,6 @@
 import ./calendar { last_day }
 import ./history { Stay }
-import ./samples { Journey, Site, day, isotope, mixture, stay }
+import ./samples { Journey, Site, day, hours, isotope, mixture, stay }
 
 fn part_with(stays: [Stay], limit: readiness.Limit) -> Part {
   Part { name: "can", limit, isotopes: mixture(), history: History.of(stays) }
@@ -12,8 +12,11 @@ fn route_from(origin: Site, name: Str, legs: [Stay]) -> Route {
 
 fn lift() -> Route { route_from(:workshop, "lift", [stay(:tunnel, 0, none)]) }
 
-fn flight(hours: Int) -> Route {
-  route_from(:workshop, "air", [stay(:aircraft, 0, hours * 60), stay(:tunnel, hours * 60, none)])
+fn flight(length: Int) -> Route {
+  route_from(:workshop, "air", [
+    stay(:aircraft, 0, hours(length)),
+    stay(:tunnel, hours(length), none),
+  ])
 }
 
 // With this limit, a part is usable on its first whole day underground.
@@ -48,8 +51,10 @@ test "the last leg may start at the calendar's last midnight, but no later" {
   expect only_row(arriving, last_day, lift(), 0).usable_from is none
 
   // That goes for a move underground too, but not for a leg that only prolongs the one before.
-  moved = route_from(:workshop, "moved", [stay(:cellar, 0, 60), stay(:tunnel, 60, none)])
-  split = route_from(:workshop, "split", [stay(:tunnel, 0, 60), stay(:tunnel, 60, none)])
+  moved =
+    route_from(:workshop, "moved", [stay(:cellar, 0, hours(1)), stay(:tunnel, hours(1), none)])
+  split =
+    route_from(:workshop, "split", [stay(:tunnel, 0, hours(1)), stay(:tunnel, hours(1), none)])
   expect only_row(part, none, moved, last_day).usable_from is none
   expect only_row(part, none, split, last_day).usable_from == last_day
 }
@@ -59,7 +64,7 @@ fn reported(stays: [Stay], legs: [Stay], departure: Day, limit: readiness.Limit)
   var entered = copy stays
   entered[entered.size - 1].to = day(departure)
   for leg in legs {
-    to = leg.to.map(minute => day(departure) + minute)
+    to = leg.to.map(second => day(departure) + second)
     entered.push(Stay { place: leg.place, from: day(departure) + leg.from, to })
   }
 
@@ -85,7 +90,7 @@ test "a route's date is the report's, once the journey is entered as stays" (
   stays = Journey { ..so_far, now: :workshop }.stays()
   legs = Journey { ..onward, now: each(Site.cellar, Site.tunnel) }.stays()
   limit = 1.0.ldexp(doublings)
-  departure = stays[stays.size - 1].from / 1440 + 1 + wait
+  departure = stays[stays.size - 1].from / 86_400 + 1 + wait
   row = only_row(part_with(stays, limit), none, route_from(:workshop, "way", legs), departure)
   expect row.usable_from == reported(stays, legs, departure, limit)
 }
@@ -124,8 +129,8 @@ test "every departure through the last is in time, and the next isn't" (
   stays = Journey { ..so_far, now: :workshop }.stays()
   legs = Journey { ..onward, now: each(Site.cellar, Site.tunnel) }.stays()
   route = route_from(:workshop, "way", legs)
-  first = stays[stays.size - 1].from / 1440 + 1
-  needed = first + legs[legs.size - 1].from / 1440 + days_to_spare
+  first = stays[stays.size - 1].from / 86_400 + 1
+  needed = first + legs[legs.size - 1].from / 86_400 + days_to_spare
 
   // The limit is exactly what some departure gives on the day, so the last bit can decide.
   edge = shipped(part_with(stays, lax), route, first + Int(pick) % (Int(days_to_spare) + 1))

@@ -41,8 +41,8 @@ LegRow is csv.Csv
 spec fn leg_of(row: LegRow, places: Map<Text, Place>) -> Stay? {
   if (try places.get(row.origin)).is_underground { return none }
   place = try places.get(row.place)
-  some(to_hour) = row.to_hour else return Stay { place, from: row.from_hour * 60, to: none }
-  Stay { place, from: row.from_hour * 60, to: to_hour * 60 }
+  some(to_hour) = row.to_hour else return Stay { place, from: row.from_hour * 3600, to: none }
+  Stay { place, from: row.from_hour * 3600, to: to_hour * 3600 }
 }
 
 spec fn legs_of(rows: [(Location, LegRow)], places: Map<Text, Place>, key: (Text, Text)) -> [Stay] {
@@ -63,7 +63,11 @@ fn read_leg(location: Location, row: LegRow, places: Map<Text, Place>) -> Stay {
   }
 
   place = places.get(row.place) else fail location.problem("{row.place} isn't in places.csv")
-  Stay { place, from: row.from_hour * 60, to: row.to_hour.map(hour => hour * 60) }
+  Stay {
+    place,
+    from: row.from_hour * seconds_per_hour,
+    to: row.to_hour.map(hour => hour * seconds_per_hour),
+  }
 }
 
 // The legs of each origin and route, in the order that the routes are first listed.
@@ -107,7 +111,8 @@ fn route_of(origin: Str, name: Str, logged: [LoggedStay]) -> Route {
       :ends_too_soon => "{label}: the leg has to end after it starts"
       :overlap =>
         "{label}: the leg overlaps the one on line {in_order[refusal.at - 1].location.line}"
-      :gap(from, to) => "{label}: no leg covers hours {from / 60} to {to / 60}"
+      :gap(from, to) =>
+        "{label}: no leg covers hours {from / seconds_per_hour} to {to / seconds_per_hour}"
       :nothing_after(_) => "{label}: the last leg has to have a blank to_hour"
     })
   }

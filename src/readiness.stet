@@ -21,13 +21,13 @@ pub data Relapse {
 const days_between_looks = 256
 
 pub spec fn meets_all_day(activity: Activity, limit: Limit, day: Int) -> Bool {
-  every minute: Instant {
-    if activity.history.is_moment_of(day, minute) { activity.plain_total(minute) <= limit }
+  every second: Instant {
+    if activity.history.is_moment_of(day, second) { activity.plain_total(second) <= limit }
   }
 }
 
 fn meets_at_moves(activity: Activity, limit: Limit, day: Day) -> Bool {
-  activity.history.moves_during(day).all(minute => activity.total(minute) <= limit)
+  activity.history.moves_during(day).all(second => activity.total(second) <= limit)
 }
 
 fn meets(activity: Activity, limit: Limit, day: Day) -> Bool {
@@ -51,7 +51,7 @@ fn is_settled(activity: Activity, limit: Limit, day: Day) -> Bool {
   prove every later in day..=last_day {
     if activity.is_steady() and bounds.low > limit { not meets_all_day(activity, limit, later) }
   } by {
-    prove activity.history.is_moment_of(later, later * 1440)
+    prove activity.history.is_moment_of(later, later * 86_400)
   }
 
   bounds.low > limit or bounds.high <= limit
@@ -81,7 +81,7 @@ fn find_day(activity: Activity, limit: Limit, from: Day, should_meet: Bool) -> D
   // Calling `meets` would calculate each midnight twice, and double the time of a long search.
   var meets_at_start = activity.total(start_of(from)) <= limit
   for day in from..last_day + 1 {
-    invariant meets_at_start == (activity.plain_total(day * 1440) <= limit)
+    invariant meets_at_start == (activity.plain_total(day * 86_400) <= limit)
 
     meets_at_end = activity.total(end_of(day)) <= limit
     is_met = meets_at_start and meets_at_end and meets_at_moves(activity, limit, day)
@@ -134,22 +134,26 @@ pub fn judge(activity: Activity, limit: Limit) -> Verdict {
   // A ready part meets its limit, and has no time above ground ahead of it.
   claim if result is :ready(day) { meets_all_day(activity, limit, day) }
   claim if result is :ready(day) {
-    every i, trip in trips { trip.place.is_underground or trips[i + 1].from <= day * 1440 }
+    every i, trip in trips {
+      trip.place.is_underground or trips[i + 1].from <= day * 86_400
+    }
   }
 
   // Nobody who takes it as that day starts or ends, or moves it that day, finds it over the limit.
   claim if result is :ready(day) {
-    activity.total(day * 1440) <= limit
-      and activity.total(day * 1440 + 1440) <= limit
+    activity.total(day * 86_400) <= limit
+      and activity.total(day * 86_400 + 86_400) <= limit
       and every trip in trips {
-        if trip.from.floor_div(1440) == day { activity.total(trip.from) <= limit }
+        if trip.from.floor_div(86_400) == day { activity.total(trip.from) <= limit }
       }
   }
 
   // It was over the limit on each earlier day since it came down.
   claim if result is :ready(day) and activity.history.last_descent() is some(descent) {
     every earlier: Day {
-      if descent <= earlier * 1440 and earlier < day { not meets_all_day(activity, limit, earlier) }
+      if descent <= earlier * 86_400 and earlier < day {
+        not meets_all_day(activity, limit, earlier)
+      }
     }
   }
 
@@ -162,7 +166,9 @@ pub fn judge(activity: Activity, limit: Limit) -> Verdict {
   // No part is written off if there's a day on which it could be used.
   claim if result is :stays_over and activity.history.last_descent() is some(descent) {
     every day: Day {
-      if activity.is_steady() and descent <= day * 1440 { not meets_all_day(activity, limit, day) }
+      if activity.is_steady() and descent <= day * 86_400 {
+        not meets_all_day(activity, limit, day)
+      }
     }
   }
 
@@ -213,7 +219,7 @@ pub fn relapse(activity: Activity, limit: Limit, verdict: Verdict) -> Relapse? {
 // On this day and on every later one, the part is underground and meets its limit.
 pub spec fn is_usable_from(activity: Activity, limit: Limit, day: Int) -> Bool {
   activity.history.last_descent() is some(descent)
-    and descent <= day * 1440
+    and descent <= day * 86_400
     and every later in day..=last_day { meets_all_day(activity, limit, later) }
 }
 
@@ -260,7 +266,7 @@ pub fn is_usable_by(activity: Activity, limit: Limit, day: Day) -> Bool {
 pub proof fn splitting_keeps_the_verdict(
   stays: [Stay],
   at: Int,
-  cut: calendar.Minute,
+  cut: calendar.Second,
   split: [Stay],
   isotopes: [Isotope],
   limit: Limit,
@@ -278,7 +284,7 @@ pub proof fn splitting_a_row_keeps_the_verdict(
   after: History,
   stays: [Stay],
   at: Int,
-  cut: calendar.Minute,
+  cut: calendar.Second,
   split: [Stay],
   reordered: [Stay],
   isotopes: [Isotope],

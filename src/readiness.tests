@@ -1,6 +1,6 @@
 import ./activity { Isotope }
 import ./history { History, Stay }
-import ./samples { Journey, day, isotope, mixture, stay }
+import ./samples { Journey, Span, day, isotope, mixture, stay }
 
 fn verdict(stays: [Stay], isotopes: [Isotope], limit: Limit) -> Verdict {
   judge(Activity.of(History.of(stays), isotopes), limit)
@@ -103,12 +103,12 @@ test "looking ahead allows for rounding in the tiniest activities" {
 test "splitting a stay doesn't move a date that's on the edge" (
   journey: Journey,
   pick: u8,
-  after: u16,
+  after: Span,
 ) {
   stays = journey.stays()
   at = Int(pick) % stays.size
   whole = stays[at]
-  cut = whole.from + after % ((whole.to else whole.from + 65_536) - whole.from)
+  cut = whole.from + after.in_seconds() % ((whole.to else whole.from + day(46)) - whole.from)
   if cut == whole.from { return }
   split = stays[..at] + [Stay { ..whole, to: cut }, Stay { ..whole, from: cut }] + stays[at + 1..]
 

@@ -1,7 +1,7 @@
 // The text that the command prints.
 import printf
 import unicode
-import ./calendar { Day, day_text, minute_text }
+import ./calendar { Day, day_text, time_text }
 import ./comparison { Comparison }
 import ./history { History }
 import ./plan { PartPlan, Row }
@@ -46,8 +46,8 @@ fn share_text(share: F64) -> Text { "{(share * 100.0).to_fixed(0)}%" }
 
 fn trip_text(history: History, at: Size) -> Text {
   trip = history.trips[at]
-  end = history.end_of(at) else return "{trip.place.name}, since {minute_text(trip.from)}"
-  "{trip.place.name}, {minute_text(trip.from)} to {minute_text(end)}"
+  end = history.end_of(at) else return "{trip.place.name}, since {time_text(trip.from)}"
+  "{trip.place.name}, {time_text(trip.from)} to {time_text(end)}"
 }
 
 fn holdup_row(compared: Comparison) -> List<Text>? {

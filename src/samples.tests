@@ -1,6 +1,6 @@
 // Places, isotopes and histories that the tests share.
 import ./activity { Isotope }
-import ./calendar { Minute }
+import ./calendar { Second }
 import ./history { Place, Stay }
 
 pub table Site | flux: F64 | is_underground: Bool {
@@ -23,23 +23,28 @@ pub fn mixture() -> List<Isotope> {
   [isotope("quick", 2.0), isotope("medium", 70.0), isotope("slow", 1900.0)]
 }
 
-pub fn stay(site: Site, from: Minute, to: Minute?) -> Stay {
+pub fn stay(site: Site, from: Second, to: Second?) -> Stay {
   Stay { place: site.place(), from, to }
 }
 
-pub fn day(number: Int) -> Minute { number * 1440 }
+pub fn day(number: Int) -> Second { number * 86_400 }
+pub fn hours(count: Int) -> Second { count * 3600 }
 
-// From a minute to about 45 days.
-pub type Length = u16 where it > 0
+// Up to about 45 days.
+pub data Span { minutes: u16 }
+
+pub fn Span.in_seconds(self) -> Int { Int(@minutes) * 60 }
+
+pub type Length = Span where it.in_seconds() > 0
 
 // Stays that follow each other from the start of 1970, and then one that hasn't ended.
 pub data Journey { earlier: List<(Site, Length)>, now: Site }
 
 pub fn Journey.stays(self) -> List<Stay> {
   var stays = List<Stay>(), from = 0
-  for (site, minutes) in @earlier {
-    stays.push(Stay { place: site.place(), from, to: from + minutes })
-    from += minutes
+  for (site, length) in @earlier {
+    stays.push(Stay { place: site.place(), from, to: from + length.in_seconds() })
+    from += length.in_seconds()
   }
 
   stays + [Stay { place: @now.place(), from, to: none }]

@@ -4,7 +4,7 @@ part planning_tables, proofs/joining
 import csv
 import unicode
 import ./activity { HalfLife, Isotope, Rate }
-import ./calendar { Day, Minute, minute_text }
+import ./calendar { Day, Second, seconds_per_hour, time_text }
 import ./history { Flux, History, Place, Stay }
 import ./readiness { Limit }
 import ./route { Route }
@@ -189,8 +189,8 @@ fn group_rates(rows: [(Location, RateRow)]) -> Materials {
   materials
 }
 
-fn read_time(location: Location, column: Str, cell: Str) -> Minute {
-  calendar.read_minute(cell)
+fn read_time(location: Location, column: Str, cell: Str) -> Second {
+  calendar.read_second(cell)
     else fail location.problem("{column}: expected a time such as 2026-03-01 or 2026-03-01 14:30")
 }
 
@@ -199,9 +199,9 @@ data LoggedStay { location: Location, stay: Stay }
 // This is none if the row's place or one of its times can't be read.
 spec fn stay_of(row: StayRow, places: Map<Text, Place>) -> Stay? {
   place = try places.get(row.place)
-  from = try calendar.read_minute(row.from)
+  from = try calendar.read_second(row.from)
   some(to) = row.to else return Stay { place, from, to: none }
-  Stay { place, from, to: try calendar.read_minute(to) }
+  Stay { place, from, to: try calendar.read_second(to) }
 }
 
 spec fn stays_of(rows: [(Location, StayRow)], places: Map<Text, Place>, part: Text) -> [Stay] {
@@ -257,24 +257,24 @@ fn history_of(part: Str, logged: [LoggedStay]) -> History {
       :ends_too_soon => "{part}: the stay has to end after it starts"
       :overlap =>
         "{part}: the stay overlaps the one on line {in_order[refusal.at - 1].location.line}"
-      :gap(from, to) => "{part}: no stay covers {minute_text(from)} to {minute_text(to)}"
-      :nothing_after(end) => "{part}: no stay covers the time after {minute_text(end)} (leave `to` blank where the part is now)"
+      :gap(from, to) => "{part}: no stay covers {time_text(from)} to {time_text(to)}"
+      :nothing_after(end) => "{part}: no stay covers the time after {time_text(end)} (leave `to` blank where the part is now)"
     })
   }
 }
 
 spec fn starts_clean(row: PartRow, stays: [Stay]) -> Bool {
   cell = row.clean_at else return true
-  calendar.read_minute(cell) is some(clean_at) and history.begin_at(stays, clean_at)
+  calendar.read_second(cell) is some(clean_at) and history.begin_at(stays, clean_at)
 }
 
 // If a history's first stays are lost, the rest would pass as all of it.
-fn check_clean_start(location: Location, row: PartRow, start: Minute) {
+fn check_clean_start(location: Location, row: PartRow, start: Second) {
   cell = row.clean_at else return
   clean_at = read_time(location, "clean_at", cell)
   if start != clean_at {
     fail location.problem(
-      "{row.part}: clean_at is {minute_text(clean_at)}, but its earliest stay begins at {minute_text(start)}"
+      "{row.part}: clean_at is {time_text(clean_at)}, but its earliest stay begins at {time_text(start)}"
     )
   }
 }
@@ -292,7 +292,7 @@ spec fn Part.is_joined_from(self, row: PartRow, materials: Materials, stays: Log
     and identical(materials.get(row.material), @isotopes)
     and stays.get(row.part) is some(logged)
     and @history.is_made_from(logged.map(entry => entry.stay))
-    and (row.clean_at is not some(cell) or calendar.read_minute(cell) == @history.trips[0].from)
+    and (row.clean_at is not some(cell) or calendar.read_second(cell) == @history.trips[0].from)
 }
 
 fn join_part(location: Location, row: PartRow, materials: Materials, stays: Logs) -> Part {
@@ -407,7 +407,7 @@ pub fn Tables.read_parts(self) -> List<Part> {
   claim if succeeds {
     read_rows<PartRow>(:parts, @parts) returns part_rows and every i, part in result {
       if part_rows[i].1.clean_at is some(cell) {
-        calendar.read_minute(cell) == part.history.trips[0].from
+        calendar.read_second(cell) == part.history.trips[0].from
       }
     }
   }

@@ -38,7 +38,7 @@ test "the tables are joined into parts" {
     and can.name == "can"
     and can.limit == 2.5
     and can.isotopes == [Isotope { name: "Co-60", half_life: 1925.0, rate: 30.0 }]
-    and can.history.trips.map(trip => (trip.place.flux, trip.from)) == [(1.0, 0), (1e-6, 14_400)]
+    and can.history.trips.map(trip => (trip.place.flux, trip.from)) == [(1.0, 0), (1e-6, 864_000)]
 }
 
 test "stays may be in any order, with spaces, blank rows and other columns" {
@@ -272,8 +272,8 @@ test "each part gets its own stays from a shuffled table" (journeys: [Journey; 3
   var rows = List<Text>()
   for i, journey in journeys {
     for stay in journey.stays() {
-      to = stay.to.map(minute_text) else ""
-      rows.push("p{i},{stay.place.name},{minute_text(stay.from)},{to}\n")
+      to = stay.to.map(time_text) else ""
+      rows.push("p{i},{stay.place.name},{time_text(stay.from)},{to}\n")
     }
   }
 
@@ -302,7 +302,7 @@ test "legs may be in any order, and routes keep the order in which they're first
     """)
   tables.places += "shed,no,1"
   read = tables.read_routes().map(route => {
-    legs = route.legs.trips.map(leg => "{leg.place.name} at {leg.from}")
+    legs = route.legs.trips.map(leg => "{leg.place.name} at {leg.from / 60}")
     "{route.name} from {route.origin}: {legs.join(", ")}"
   })
 

@@ -16,8 +16,8 @@ pub proof fn sorting_decides(stays: [Stay], sorted: [Stay]) {
 
   reordering_keeps_the_rule(stays, sorted)
   if is_complete(sorted) {
-    prove every minute: Minute { accounts_for(sorted, minute) } by {
-      every_minute_is_in_one_stay(sorted, minute)
+    prove every second: Second { accounts_for(sorted, second) } by {
+      every_second_is_in_one_stay(sorted, second)
     }
   } else if accounts_for_all_time(sorted) {
     prove every at in 0..sorted.size { sorted[at].to == sorted.get(at + 1)?.from } by {
@@ -35,7 +35,7 @@ proof fn ends_as_the_next_begins(sorted: [Stay], at: Int) {
   require 0 <= at < sorted.size, is_in_time_order(sorted), accounts_for_all_time(sorted)
   claim sorted[at].to == sorted.get(at + 1)?.from
 
-  // If it ended later, the next one's first minute would be in both.
+  // If it ended later, the next one's first second would be in both.
   if at + 1 < sorted.size {
     prove accounts_for(sorted, sorted[at + 1].from)
     two_stays_count_twice(sorted, at, at + 1, sorted[at + 1].from)
@@ -50,36 +50,36 @@ proof fn ends_as_the_next_begins(sorted: [Stay], at: Int) {
   }
 }
 
-proof fn two_stays_count_twice(stays: [Stay], i: Int, j: Int, minute: Int) {
+proof fn two_stays_count_twice(stays: [Stay], i: Int, j: Int, second: Int) {
   require 0 <= i < j < stays.size
-  claim if covers(stays[i], minute) and covers(stays[j], minute) {
-    stays.count(stay => covers(stay, minute)) >= 2
+  claim if covers(stays[i], second) and covers(stays[j], second) {
+    stays.count(stay => covers(stay, second)) >= 2
   }
 }
 
-spec fn split_at(stays: [Stay], at: Int, cut: Minute) -> [Stay] {
+spec fn split_at(stays: [Stay], at: Int, cut: Second) -> [Stay] {
   whole = stays.get(at) else return stays
   stays[..at] + [Stay { ..whole, to: cut }, Stay { ..whole, from: cut }] + stays[at + 1..]
 }
 
-proof fn splitting_keeps_the_rule(stays: [Stay], at: Int, cut: Minute, split: [Stay]) {
+proof fn splitting_keeps_the_rule(stays: [Stay], at: Int, cut: Second, split: [Stay]) {
   require is_split(stays, at, cut, split)
   claim accounts_for_all_time(split) == accounts_for_all_time(stays)
 }
 
-proof fn splitting_keeps_permutations(a: [Stay], i: Int, b: [Stay], j: Int, cut: Minute) {
+proof fn splitting_keeps_permutations(a: [Stay], i: Int, b: [Stay], j: Int, cut: Second) {
   require is_permutation(a, b), 0 <= i < a.size, 0 <= j < b.size, identical(a[i], b[j])
   claim is_permutation(split_at(a, i, cut), split_at(b, j, cut))
 }
 
-proof fn trips_keep_places(stays: [Stay], at: Int, minute: Int) {
-  require 0 <= at < stays.size, is_in_time_order(stays), stays[at].from <= minute
-  require at + 1 == stays.size or minute < stays[at + 1].from
-  claim place_at(trips_of(stays), minute) == stays[at].place
+proof fn trips_keep_places(stays: [Stay], at: Int, second: Int) {
+  require 0 <= at < stays.size, is_in_time_order(stays), stays[at].from <= second
+  require at + 1 == stays.size or second < stays[at + 1].from
+  claim place_at(trips_of(stays), second) == stays[at].place
 
   earlier = stays[..stays.size - 1]
   if earlier.size > 0 {
-    trips_keep_places(earlier, min(at, earlier.size - 1), minute)
+    trips_keep_places(earlier, min(at, earlier.size - 1), second)
   }
 }
 
