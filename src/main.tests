@@ -441,6 +441,80 @@ test "a last second before midnight doesn't delay the first departure" with scen
   })
 }
 
+test "splitting a stay within a minute leaves the report as it was" with scenarios {
+  with_example(() => {
+    split = stays.replace("truck,2026-03-21 11:00,", "truck,2026-03-21 11:00:30,")
+      + "flown can,truck,2026-03-21 11:00,2026-03-21 11:00:30\n"
+    write_file("lab/stays.csv", split)
+    expect run_command("lab --factor 8") == CommandResult { stdout: example_report }
+  })
+}
+
+test "a gap or an overlap within a minute is refused" with scenarios {
+  with_example(() => {
+    (to, from, message) = each(
+      ("11:00:10", "11:00:50", "no stay covers 2026-03-21 11:00:10 to 2026-03-21 11:00:50"),
+      ("11:00:50", "11:00:10", "the stay overlaps the one on line 2"),
+    )
+    expect run_with(
+      copper_rates,
+      ["plate,copper,2000"],
+      ["plate,workshop,2026-03-01,2026-03-21 {to}", "plate,tunnel,2026-03-21 {from},"],
+    ) == CommandResult { exit_code: 1, stderr: "cooling: stays.csv, line 3: plate: {message}\n" }
+  })
+}
+
+test "a clean_at that's only seconds out is refused" with scenarios {
+  with_example(() => {
+    expect run_titanium(
+      ["plate,titanium,2000,2026-03-01 8:00:10"],
+      ["plate,workshop,2026-03-01 8:00:50,2026-03-21", "plate,tunnel,2026-03-21,"],
+    )
+      == CommandResult {
+        exit_code: 1,
+        stderr: "cooling: parts.csv, line 2: plate: clean_at is 2026-03-01 08:00:10, but its earliest stay begins at 2026-03-01 08:00:50\n",
+      }
+  })
+}
+
+test "a part isn't ready before it's down, even by seconds" with scenarios {
+  with_example(() => {
+    printed = """
+      Part   Ready       Old rule      Old rule is  Activity on old date
+      plate  2026-03-22  2026-08-29  160 days late           3% of limit
+
+      The old rule would release 0 of 1 part over the limit.
+
+      """
+    expect run_with(
+      copper_rates,
+      ["plate,copper,2000"],
+      ["plate,workshop,2026-03-01,2026-03-21 00:00:30", "plate,tunnel,2026-03-21 00:00:30,"],
+    ) == CommandResult { stdout: printed }
+  })
+}
+
+test "a stay of under a minute counts, though not in the old rule's minutes" with scenarios {
+  with_example(() => {
+    printed = """
+      Part   Ready       Old rule    Old rule is  Activity on old date
+      bolts  2026-05-05  2026-05-05     the same           1% of limit
+
+      The old rule would release 0 of 1 part over the limit.
+
+      """
+    expect run_with(
+      copper_rates,
+      ["bolts,copper,2000"],
+      [
+        "bolts,tunnel,2026-01-01,2026-05-04 11:00:10",
+        "bolts,workshop,2026-05-04 11:00:10,2026-05-04 11:00:50",
+        "bolts,tunnel,2026-05-04 11:00:50,",
+      ],
+    ) == CommandResult { stdout: printed }
+  })
+}
+
 test "a time in any other form is refused, with its file, line and column" with scenarios {
   with_example(() => {
     time = "2026-03-21" + each(" 11:00:60", "T11:00:00Z", " 9:05:00 PM", " 24:00")
