@@ -32,16 +32,18 @@ spec fn number_under(limit: Int, tens: u8, ones: u8) -> Int? {
   if tens.is_digit() and ones.is_digit() and number < limit { number } else { none }
 }
 
-spec fn minutes_at(h1: u8, h2: u8, m1: u8, m2: u8) -> Int? {
-  (try number_under(24, h1, h2)) * 60 + (try number_under(60, m1, m2))
+spec fn seconds_at(h1: u8, h2: u8, m1: u8, m2: u8, s1: u8, s2: u8) -> Int? {
+  (try number_under(24, h1, h2)) * 3600
+    + (try number_under(60, m1, m2)) * 60
+    + (try number_under(60, s1, s2))
 }
 
 spec fn time_of_day_in(text: [u8]) -> Int? {
   match text {
-    [h, ':', m1, m2] => minutes_at('0', h, m1, m2)
-    [h1, h2, ':', m1, m2] => minutes_at(h1, h2, m1, m2)
-    [h, ':', m1, m2, ':', '0'..='5', '0'..='9'] => minutes_at('0', h, m1, m2)
-    [h1, h2, ':', m1, m2, ':', '0'..='5', '0'..='9'] => minutes_at(h1, h2, m1, m2)
+    [h, ':', m1, m2] => seconds_at('0', h, m1, m2, '0', '0')
+    [h1, h2, ':', m1, m2] => seconds_at(h1, h2, m1, m2, '0', '0')
+    [h, ':', m1, m2, ':', s1, s2] => seconds_at('0', h, m1, m2, s1, s2)
+    [h1, h2, ':', m1, m2, ':', s1, s2] => seconds_at(h1, h2, m1, m2, s1, s2)
     else => none
   }
 }
@@ -51,7 +53,7 @@ spec fn second_in(text: [u8]) -> Int? {
   midnight = (try time.Date.parse(text[..10])).day_number() * 86_400
   if text.size == 10 { return midnight }
   if text[10] is not ' ' | 'T' { return none }
-  second = midnight + (try time_of_day_in(text[11..])) * 60
+  second = midnight + try time_of_day_in(text[11..])
   if second <= last_day * 86_400 { second } else { none }
 }
 
@@ -63,10 +65,10 @@ pub fn read_second(text: Str) -> Second? {
   (date, clock) = text.cut(if text.has('T') { 'T' } else { ' ' })
   midnight = start_of(try read_day(date))
   some(time_of_day) = clock else return midnight
-  Second.of(midnight + (try read_time_of_day(time_of_day)) * 60)
+  Second.of(midnight + try read_time_of_day(time_of_day))
 }
 
-// Returns the whole minutes since midnight. Any seconds are checked, and then dropped.
+// Returns the seconds since midnight. Any that are written are checked, and then dropped.
 fn read_time_of_day(text: Str) -> Int? {
   claim result == time_of_day_in(text.bytes)
 
@@ -75,7 +77,7 @@ fn read_time_of_day(text: Str) -> Int? {
   if second_digits is some(digits) and read_under_sixty(digits) is none { return none }
   hour = try hour_digits.parse_digits(10)
   minute = try read_under_sixty(minute_digits)
-  if hour_digits.size <= 2 and hour < 24 { hour * 60 + minute } else { none }
+  if hour_digits.size <= 2 and hour < 24 { hour * seconds_per_hour + minute * 60 } else { none }
 }
 
 // Reads two digits, from 00 to 59.
@@ -86,11 +88,17 @@ fn read_under_sixty(digits: Str) -> Int? {
   if digits.size == 2 and number < 60 { number } else { none }
 }
 
-// Adding seconds to a time that ends with its minutes changes nothing, whether they're 00 or 59.
-pub proof fn seconds_change_nothing(short: Str, long: Str, tens: u8, ones: u8) {
+// Adding seconds to a time that ends with its minutes makes it that much later, so :00 changes
+// nothing. It's still read, unless that takes it past the calendar.
+pub proof fn every_second_counts(short: Str, long: Str, tens: u8, ones: u8) {
   require short.size == 15 or short.size == 16, short[short.size - 3] == ':'
   require '0' <= tens <= '5', '0' <= ones <= '9', long.bytes == short.bytes + [':', tens, ones]
-  claim read_second(long) == read_second(short)
+  claim read_second(long)
+    == if read_second(short) is some(minute) {
+      Second.of(minute + (tens - '0') * 10 + (ones - '0'))
+    } else {
+      none
+    }
 }
 
 // The hour starts at byte 11, after the date and the space or T.

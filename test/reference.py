@@ -14,7 +14,8 @@ from decimal import Decimal, getcontext
 
 getcontext().prec = 40
 LN2 = Decimal(2).ln()
-DAY = 1440
+DAY = 86400
+HOUR = 3600
 START = datetime(2026, 1, 1)
 FACTOR = "2.7"
 LAST_DAY = (datetime(9999, 12, 31) - START).days
@@ -30,28 +31,29 @@ MATERIALS = {
 DAYS_TO_SETTLE = 1200
 
 
-def when(minute):
-    return (START + timedelta(minutes=minute)).strftime("%Y-%m-%d %H:%M").removesuffix(" 00:00")
+def when(second):
+    """A time as the report prints it, without its seconds."""
+    return (START + timedelta(seconds=second)).strftime("%Y-%m-%d %H:%M").removesuffix(" 00:00")
 
 
 @functools.cache
-def left_after_a_minute(half_life):
+def left_after_a_second(half_life):
     return (-LN2 / DAY / Decimal(half_life)).exp()
 
 
 @functools.cache
-def left_after(half_life, minutes):
-    return left_after_a_minute(half_life) ** minutes
+def left_after(half_life, seconds):
+    return left_after_a_second(half_life) ** seconds
 
 
-def made(isotope, stay, minute):
+def made(isotope, stay, second):
     half_life, rate = isotope
     place, start, end = stay
-    if start >= minute:
+    if start >= second:
         return 0
-    end = minute if end is None else min(end, minute)
+    end = second if end is None else min(end, second)
     saturation = Decimal(rate) * Decimal(FLUX[place]) * 10**6 / 86400
-    return saturation * (left_after(half_life, minute - end) - left_after(half_life, minute - start))
+    return saturation * (left_after(half_life, second - end) - left_after(half_life, second - start))
 
 
 def difference(ready, old):
@@ -73,12 +75,12 @@ def warning(days_over):
 def expected_report(stays, isotopes, limit):
     """Returns a part's cells in both tables, its warning, and if it's let out early."""
 
-    def level(name, minute):
-        return sum(made(isotopes[name], stay, minute) for stay in stays)
+    def level(name, second):
+        return sum(made(isotopes[name], stay, second) for stay in stays)
 
     @functools.cache
-    def total_at(minute):
-        return sum(level(name, minute) for name in isotopes)
+    def total_at(second):
+        return sum(level(name, second) for name in isotopes)
 
     def peak(day):
         moves = [start for _, start, _ in stays[1:] if start // DAY == day]
@@ -88,14 +90,14 @@ def expected_report(stays, isotopes, limit):
         return total_at(peak(day))
 
     def cause(day):
-        minute = peak(day)
-        name = max(isotopes, key=lambda each: level(each, minute))
-        place, start, end = stay = max(stays, key=lambda each: made(isotopes[name], each, minute))
+        second = peak(day)
+        name = max(isotopes, key=lambda each: level(each, second))
+        place, start, end = stay = max(stays, key=lambda each: made(isotopes[name], each, second))
         return [
             name,
-            f"{level(name, minute) / total_at(minute):.0%}",
+            f"{level(name, second) / total_at(second):.0%}",
             f"{place}, {when(start)} to {when(end)}" if end else f"{place}, since {when(start)}",
-            f"{made(isotopes[name], stay, minute) / level(name, minute):.0%}",
+            f"{made(isotopes[name], stay, second) / level(name, second):.0%}",
         ]
 
     if stays[-1][0] not in UNDERGROUND:
@@ -106,7 +108,8 @@ def expected_report(stays, isotopes, limit):
     settled = stays[-1][1] // DAY + DAYS_TO_SETTLE
     assert (total(settled) <= limit) == (total(LAST_DAY) <= limit)
     ready = next((day for day in range(first, settled) if total(day) <= limit), None)
-    old = first + math.ceil(Decimal(FACTOR) * sum(end - start for _, start, end in above) / DAY)
+    minutes_above = sum(end // 60 - start // 60 for _, start, end in above)
+    old = first + math.ceil(Decimal(FACTOR) * minutes_above / 1440)
     dates = [
         "never" if ready is None else when(ready * DAY),
         when(old * DAY),
@@ -119,35 +122,42 @@ def expected_report(stays, isotopes, limit):
     return dates, cause(ready - 1) if ready > first else None, relapse, total(old) > limit
 
 
+def random_end(rng, start, longest):
+    """Some stays last under a minute, and some end within seconds of a midnight."""
+    end = start + rng.randrange(2, 60 if rng.random() < 0.15 else longest)
+    near_midnight = end - end % DAY + rng.choice([-30, -1, 0, 1, 30])
+    return near_midnight if near_midnight >= start + 2 and rng.random() < 0.3 else end
+
+
 def random_stays(rng):
     places = [rng.choice(sorted(UNDERGROUND) * 3 + ["shop"])]
     for _ in range(rng.randrange(6)):
         places.insert(0, rng.choice([place for place in FLUX if place != places[0]]))
-    stays, minute = [], rng.randrange(5 * DAY)
+    stays, second = [], rng.randrange(5 * DAY)
     for place in places:
-        end = minute + rng.randrange(2, 900 if place == "plane" else 30 * DAY)
-        stays.append((place, minute, end))
-        minute = end
+        end = random_end(rng, second, 15 * HOUR if place == "plane" else 30 * DAY)
+        stays.append((place, second, end))
+        second = end
     return stays[:-1] + [(places[-1], stays[-1][1], None)]
 
 
 def random_visits(rng):
     """Hours in the cellar, whose activity may be gone again by midnight."""
-    stays, minute = [], rng.randrange(DAY)
+    stays, second = [], rng.randrange(DAY)
     for place in ["shop"] + ["tunnel", "cellar"] * rng.randrange(1, 5):
-        end = minute + rng.randrange(2, 2 * DAY if place == "tunnel" else DAY // 3)
-        stays.append((place, minute, end))
-        minute = end
-    return stays + [("tunnel", minute, None)]
+        end = random_end(rng, second, 2 * DAY if place == "tunnel" else DAY // 3)
+        stays.append((place, second, end))
+        second = end
+    return stays + [("tunnel", second, None)]
 
 
-def saved(minute):
-    """Writes a time in any of its forms, with any seconds, which the model doesn't see."""
-    time = START + timedelta(minutes=minute)
+def saved(second):
+    """Writes a time in any of the forms that can hold it."""
+    time = START + timedelta(seconds=second)
     hour = forms.choice([f"{time.hour}", f"{time.hour:02}"])
-    seconds = forms.choice(["", ":00", f":{forms.randrange(60):02}"])
+    seconds = f":{time:%S}" if time.second else forms.choice(["", ":00"])
     in_full = f"{time:%Y-%m-%d}{forms.choice(' T')}{hour}:{time:%M}{seconds}"
-    return forms.choice([when(minute), in_full])
+    return in_full if time.second else forms.choice([when(second), in_full])
 
 
 def stay_rows(rng, part, stay):
@@ -230,7 +240,7 @@ def expected_plan(stays, material, limit, needed):
         return [["-", usable, margin(usable, needed), "-"]]
 
     def leaving(day, legs):
-        journey = [(at, day * DAY + a * 60, b and day * DAY + b * 60) for at, a, b in legs]
+        journey = [(at, day * DAY + a * HOUR, b and day * DAY + b * HOUR) for at, a, b in legs]
         return usable_from([*stays[:-1], (place, arrival, day * DAY), *journey], material, limit)
 
     rows = []
