@@ -1,8 +1,7 @@
 # Notes
 
 ## Open questions
-- Once its seconds are dropped, a stay from 11:00:10 to 11:00:50 is from 11:00 to 11:00, and is
-  refused like any other empty stay. If the trackers log such stays, should they be skipped instead?
+None.
 
 ## Rules that must always hold
 1. A part is never declared ready on a day whose activity is over its limit. A day's activity is the
@@ -25,8 +24,9 @@
     in time.
 14. Splitting a stay or a leg into two identical ones changes nothing in the plan.
 15. Without `--plan`, neither `needed_on` nor routes.csv is read.
-16. Tables whose times are all written as `2026-03-21`, `2026-03-21 09:05` or `2026-03-21T09:05` give
-    the same report and plan as they did when those were the only forms.
+16. Times count to the second, in every rule here. Only the times that the report prints, and the
+    old rule's minutes above ground, drop them. Tables whose seconds are all zero get the same dates
+    and causes as they would by whole minutes.
 17. Adding `:00` for the seconds, or leaving out an hour's leading zero, changes nothing.
 18. No row is ever swallowed by another.
 19. `clean_at` and `needed_on` are never ignored for the case or punctuation of their headings.
@@ -35,8 +35,7 @@
 
 ## Other rules
 - Metal is clean when its history starts, and the last stay has no end.
-- Seconds are dropped as a time is read, so every rule here goes by whole minutes. A gap or an
-  overlap within one minute isn't one, and `clean_at` only has to match to the minute.
+- The report prints a time in a day's first minute, such as 00:00:30, as the date alone.
 - A part has one limit, on its total per kilogram. Radioactive daughters, and impurities such as
   uranium, aren't counted.
 - A trip is one unbroken stay in one place, which may be a workshop.

@@ -60,8 +60,8 @@ fn counted_activity(stays: [Stay], kind: Isotope, second: Int) -> F64 {
     end = min(each_stay.to else second, second)
     made_per_second = kind.rate * each_stay.place.flux / 86_400.0
     left_of_last = 0.5.pow(F64(second - end) / 86_400.0 / kind.half_life)
-    left_of_first = 0.5.pow(F64(second - each_stay.from) / 86_400.0 / kind.half_life)
-    atoms += made_per_second * (left_of_last - left_of_first) / decay_per_second
+    lost_of_first = -(-decay_per_second * F64(end - each_stay.from)).expm1()  // by the stay's end
+    atoms += made_per_second * left_of_last * lost_of_first / decay_per_second
   }
 
   atoms * decay_per_second * 1e6

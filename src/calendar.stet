@@ -24,6 +24,9 @@ pub fn first_whole_day(from: Second) -> Day {
   from.ceil_div(seconds_per_day)
 }
 
+// Only the report's times and the old rule go by whole minutes.
+pub fn without_seconds(second: Second) -> Second { second - second.floor_mod(60) }
+
 pub fn read_day(text: Str) -> Day? { (try time.Date.parse(text)).day_number() }
 
 // The spec functions list the forms of a time, byte by byte. The code cuts the text up instead.
@@ -68,16 +71,20 @@ pub fn read_second(text: Str) -> Second? {
   Second.of(midnight + try read_time_of_day(time_of_day))
 }
 
-// Returns the seconds since midnight. Any that are written are checked, and then dropped.
+// Returns the seconds since midnight.
 fn read_time_of_day(text: Str) -> Int? {
   claim result == time_of_day_in(text.bytes)
 
   (hour_digits, some(rest)) = text.cut(':') else return none
   (minute_digits, second_digits) = rest.cut(':')
-  if second_digits is some(digits) and read_under_sixty(digits) is none { return none }
   hour = try hour_digits.parse_digits(10)
   minute = try read_under_sixty(minute_digits)
-  if hour_digits.size <= 2 and hour < 24 { hour * seconds_per_hour + minute * 60 } else { none }
+  second = if second_digits is some(digits) { try read_under_sixty(digits) } else { 0 }
+  if hour_digits.size <= 2 and hour < 24 {
+    hour * seconds_per_hour + minute * 60 + second
+  } else {
+    none
+  }
 }
 
 // Reads two digits, from 00 to 59.
@@ -110,9 +117,12 @@ pub proof fn leading_zero_changes_nothing(short: Str, long: Str) {
 
 pub fn day_text(day: Day) -> Text { "{time.Date.from_day_number(day)}" }
 
+// Leaves out the seconds if they're zero, and the time of day if it's midnight.
 pub fn time_text(second: Second) -> Text {
   date = day_text(second.floor_div(seconds_per_day))
-  since_midnight = second.floor_mod(seconds_per_day) / 60
+  since_midnight = second.floor_mod(seconds_per_day)
   if since_midnight == 0 { return date }
-  "{date} {(since_midnight / 60).zero_pad(2)}:{(since_midnight % 60).zero_pad(2)}"
+  (minutes, seconds) = (since_midnight / 60, since_midnight % 60)
+  to_the_minute = "{date} {(minutes / 60).zero_pad(2)}:{(minutes % 60).zero_pad(2)}"
+  if seconds == 0 { to_the_minute } else { "{to_the_minute}:{seconds.zero_pad(2)}" }
 }

@@ -9,11 +9,15 @@ test "the hour may have one digit" {
   expect read_second("1970-01-02 0:00") == 86_400
 }
 
-test "seconds are dropped, without rounding" {
-  expect read_second("1970-01-02" + each(" ", "T") + each("1:05:00", "01:05:30", "1:05:59"))
-    == 1505 * 60
-  expect read_second("1969-12-31 23:59:59") == -60
-  expect read_second("9999-12-31 00:00:59") == start_of(last_day)
+test "seconds count" {
+  (clock, seconds) = each(("1:05:00", 0), ("01:05:30", 30), ("1:05:59", 59))
+  expect read_second("1970-01-02" + each(" ", "T") + clock) == 1505 * 60 + seconds
+  expect read_second("1969-12-31 23:59:59") == -1
+}
+
+test "the latest time is the midnight that starts the last day" {
+  expect read_second("9999-12-31 00:00:00") == start_of(last_day)
+  expect read_second("9999-12-31 00:00:" + each("01", "59")) is none
 }
 
 test "a wrong date is refused, and so is a time past the calendar" {
@@ -46,6 +50,14 @@ test "the calendar has every four-digit year" {
 }
 
 test "a time reads back as it was written" (second: Second) {
-  minute = second - second.floor_mod(60)
-  expect read_second(time_text(minute)) == minute
+  expect read_second(time_text(second)) == second
+}
+
+test "a time shows its seconds unless they're zero" {
+  expect [0, 5, 60, -1].map(time_text)
+    == ["1970-01-01", "1970-01-01 00:00:05", "1970-01-01 00:01", "1969-12-31 23:59:59"]
+}
+
+test "dropping the seconds never rounds up, even before 1970" {
+  expect [119, 60, -1, -60].map(without_seconds) == [60, 60, -60, -60]
 }

@@ -1,6 +1,6 @@
 // Sets a part's calculated date beside the one that the old rule gives.
 import ./activity { Activity }
-import ./calendar { Day, Instant }
+import ./calendar { Day, Instant, without_seconds }
 import ./history { History }
 import ./holdup { Holdup }
 import ./old_rule { Factor, OldRule, Spell }
@@ -18,10 +18,11 @@ pub data Comparison {
   old_release: OldRelease?,  // none if the part is above ground, or the date is past the calendar
 }
 
+// The old rule goes by whole minutes, so each time loses its seconds before it's subtracted.
 fn finished_spells(history: History) -> List<Spell> {
   trips = history.trips
   List.filled_by(trips.size - 1, at => Spell {
-    minutes: (trips[at + 1].from - trips[at].from) / 60,
+    minutes: (without_seconds(trips[at + 1].from) - without_seconds(trips[at].from)) / 60,
     is_above_ground: not trips[at].place.is_underground,
   })
 }

@@ -38,6 +38,14 @@ test "the old rule counts flights like any other time above ground, and no time 
   expect compare(stays, 2).old_release?.day == 51 + 7
 }
 
+test "the old rule drops each time's seconds, but waits from the same midnight" {
+  // At this factor, one minute means a day's wait.
+  (from, to, minutes) = each((10, 50, 0), (59, 61, 1), (1, 119, 1), (-1, 1, 1), (-50, -10, 0))
+  compared = compare([stay(:workshop, from, to), stay(:tunnel, to, none)], 1000)
+  first = if to > 0 { 1 } else { 0 }
+  expect compared.verdict == :ready(first) and compared.old_release?.day == first + minutes
+}
+
 test "the old rule has no date above ground, or past the calendar" {
   expect compare([stay(:workshop, 0, none)], 2).old_release is none
   expect compare([stay(:workshop, 0, day(3000)), stay(:tunnel, day(3000), none)], 1000).old_release

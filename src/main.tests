@@ -351,7 +351,7 @@ test "one part's times may be written in several forms" with scenarios {
   })
 }
 
-test "seconds are dropped, and the report prints whole minutes" with scenarios {
+test "the report prints times without their seconds" with scenarios {
   with_example(() => {
     printed = """
       Part  Ready       Old rule       Old rule is  Activity on old date

@@ -1,7 +1,7 @@
 // The text that the command prints.
 import printf
 import unicode
-import ./calendar { Day, day_text, time_text }
+import ./calendar { Day, day_text, time_text, without_seconds }
 import ./comparison { Comparison }
 import ./history { History }
 import ./plan { PartPlan, Row }
@@ -46,8 +46,9 @@ fn share_text(share: F64) -> Text { "{(share * 100.0).to_fixed(0)}%" }
 
 fn trip_text(history: History, at: Size) -> Text {
   trip = history.trips[at]
-  end = history.end_of(at) else return "{trip.place.name}, since {time_text(trip.from)}"
-  "{trip.place.name}, {time_text(trip.from)} to {time_text(end)}"
+  from = time_text(without_seconds(trip.from))
+  end = history.end_of(at) else return "{trip.place.name}, since {from}"
+  "{trip.place.name}, {from} to {time_text(without_seconds(end))}"
 }
 
 fn holdup_row(compared: Comparison) -> List<Text>? {

@@ -31,9 +31,10 @@ pub fn day(number: Int) -> Second { number * 86_400 }
 pub fn hours(count: Int) -> Second { count * 3600 }
 
 // Up to about 45 days.
-pub data Span { minutes: u16 }
+pub data Span { minutes: u16, seconds: UnderSixty }
+pub type UnderSixty = Int where 0 <= it < 60
 
-pub fn Span.in_seconds(self) -> Int { Int(@minutes) * 60 }
+pub fn Span.in_seconds(self) -> Int { Int(@minutes) * 60 + @seconds }
 
 pub type Length = Span where it.in_seconds() > 0
 

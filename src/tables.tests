@@ -80,25 +80,32 @@ test "clean_at is compared with the earliest stay, wherever that's listed" {
     == "parts.csv:2: can: clean_at is {wrong}, but its earliest stay begins at 1970-01-01 08:30"
 }
 
-test "stays and clean_at only have to meet to the minute" {
-  seconds = each("00", "20", "59")
-  expect complaint(with_clean_at("1970-01-01 8:30:{seconds}")) == "accepted"
-  rows = "can,shop,1970-01-01,1970-01-11 0:00:20\ncan,tunnel,1970-01-11T00:00:{seconds},"
-  expect with_stays(rows).read_parts() == sample().read_parts()
+test "stays and clean_at have to meet to the second" {
+  expect complaint(with_clean_at("1970-01-01 8:30:00")) == "accepted"
+  wrong = "1970-01-01 08:30:" + each("01", "20", "59")
+  expect complaint(with_clean_at(wrong))
+    == "parts.csv:2: can: clean_at is {wrong}, but its earliest stay begins at 1970-01-01 08:30"
+
+  rows = "can,shop,1970-01-01,1970-01-11 0:00:20\ncan,tunnel,1970-01-11T00:00:"
+  expect complaint(with_stays(rows + "20,")) == "accepted"
+  expect complaint(with_stays(rows + "00,"))
+    == "stays.csv:3: can: the stay overlaps the one on line 2"
+  expect complaint(with_stays(rows + "59,"))
+    == "stays.csv:3: can: no stay covers 1970-01-11 00:00:20 to 1970-01-11 00:00:59"
 }
 
-test "a gap or an overlap of one second is refused if it crosses into another minute" {
+test "a gap or an overlap of one second is refused" {
   expect complaint(
     with_stays("can,shop,1970-01-01,1970-01-02 9:05:59\ncan,tunnel,1970-01-02 9:06,")
-  ) == "stays.csv:3: can: no stay covers 1970-01-02 09:05 to 1970-01-02 09:06"
+  ) == "stays.csv:3: can: no stay covers 1970-01-02 09:05:59 to 1970-01-02 09:06"
   expect complaint(
     with_stays("can,shop,1970-01-01,1970-01-02 9:06\ncan,tunnel,1970-01-02 9:05:59,")
   ) == "stays.csv:3: can: the stay overlaps the one on line 2"
 }
 
-test "a stay within one minute is empty" {
-  rows = "can,shop,1970-01-01 11:00:10,1970-01-01 11:00:50\ncan,tunnel,1970-01-01 11:00:50,"
-  expect complaint(with_stays(rows)) == "stays.csv:2: can: the stay has to end after it starts"
+test "a stay within one minute is like any other" {
+  rows = "can,shop,1970-01-01 0:01:10,1970-01-01 0:01:50\ncan,tunnel,1970-01-01 0:01:50,"
+  expect with_stays(rows).read_parts()[0].history.trips.map(trip => trip.from) == [70, 110]
 }
 
 test "a name that another table lacks is refused" {
