@@ -251,6 +251,48 @@ test "a warning says when the part stays under, however often it goes over" with
   })
 }
 
+test "connecting flights are added up in a note, between the causes and the warnings"
+    with scenarios {
+  with_example(() => {
+    printed = """
+      Part         Ready       Old rule       Old rule is  Activity on old date
+      lid          2026-03-01  2026-03-01        the same           3% of limit
+      trucked can  2027-08-11  2026-12-14  240 days early         243% of limit
+      flown can    2028-07-15  2026-09-15  669 days early         854% of limit
+
+      Part         Held back by  Share  Most of it made on                  Share
+      trucked can  Co-57           58%  workshop, 2026-03-01 to 2026-03-21    62%
+      flown can    Co-57           51%  workshop, 2026-03-01 to 2026-03-21    29%
+
+      Note: flown can got 69% of its Co-57 in aircraft, over 3 trips.
+
+      Warning: lid goes back over its limit on 2026-04-16, from activation underground. It never stays under.
+
+      The old rule would release 2 of 3 parts over the limit.
+
+      """
+    expect run_with(
+      rates,
+      ["flown can,copper,20", "trucked can,copper,20", "lid,titanium,100"],
+      [
+        "flown can,workshop,2026-03-01,2026-03-21",
+        "flown can,aircraft,2026-03-21,2026-03-21 04:00",
+        "flown can,truck,2026-03-21 04:00,2026-03-21 06:00",
+        "flown can,aircraft,2026-03-21 06:00,2026-03-21 10:00",
+        "flown can,truck,2026-03-21 10:00,2026-03-21 12:00",
+        "flown can,aircraft,2026-03-21 12:00,2026-03-21 15:00",
+        "flown can,truck,2026-03-21 15:00,2026-03-23",
+        "flown can,tunnel,2026-03-23,",
+        "trucked can,workshop,2026-03-01,2026-03-21",
+        "trucked can,truck,2026-03-21,2026-03-25",
+        "trucked can,workshop,2026-03-25,2026-04-02",
+        "trucked can,tunnel,2026-04-02,",
+        "lid,cellar,2026-03-01,",
+      ],
+    ) == CommandResult { stdout: printed }
+  })
+}
+
 test "histories that begin at their clean_at, or have none, get the same report" with scenarios {
   with_example(() => {
     dated = """
