@@ -1,6 +1,7 @@
 // Which isotope, and which trip, holds a part back.
 import ./activity { Activity, level_after, origins_after }
 import ./calendar { Day, Instant }
+import ./history { Trip }
 import ./readiness { Verdict }
 
 // `isotope` and `trip` are positions in the part's Activity.
@@ -8,13 +9,39 @@ pub data Holdup {
   isotope: Size,
   isotope_share: F64,  // of the part's total
   trip: Size,
-  trip_share: F64,  // of that isotope's activity
+  trip_share: F64,          // of that isotope's activity
+  greater_source: Source?,  // the place that made most, if that's more than the trip's place did
 }
+
+// A place, and the share of an isotope's activity that the trips there made between them.
+pub data Source { place: Text, share: F64, trip_count: Size }
 
 // Nothing is larger than the amount at `at`, and nothing before it is as large.
 spec fn is_first_largest(amounts: [F64], at: Int) -> Bool {
   0 <= at < amounts.size and every i, amount in amounts {
     amount.is_nan() or if i < at { amount < amounts[at] } else { amount <= amounts[at] }
+  }
+}
+
+// What each trip in this place made. `origins` has an amount for each trip that has begun.
+spec fn made_in(place: Text, trips: [Trip], origins: [F64]) -> [F64] {
+  last = origins.last() else return []
+  earlier = made_in(place, trips, origins[..origins.size - 1])
+  if trips.get(origins.size - 1)?.place.name == place { earlier + [last] } else { earlier }
+}
+
+// There's a source exactly when some place made more than the named trip's did. It's the place that
+// made most, and the first to be visited of any that tie.
+spec fn is_greater_source(source: Source?, named: Int, trips: [Trip], origins: [F64]) -> Bool {
+  if not (0 <= named < origins.size <= trips.size) { return false }
+  totals = trips[..origins.size].map(trip => made_in(trip.place.name, trips, origins).sum())
+  some(found) = source else return every total in totals { not (total > totals[named]) }
+  any at in 0..totals.size {
+    is_first_largest(totals, at)
+      and totals[at] > totals[named]
+      and found.place == trips[at].place.name
+      and identical(found.share, totals[at] / origins.sum())
+      and found.trip_count == made_in(found.place, trips, origins).size
   }
 }
 
@@ -29,6 +56,7 @@ spec fn Holdup.is_cause_at(self, activity: Activity, second: Instant) -> Bool {
     and trips[@trip].from <= second
     and identical(@isotope_share, levels[@isotope] / levels.sum())
     and identical(@trip_share, origins[@trip] / origins.sum())
+    and is_greater_source(@greater_source, @trip, trips, origins)
 }
 
 pub spec fn Holdup.is_cause_on(self, activity: Activity, day: Int) -> Bool {
@@ -73,6 +101,7 @@ fn cause_at(activity: Activity, second: Instant) -> Holdup {
     isotope_share: levels[isotope] / levels.sum(),
     trip,
     trip_share: origins[trip] / origins.sum(),
+    greater_source: none,
   }
 }
 

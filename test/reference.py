@@ -73,7 +73,7 @@ def warning(days_over):
 
 
 def expected_report(stays, isotopes, limit):
-    """Returns a part's cells in both tables, its warning, and if it's let out early."""
+    """Returns a part's cells in both tables, its note, its warning, and if it's let out early."""
 
     def level(name, second):
         return sum(made(isotopes[name], stay, second) for stay in stays)
@@ -90,18 +90,28 @@ def expected_report(stays, isotopes, limit):
         return total_at(peak(day))
 
     def cause(day):
+        """Returns the cells and the note."""
         second = peak(day)
         name = max(isotopes, key=lambda each: level(each, second))
         place, start, end = stay = max(stays, key=lambda each: made(isotopes[name], each, second))
-        return [
+        cells = [
             name,
             f"{level(name, second) / total_at(second):.0%}",
             f"{place}, {when(start)} to {when(end)}" if end else f"{place}, since {when(start)}",
             f"{made(isotopes[name], stay, second) / level(name, second):.0%}",
         ]
+        by_place = {}
+        for trip in stays:
+            if trip[1] <= second:
+                by_place.setdefault(trip[0], []).append(made(isotopes[name], trip, second))
+        most = max(by_place, key=lambda each: sum(by_place[each]))
+        if sum(by_place[most]) <= sum(by_place[place]):
+            return cells, None
+        share = sum(by_place[most]) / level(name, second)
+        return cells, f"got {share:.0%} of its {name} in {most}, over {len(by_place[most])} trips."
 
     if stays[-1][0] not in UNDERGROUND:
-        return ["above ground"], None, None, False
+        return ["above ground"], None, None, None, False
 
     above = [stay for stay in stays if stay[0] not in UNDERGROUND]
     first = math.ceil((above[-1][2] if above else stays[0][1]) / DAY)
@@ -117,9 +127,10 @@ def expected_report(stays, isotopes, limit):
         f"{math.ceil(total(old) / limit * 100)}% of limit",
     ]
     if ready is None:
-        return dates, cause(LAST_DAY), None, total(old) > limit
+        return dates, *cause(LAST_DAY), None, total(old) > limit
     relapse = warning([day for day in [*range(ready, settled), LAST_DAY] if total(day) > limit])
-    return dates, cause(ready - 1) if ready > first else None, relapse, total(old) > limit
+    cells, note = cause(ready - 1) if ready > first else (None, None)
+    return dates, cells, note, relapse, total(old) > limit
 
 
 def random_end(rng, start, longest):
@@ -146,6 +157,17 @@ def random_visits(rng):
     stays, second = [], rng.randrange(DAY)
     for place in ["shop"] + ["tunnel", "cellar"] * rng.randrange(1, 5):
         end = random_end(rng, second, 2 * DAY if place == "tunnel" else DAY // 3)
+        stays.append((place, second, end))
+        second = end
+    return stays + [("tunnel", second, None)]
+
+
+def random_connections(rng):
+    """Many short stays in a few places, so that one trip needn't tell the whole story."""
+    stays, second, place = [], rng.randrange(DAY), None
+    for _ in range(rng.randrange(4, 10)):
+        place = rng.choice([each for each in ["shop", "hill", "plane"] if each != place])
+        end = second + int(rng.randrange(3 * DAY, 6 * DAY) / float(FLUX[place]))
         stays.append((place, second, end))
         second = end
     return stays + [("tunnel", second, None)]
@@ -179,6 +201,7 @@ parts = {
     for n in range(120)
 }
 parts |= {f"v{n}": (random_visits(rng), "zinc", rng.choice([20, 60, 150])) for n in range(40)}
+parts |= {f"c{n}": (random_connections(rng), "lead", rng.choice([20, 150])) for n in range(40)}
 logged = [row for part in parts for stay in parts[part][0] for row in stay_rows(rng, part, stay)]
 rates = [f"{m},{name},{','.join(MATERIALS[m][name])}" for m in MATERIALS for name in MATERIALS[m]]
 rng.shuffle(rates)
@@ -190,9 +213,9 @@ write("parts.csv", "part,material,limit_uBq_per_kg", limits)
 write("rates.csv", "material,isotope,half_life_days,atoms_per_kg_day", rates)
 
 output = subprocess.check_output([os.environ["PROGRAM"], ".", "--factor", FACTOR], text=True)
-date_table, holdup_table, warnings, summary = (block.splitlines() for block in output.split("\n\n"))
+date_table, holdup_table, note_lines, warnings, summary = map(str.splitlines, output.split("\n\n"))
 expected = {part: expected_report(s, MATERIALS[m], limit) for part, (s, m, limit) in parts.items()}
-dates, causes, relapses, is_early = ({p: expected[p][i] for p in parts} for i in range(4))
+dates, causes, notes, relapses, is_early = ({p: expected[p][i] for p in parts} for i in range(5))
 in_order = sorted(parts, key=lambda part: (dates[part][0] == "above ground", dates[part][0]))
 
 
@@ -204,6 +227,7 @@ def check_table(lines, cells):
 
 check_table(date_table, dates)
 check_table(holdup_table, causes)
+assert note_lines == [f"Note: {part} {notes[part]}" for part in in_order if notes[part]], note_lines
 for line, part in zip(warnings, filter(relapses.get, in_order), strict=True):
     assert line == f"Warning: {part} {relapses[part]}", f"expected {relapses[part]}, but got {line}"
 assert summary == [
@@ -211,13 +235,14 @@ assert summary == [
 ], summary
 
 # The laboratory has several parts with each outcome.
+assert len(note_lines) >= 5
 assert all(sum(end in line for line in warnings) >= 3 for end in ["It stays", "It never stays"])
 assert all(sum(row[0] == word for row in dates.values()) >= 3 for word in ["never", "above ground"])
 
 
 # The plan is modeled as people used to make it: type in the journey, rerun, and try the next date.
 def usable_from(stays, material, limit):
-    dates, _, relapse, _ = expected_report(stays, MATERIALS[material], limit)
+    dates, _, _, relapse, _ = expected_report(stays, MATERIALS[material], limit)
     if relapse:
         return "never" if "never" in relapse else relapse[-11:-1]
     return dates[0]
