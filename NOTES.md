@@ -32,6 +32,8 @@ None.
 19. `clean_at` and `needed_on` are never ignored for the case or punctuation of their headings.
 20. Each table that's read and has no final line ending is named on standard error, unless the run
     is refused. That changes neither the output nor the exit code.
+21. A note appears exactly when another place made more of the named isotope than the named trip's
+    place did, and it names the one that made most.
 
 ## Other rules
 - Metal is clean when its history starts, and the last stay has no end.
@@ -64,6 +66,8 @@ None.
 - A part that's never ready is blamed on what's most active on 9999-12-31. One that's ready on its
   first whole day underground isn't blamed on anything. A tie goes to the isotope that's listed
   first, and to the earlier trip.
+- A note counts a place's trips that have begun, even one that begins at that very moment and has
+  made nothing yet. If two places made almost exactly the same, rounding decides between them.
 - A part has one warning at most, and keeps its first ready date and its place in the list.
 - Parts are listed by ready date, and ties keep their order in parts.csv.
 - The percentage of the limit is rounded up.

@@ -83,6 +83,40 @@ fn find_largest(amounts: [F64]) -> Size {
   amounts.find_max_by(amount => amount) else panic("the list isn't empty")
 }
 
+data Tally { amount: F64 = 0.0, trip_count: Size = 0 }
+
+fn tally_by_place(trips: [Trip], origins: [F64]) -> Map<Text, Tally> {
+  require origins.size <= trips.size
+  claim every trip in trips[..origins.size] { result.has(trip.place.name) }
+  claim every place: Text {
+    (tally, made) = (result.get(place) else Tally {}, made_in(place, trips, origins))
+    identical(tally.amount, made.sum()) and tally.trip_count == made.size
+  }
+
+  var tallies = Map<Text, Tally>()
+  for at, amount in origins {
+    edit tally = tallies.get_or_insert(trips[at].place.name, Tally {})
+    tally.amount += amount
+    tally.trip_count += 1
+  }
+
+  tallies
+}
+
+// Connecting flights can each make less than a workshop does, but more between them.
+fn find_greater_source(named: Size, trips: [Trip], origins: [F64]) -> Source? {
+  require named < origins.size <= trips.size
+  claim is_greater_source(result, named, trips, origins)
+
+  // Each trip stands for its place, so a tie goes to the place that was visited first.
+  tallies = tally_by_place(trips, origins)
+  totals = trips[..origins.size].map(trip => tallies[trip.place.name].amount)
+  most = find_largest(totals)
+  if not (totals[most] > totals[named]) { return none }
+  place = trips[most].place.name
+  Source { place, share: totals[most] / origins.sum(), trip_count: tallies[place].trip_count }
+}
+
 fn cause_at(activity: Activity, second: Instant) -> Holdup {
   claim result.is_cause_at(activity, second)
 
@@ -101,7 +135,7 @@ fn cause_at(activity: Activity, second: Instant) -> Holdup {
     isotope_share: levels[isotope] / levels.sum(),
     trip,
     trip_share: origins[trip] / origins.sum(),
-    greater_source: none,
+    greater_source: find_greater_source(trip, activity.history.trips, origins),
   }
 }
 

@@ -1,6 +1,6 @@
 import ./activity { Isotope }
 import ./history { History, Stay }
-import ./samples { day, hours, isotope, mixture, stay }
+import ./samples { Site, day, hours, isotope, mixture, stay }
 
 fn holdup(stays: [Stay], isotopes: [Isotope], limit: readiness.Limit) -> Holdup? {
   activity = Activity.of(History.of(stays), isotopes)
@@ -53,6 +53,46 @@ test "a part that's never ready is blamed at the highest moment of the calendar'
 test "the first of two equal isotopes is named" {
   twins = [isotope("a", 10.0), isotope("b", 10.0)]
   expect holdup(early_flight(), twins, 1.0) is some(Holdup { isotope: 0, .. })
+}
+
+// Takes the site of each trip, and what it made.
+fn greater_source(made: [(Site, F64)]) -> Source? {
+  trips = List.filled_by(made.size, at => Trip { place: made[at].0.place(), from: day(at) })
+  origins = made.map(((_, amount)) => amount)
+  find_greater_source(find_largest(origins), trips, origins)
+}
+
+test "another place is named only if it made more than all the trips in the named one's place" {
+  expect greater_source([(:aircraft, 2.0), (:workshop, 3.0), (:aircraft, 2.0), (:cellar, 1.0)])
+    == Source { place: "aircraft", share: 0.5, trip_count: 2 }
+  expect greater_source([(:aircraft, 2.0), (:workshop, 4.0), (:aircraft, 2.0)]) is none
+  expect greater_source([(:aircraft, 2.0), (:workshop, 3.0), (:aircraft, 2.0), (:workshop, 1.5)])
+    is none
+}
+
+test "of two places that both made more, the greater is named, or else the one visited first" {
+  (last, place) = each((2.0, "cellar"), (1.0, "aircraft"))
+  made: List<(Site, F64)> = [
+    (:cellar, 2.0),
+    (:aircraft, 2.0),
+    (:workshop, 2.5),
+    (:aircraft, 2.0),
+    (:cellar, last),
+  ]
+  expect greater_source(made)?.place == place
+}
+
+test "a place's trips are counted if they've begun, even at that very moment" {
+  stays = [
+    stay(:aircraft, 0, hours(2)),
+    stay(:workshop, hours(2), day(10)),
+    stay(:aircraft, day(10), day(10) + hours(2)),
+    stay(:tunnel, day(10) + hours(2), day(20)),
+    stay(:aircraft, day(20), none),
+  ]
+  activity = Activity.of(History.of(stays), [isotope("slow", 1900.0)])
+  expect cause_at(activity, day(20) - 1).greater_source?.trip_count == 2
+  expect cause_at(activity, day(20)).greater_source?.trip_count == 3
 }
 
 test "nothing is blamed for a part that's clean on arrival, or still above ground" {

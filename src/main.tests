@@ -293,6 +293,25 @@ test "connecting flights are added up in a note, between the causes and the warn
   })
 }
 
+test "the names in a note can't add a line" with scenarios {
+  with_example(() => {
+    write_file("lab/places.csv", places + "j\u{b}et,no,100\n")
+    expect run_with(
+      titanium_rates.replace("Sc-", "Sc\u{b}"),
+      ["c\u{b}an,titanium,100"],
+      [
+        "c\u{b}an,j\u{b}et,2026-03-01,2026-03-01 02:00",
+        "c\u{b}an,workshop,2026-03-01 02:00,2026-03-11",
+        "c\u{b}an,j\u{b}et,2026-03-11,2026-03-11 02:00",
+        "c\u{b}an,tunnel,2026-03-11 02:00,",
+      ],
+    ).stdout
+      .contains(
+        "\n\nNote: c\u{fffd}an got 63% of its Sc\u{fffd}46 in j\u{fffd}et, over 2 trips.\n\n"
+      )
+  })
+}
+
 test "histories that begin at their clean_at, or have none, get the same report" with scenarios {
   with_example(() => {
     dated = """

@@ -62,6 +62,16 @@ fn holdup_row(compared: Comparison) -> List<Text>? {
   ]
 }
 
+fn source_note(compared: Comparison) -> Text? {
+  holdup = try compared.holdup
+  source = try holdup.greater_source
+  share = share_text(source.share)
+  isotope = compared.part.isotopes[holdup.isotope].name
+  trips = source.trip_count.with_noun("trip", "trips")
+  note = "Note: {compared.part.name} got {share} of its {isotope} in {source.place}, over {trips}."
+  "{printf.replace_control_chars(note)}\n"
+}
+
 fn relapse_warning(compared: Comparison) -> Text? {
   relapse = try compared.relapse
   date = day_text(relapse.day)
@@ -92,6 +102,9 @@ pub fn text(comparisons: [Comparison]) -> Text {
     report += "\n"
       + unicode.format_table([heading] + holdups, [:left, :left, :right, :left, :right])
   }
+
+  notes = in_order.filter_map(source_note)
+  if not notes.is_empty() { report += "\n" + notes.join("") }
 
   warnings = in_order.filter_map(relapse_warning)
   if not warnings.is_empty() { report += "\n" + warnings.join("") }

@@ -57,6 +57,24 @@ assert len(under) == 1_001
 assert "2036" < under["shuttled"] < "2037", under["shuttled"]
 assert "6000" < under["p0"] < "6100", under["p0"]
 
+# A note adds up 200,000 trips, half of them in the shop and the rest each in a place of its own.
+with open("places.csv", "a") as places, open("stays.csv", "w") as stays:
+    stays.write("part,place,from,to\n")
+    day = date(2026, 1, 1)
+    for n in range(100_000):
+        places.write(f"depot {n},no,2\n")
+        stays.write(f"toured,shop,{day},{day} 12:00:01\n")
+        stays.write(f"toured,depot {n},{day} 12:00:01,{day + timedelta(1)}\n")
+        day += timedelta(1)
+    stays.write(f"toured,tunnel,{day},\nspare,tunnel,{day},\n")
+
+with open("parts.csv", "w") as parts:
+    parts.write("part,material,limit_uBq_per_kg\ntoured,alloy,1\nspare,argon,1\n")
+
+command = [os.environ["PROGRAM"], ".", "--factor", "8"]
+output = subprocess.check_output(command, text=True, timeout=60)
+assert "\nNote: toured got 33% of its x7 in shop, over 100,000 trips.\n" in output, output
+
 # A plan has to try each departure for five years, since these limits allow all of them. The second
 # route is still on a middle leg underground when the parts are needed.
 with open("routes.csv", "w") as routes:
