@@ -1,4 +1,6 @@
 # Reviews
+The owner has settled questions 1 to 14 below. The program was changed for 1, 2, 3, 5, 11 and 12,
+and keeps its behavior for the rest. README.md and NOTES.md say what holds today.
 
 ## 2027-01-09, at 614b20d
 **No bug found.**
