@@ -9,11 +9,14 @@ const routes: Str = embed "../example/routes.csv"
 const example_report: Str = embed "../example/report.txt"
 const example_plan: Str = embed "../example/plan.txt"
 
+// Only this file can name main, so the tests in command/ start it from here.
+pub fn with_main(files: [(Str, [u8])], scene: fn()) {
+  scenarios.run(main, autostart: false, files: files, scene)
+}
+
 fn with_example(scene: fn()) {
-  scenarios.run(
-    main,
-    autostart: false,
-    files: [
+  with_main(
+    [
       ("lab/places.csv", places),
       ("lab/rates.csv", rates),
       ("lab/parts.csv", parts),
@@ -40,36 +43,6 @@ test "splitting a finished stay and the current one leaves the report as it was"
   })
 }
 
-test "a missing day is refused, and no dates are printed" with scenarios {
-  with_example(() => {
-    write_file("lab/stays.csv", stays.replace("bolts,tunnel,2026-05-06", "bolts,tunnel,2026-05-07"))
-    expect run_command("lab --factor 8") == CommandResult {
-      exit_code: 1,
-      stderr: "cooling: stays.csv, line 14: bolts: no stay covers 2026-05-06 to 2026-05-07\n",
-    }
-  })
-}
-
-test "a misspelled material is refused, and its isotope isn't left out" with scenarios {
-  with_example(() => {
-    write_file("lab/rates.csv", rates.replace("copper,Co-60", "Copper,Co-60"))
-    expect run_command("lab --factor 8") == CommandResult {
-      exit_code: 1,
-      stderr: "cooling: rates.csv, line 2: Copper isn't in parts.csv (correct it, or remove its rows if no part is made of it)\n",
-    }
-  })
-}
-
-test "an isotope that's listed again in another case isn't counted twice" with scenarios {
-  with_example(() => {
-    write_file("lab/rates.csv", rates + "copper,co-60,1925.3,30\n")
-    expect run_command("lab --factor 8") == CommandResult {
-      exit_code: 1,
-      stderr: "cooling: rates.csv, line 7: co-60 is listed twice for copper\n",
-    }
-  })
-}
-
 test "ditto marks don't hide a row" with scenarios {
   with_example(() => {
     sourced = """
@@ -85,16 +58,6 @@ test "ditto marks don't hide a row" with scenarios {
     expect run_command("lab --factor 8") == CommandResult {
       exit_code: 1,
       stderr: "cooling: rates.csv, line 3: a quote isn't closed on this line, and a cell can't run over several lines\n",
-    }
-  })
-}
-
-test "a limit that's too small to calculate with is refused" with scenarios {
-  with_example(() => {
-    write_file("lab/parts.csv", parts.replace("bolts,copper,50", "bolts,copper,5e-324"))
-    expect run_command("lab --factor 8") == CommandResult {
-      exit_code: 1,
-      stderr: "cooling: parts.csv, line 5: limit_uBq_per_kg: must be a number that's at least 1e-100\n",
     }
   })
 }
@@ -312,51 +275,6 @@ test "the names in a note can't add a line" with scenarios {
   })
 }
 
-test "histories that begin at their clean_at, or have none, get the same report" with scenarios {
-  with_example(() => {
-    dated = """
-      part,material,limit_uBq_per_kg,clean_at
-      flown can,copper,20,2026-03-01
-      trucked can,copper,20,2026-03-01 00:00
-      cryostat,titanium,300,
-      bolts,copper,50,2025-01-01
-      spare lid,copper,20,
-      flange,copper,20,2026-11-02
-
-      """
-    write_file("lab/parts.csv", dated)
-    expect run_command("lab --factor 8") == CommandResult { stdout: example_report }
-  })
-}
-
-// Runs the command on the example's flown can, less its first few stays.
-fn run_flown_can(clean_at: Str, stays_lost: Int) -> CommandResult {
-  rows = [
-    "can,workshop,2026-03-01,2026-03-21",
-    "can,aircraft,2026-03-21,2026-03-21 11:00",
-    "can,truck,2026-03-21 11:00,2026-03-23",
-    "can,tunnel,2026-03-23,",
-  ]
-  write_file("lab/rates.csv", copper_rates)
-  write_file("lab/parts.csv", "part,material,limit_uBq_per_kg,clean_at\ncan,copper,20,{clean_at}\n")
-  write_table(:stays, "part,place,from,to", rows[stays_lost..])
-  run_command("lab --factor 8")
-}
-
-test "a history that begins after its clean_at, or before it, is refused" with scenarios {
-  with_example(() => {
-    expect run_flown_can("2026-03-01", stays_lost: 2) == CommandResult {
-      exit_code: 1,
-      stderr: "cooling: parts.csv, line 2: can: clean_at is 2026-03-01, but its earliest stay begins at 2026-03-21 11:00\n",
-    }
-
-    expect run_flown_can("2026-03-01 00:01", stays_lost: 0) == CommandResult {
-      exit_code: 1,
-      stderr: "cooling: parts.csv, line 2: can: clean_at is 2026-03-01 00:01, but its earliest stay begins at 2026-03-01\n",
-    }
-  })
-}
-
 test "a mistyped clean_at heading doesn't turn its check off" with scenarios {
   with_example(() => {
     write_file("lab/rates.csv", copper_rates)
@@ -371,15 +289,6 @@ test "a mistyped clean_at heading doesn't turn its check off" with scenarios {
     expect run_command("lab --factor 8") == CommandResult {
       exit_code: 1,
       stderr: "cooling: parts.csv, line 1: Clean_at: this heading has to be spelled clean_at\n",
-    }
-  })
-}
-
-test "an unreadable clean_at is refused, with its file and line" with scenarios {
-  with_example(() => {
-    expect run_flown_can("2026-02-30", stays_lost: 0) == CommandResult {
-      exit_code: 1,
-      stderr: "cooling: parts.csv, line 2: clean_at: expected a time such as 2026-03-01 or 2026-03-01 14:30\n",
     }
   })
 }
@@ -445,32 +354,6 @@ fn run_titanium(part_rows: [Str], stay_rows: [Str]) -> CommandResult {
   run_command("lab --factor 8")
 }
 
-test "clean_at takes the same forms as a stay" with scenarios {
-  with_example(() => {
-    printed = """
-      Part  Ready       Old rule      Old rule is  Activity on old date
-      rod   2026-09-15  2027-01-31  138 days late          32% of limit
-      ring  2026-09-28  2026-08-31  28 days early         126% of limit
-
-      Part  Held back by  Share  Most of it made on                              Share
-      rod   Sc-46          100%  workshop, 2026-02-10 06:15 to 2026-03-21 14:00   100%
-      ring  Sc-46          100%  workshop, 2026-03-01 08:30 to 2026-03-21 14:00   100%
-
-      The old rule would release 1 of 2 parts over the limit.
-
-      """
-    expect run_titanium(
-      ["ring,titanium,100,2026-03-01 8:30:00", "rod,titanium,200,2026-02-10T06:15:20"],
-      [
-        "ring,workshop,2026-03-01T08:30,2026-03-21 14:00:00",
-        "ring,tunnel,2026-03-21 14:00,",
-        "rod,workshop,2026-02-10 6:15:20,2026-03-21 14:00:20",
-        "rod,tunnel,2026-03-21 14:00:20,",
-      ],
-    ) == CommandResult { stdout: printed }
-  })
-}
-
 test "a last second before midnight doesn't delay the first departure" with scenarios {
   with_example(() => {
     printed = """
@@ -525,19 +408,6 @@ test "a gap or an overlap within a minute is refused" with scenarios {
   })
 }
 
-test "a clean_at that's only seconds out is refused" with scenarios {
-  with_example(() => {
-    expect run_titanium(
-      ["plate,titanium,2000,2026-03-01 8:00:10"],
-      ["plate,workshop,2026-03-01 8:00:50,2026-03-21", "plate,tunnel,2026-03-21,"],
-    )
-      == CommandResult {
-        exit_code: 1,
-        stderr: "cooling: parts.csv, line 2: plate: clean_at is 2026-03-01 08:00:10, but its earliest stay begins at 2026-03-01 08:00:50\n",
-      }
-  })
-}
-
 test "a part isn't ready before it's down, even by seconds" with scenarios {
   with_example(() => {
     printed = """
@@ -587,29 +457,6 @@ test "a time in any other form is refused, with its file, line and column" with 
         exit_code: 1,
         stderr: "cooling: stays.csv, line 2: to: expected a time such as 2026-03-01 or 2026-03-01 14:30\n",
       }
-  })
-}
-
-test "a clean_at with a fraction of a second is refused" with scenarios {
-  with_example(() => {
-    expect run_titanium(
-      ["ring,titanium,100,2026-03-01 08:30:00.000"],
-      ["ring,workshop,2026-03-01 08:30,2026-03-21", "ring,tunnel,2026-03-21,"],
-    )
-      == CommandResult {
-        exit_code: 1,
-        stderr: "cooling: parts.csv, line 2: clean_at: expected a time such as 2026-03-01 or 2026-03-01 14:30\n",
-      }
-  })
-}
-
-test "a history that just ends is refused, with advice" with scenarios {
-  with_example(() => {
-    write_file("lab/stays.csv", stays.replace("2026-11-02,", "2026-11-02,2026-12-01"))
-    expect run_command("lab --factor 8") == CommandResult {
-      exit_code: 1,
-      stderr: "cooling: stays.csv, line 17: flange: no stay covers the time after 2026-12-01 (leave `to` blank where the part is now)\n",
-    }
   })
 }
 
