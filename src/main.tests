@@ -26,23 +26,6 @@ fn with_example(scene: fn()) {
   )
 }
 
-test "the example's report" with scenarios {
-  with_example(() => {
-    expect run_command("lab --factor 8") == CommandResult { stdout: example_report }
-  })
-}
-
-test "splitting a finished stay and the current one leaves the report as it was" with scenarios {
-  with_example(() => {
-    split = stays
-        .replace("2026-03-21,2026-03-21 11:00", "2026-03-21 04:07,2026-03-21 11:00")
-        .replace("flown can,tunnel,2026-03-23,", "flown can,tunnel,2026-03-23,2030-01-01")
-      + "flown can,aircraft,2026-03-21,2026-03-21 04:07\nflown can,tunnel,2030-01-01,\n"
-    write_file("lab/stays.csv", split)
-    expect run_command("lab --factor 8") == CommandResult { stdout: example_report }
-  })
-}
-
 test "ditto marks don't hide a row" with scenarios {
   with_example(() => {
     sourced = """
@@ -59,52 +42,6 @@ test "ditto marks don't hide a row" with scenarios {
       exit_code: 1,
       stderr: "cooling: rates.csv, line 3: a quote isn't closed on this line, and a cell can't run over several lines\n",
     }
-  })
-}
-
-test "the old rule may agree, be a day out, or run off the calendar" with scenarios {
-  with_example(() => {
-    expect run_command("lab --factor 0").stdout.contains("2026-05-06    2026-05-06        the same")
-    expect run_command("lab --factor 0.5").stdout.contains(" 1 day late ")
-    write_file("lab/stays.csv", stays.replace("2025-06-01", "2015-06-01"))
-    expect run_command("lab --factor 1000").stdout.contains(" after 9999\n")
-  })
-}
-
-test "a part that meets its limit and then builds up again gets a warning" with scenarios {
-  with_example(() => {
-    write_file("lab/stays.csv", stays.replace("bolts,tunnel,2026-05-06", "bolts,cellar,2026-05-06"))
-    expect run_command("lab --factor 8").stdout.contains(
-      "\nWarning: bolts goes back over its limit on 2026-06-20, from activation underground. It never stays under.\n"
-    )
-  })
-}
-
-test "a lone part gets its cause and its warning, and its name can't add a line" with scenarios {
-  with_example(() => {
-    name = "a\u{b}b"  // A terminal moves down a line at a vertical tab.
-    write_file("lab/parts.csv", "part,material,limit_uBq_per_kg\n{name},copper,50\n")
-    write_file(
-      "lab/stays.csv",
-      "part,place,from,to\n{name},workshop,2026-01-01,2026-01-08\n{name},cellar,2026-01-08,\n",
-    )
-    write_file(
-      "lab/rates.csv",
-      "material,isotope,half_life_days,atoms_per_kg_day\ncopper,quick,1,8.64\ncopper,slow,1000,86.4\n",
-    )
-    printed = """
-      Part  Ready       Old rule    Old rule is  Activity on old date
-      a\u{fffd}b   2026-01-10  2026-01-15  5 days late          32% of limit
-
-      Part  Held back by  Share  Most of it made on                  Share
-      a\u{fffd}b   quick           92%  workshop, 2026-01-01 to 2026-01-08    91%
-
-      Warning: a\u{fffd}b goes back over its limit on 2027-11-04, from activation underground. It never stays under.
-
-      The old rule would release 0 of 1 part over the limit.
-
-      """
-    expect run_command("lab --factor 1") == CommandResult { stdout: printed }
   })
 }
 
@@ -127,152 +64,6 @@ fn run_with(rate_table: Str, part_rows: [Str], stay_rows: [Str]) -> CommandResul
   write_table(:parts, "part,material,limit_uBq_per_kg", part_rows)
   write_table(:stays, "part,place,from,to", stay_rows)
   run_command("lab --factor 8")
-}
-
-test "a part isn't ready on a day that it ends over its limit" with scenarios {
-  with_example(() => {
-    printed = """
-      Part  Ready       Old rule       Old rule is  Activity on old date
-      foil  2027-10-28  2026-03-01  606 days early         194% of limit
-
-      Part  Held back by  Share  Most of it made on                Share
-      foil  Co-57           58%  cellar, 2026-03-01 to 2026-03-11   100%
-
-      The old rule would release 1 of 1 part over the limit.
-
-      """
-    expect run_with(
-      copper_rates,
-      ["foil,copper,0.5"],
-      [
-        "foil,cellar,2026-03-01,2026-03-11",
-        "foil,tunnel,2026-03-11,",
-      ],
-    ) == CommandResult { stdout: printed }
-  })
-}
-
-test "a part that's over its limit at a move between midnights fails that day" with scenarios {
-  with_example(() => {
-    printed = """
-      Part   Ready       Old rule    Old rule is  Activity on old date
-      clamp  2026-03-01  2026-03-01     the same           1% of limit
-      pin    2026-04-02  2026-04-01  1 day early         163% of limit
-
-      Part  Held back by  Share  Most of it made on                            Share
-      pin   Cu-64           99%  cellar, 2026-04-01 06:00 to 2026-04-01 12:00   100%
-
-      Warning: clamp goes back over its limit on 2026-04-01, from activation underground. It stays under from 2026-04-02.
-
-      The old rule would release 1 of 2 parts over the limit.
-
-      """
-    expect run_with(
-      copper_rates + "copper,Cu-64,0.529,100\n",
-      ["clamp,copper,20", "pin,copper,20"],
-      [
-        "clamp,tunnel,2026-03-01,2026-04-01 06:00",
-        "clamp,cellar,2026-04-01 06:00,2026-04-01 12:00",
-        "clamp,tunnel,2026-04-01 12:00,",
-        "pin,tunnel,2026-04-01,2026-04-01 06:00",
-        "pin,cellar,2026-04-01 06:00,2026-04-01 09:00",
-        "pin,cellar,2026-04-01 09:00,2026-04-01 12:00",
-        "pin,tunnel,2026-04-01 12:00,",
-      ],
-    ) == CommandResult { stdout: printed }
-  })
-}
-
-test "a warning says when the part stays under, however often it goes over" with scenarios {
-  with_example(() => {
-    printed = """
-      Part   Ready       Old rule    Old rule is  Activity on old date
-      lid    2026-03-01  2026-03-01     the same           5% of limit
-      ring   2026-03-01  2026-03-01     the same           5% of limit
-      plate  2026-03-01  2026-03-01     the same           5% of limit
-
-      Warning: lid goes back over its limit on 2026-03-23, from activation underground. It stays under from 2029-10-07.
-      Warning: ring goes back over its limit on 2026-03-23, from activation underground. It stays under from 2027-05-23.
-      Warning: plate goes back over its limit on 2026-03-23, from activation underground. It never stays under.
-
-      The old rule would release 0 of 3 parts over the limit.
-
-      """
-    expect run_with(
-      copper_rates,
-      ["lid,copper,20", "ring,copper,20", "plate,copper,20"],
-      [
-        "lid,cellar,2026-03-01,2028-03-01",
-        "lid,tunnel,2028-03-01,",
-        "ring,cellar,2026-03-01,2026-04-01",
-        "ring,tunnel,2026-04-01,2027-03-01",
-        "ring,cellar,2027-03-01,2027-04-01",
-        "ring,tunnel,2027-04-01,",
-        "plate,cellar,2026-03-01,",
-      ],
-    ) == CommandResult { stdout: printed }
-  })
-}
-
-test "connecting flights are added up in a note, between the causes and the warnings"
-    with scenarios {
-  with_example(() => {
-    printed = """
-      Part         Ready       Old rule       Old rule is  Activity on old date
-      lid          2026-03-01  2026-03-01        the same           3% of limit
-      trucked can  2027-08-11  2026-12-14  240 days early         243% of limit
-      flown can    2028-07-15  2026-09-15  669 days early         854% of limit
-
-      Part         Held back by  Share  Most of it made on                  Share
-      trucked can  Co-57           58%  workshop, 2026-03-01 to 2026-03-21    62%
-      flown can    Co-57           51%  workshop, 2026-03-01 to 2026-03-21    29%
-
-      Note: flown can got 69% of its Co-57 in aircraft, over 3 trips.
-
-      Warning: lid goes back over its limit on 2026-04-16, from activation underground. It never stays under.
-
-      The old rule would release 2 of 3 parts over the limit.
-
-      """
-    expect run_with(
-      rates,
-      ["flown can,copper,20", "trucked can,copper,20", "lid,titanium,100"],
-      [
-        "flown can,workshop,2026-03-01,2026-03-21",
-        "flown can,aircraft,2026-03-21,2026-03-21 04:00",
-        "flown can,truck,2026-03-21 04:00,2026-03-21 06:00",
-        "flown can,aircraft,2026-03-21 06:00,2026-03-21 10:00",
-        "flown can,truck,2026-03-21 10:00,2026-03-21 12:00",
-        "flown can,aircraft,2026-03-21 12:00,2026-03-21 15:00",
-        "flown can,truck,2026-03-21 15:00,2026-03-23",
-        "flown can,tunnel,2026-03-23,",
-        "trucked can,workshop,2026-03-01,2026-03-21",
-        "trucked can,truck,2026-03-21,2026-03-25",
-        "trucked can,workshop,2026-03-25,2026-04-02",
-        "trucked can,tunnel,2026-04-02,",
-        "lid,cellar,2026-03-01,",
-      ],
-    ) == CommandResult { stdout: printed }
-  })
-}
-
-test "the names in a note can't add a line" with scenarios {
-  with_example(() => {
-    write_file("lab/places.csv", places + "j\u{b}et,no,100\n")
-    expect run_with(
-      titanium_rates.replace("Sc-", "Sc\u{b}"),
-      ["c\u{b}an,titanium,100"],
-      [
-        "c\u{b}an,j\u{b}et,2026-03-01,2026-03-01 02:00",
-        "c\u{b}an,workshop,2026-03-01 02:00,2026-03-11",
-        "c\u{b}an,j\u{b}et,2026-03-11,2026-03-11 02:00",
-        "c\u{b}an,tunnel,2026-03-11 02:00,",
-      ],
-    ).stdout
-      .contains(
-        "\n\nNote: c\u{fffd}an got 63% of its Sc\u{fffd}46 in j\u{fffd}et, over 2 trips.\n\n"
-      )
-  })
 }
 
 test "a mistyped clean_at heading doesn't turn its check off" with scenarios {

@@ -34,6 +34,10 @@ pub fn example() -> Tables {
 
 fn table_of(heading: Str, rows: [Str]) -> Text { "{heading}\n{rows.join("\n")}\n" }
 
+pub fn rates_of(rows: [Str]) -> Text {
+  table_of("material,isotope,half_life_days,atoms_per_kg_day", rows)
+}
+
 // The example's places, with these for the rest. `extra_column` heads a fourth cell in `parts`.
 pub fn lab_with(rates: Str, parts: [Str], stays: [Str], extra_column: Str = "") -> Tables {
   extra_heading = if extra_column.is_empty() { "" } else { ",{extra_column}" }
