@@ -38,6 +38,8 @@ pub fn rates_of(rows: [Str]) -> Text {
   table_of("material,isotope,half_life_days,atoms_per_kg_day", rows)
 }
 
+pub fn routes_of(legs: [Str]) -> Text { table_of("origin,route,place,from_hour,to_hour", legs) }
+
 // The example's places, with these for the rest. `extra_column` heads a fourth cell in `parts`.
 pub fn lab_with(rates: Str, parts: [Str], stays: [Str], extra_column: Str = "") -> Tables {
   extra_heading = if extra_column.is_empty() { "" } else { ",{extra_column}" }
@@ -64,6 +66,10 @@ pub fn run(lab: Tables, arguments: Str = "lab --factor 8") -> CommandResult {
   var ended = CommandResult {}
   with_lab(lab, () => { ended = run_command(arguments) })
   ended
+}
+
+pub fn run_plan(lab: Tables, date: Str = "2026-11-20") -> CommandResult {
+  run(lab, "lab --factor 8 --plan {date}")
 }
 
 pub fn success(stdout: Str) -> CommandResult { CommandResult { stdout } }
