@@ -7,7 +7,6 @@ const parts: Str = embed "../example/parts.csv"
 const stays: Str = embed "../example/stays.csv"
 const routes: Str = embed "../example/routes.csv"
 const example_report: Str = embed "../example/report.txt"
-const example_plan: Str = embed "../example/plan.txt"
 
 // Only this file can name main, so the tests in command/ start it from here.
 pub fn with_main(files: [(Str, [u8])], scene: fn()) {
@@ -166,161 +165,11 @@ test "a reader that goes away ends the tool with 141" with scenarios {
   })
 }
 
-test "the example's plan" with scenarios {
-  with_example(() => {
-    write_file("lab/routes.csv", routes)
-    expect run_command("lab --factor 8 --plan 2026-11-20")
-      == CommandResult { stdout: example_report + "\n" + example_plan }
-  })
-}
-
-// Writes these parts and their stays, which are of copper, and returns what --plan adds.
-fn plan_for(date: Str, part_rows: [Str], stay_rows: [Str]) -> Text {
-  write_file("lab/rates.csv", copper_rates)
-  write_table(:parts, "part,material,limit_uBq_per_kg,needed_on", part_rows)
-  write_table(:stays, "part,place,from,to", stay_rows)
-  usual = run_command("lab --factor 8").stdout
-  planned = run_command("lab --factor 8 --plan {date}")
-  expect planned.exit_code == 0 and planned.stderr == ""
-  planned.stdout.strip_prefix(usual + "\n") else panic("the plan follows the usual report")
-}
-
-test "a warned part is usable once it stays under, and one with no route isn't" with scenarios {
-  with_example(() => {
-    printed = """
-      Part  Needed on   Route     Usable from      Margin  Leave before
-      lid   2029-10-06  -         2029-10-07   1 day late  -
-      ring  2030-01-01  no route  -                     -  -
-
-      The plan has 0 of 2 needed parts in time.
-
-      """
-    expect plan_for(
-      "2026-04-01",
-      ["lid,copper,20,2029-10-06", "ring,copper,20,2030-01-01"],
-      ["lid,cellar,2026-03-01,2028-03-01", "lid,tunnel,2028-03-01,", "ring,workshop,2026-03-01,"],
-    ) == printed
-  })
-}
-
-test "each part leaves after it has arrived, by the routes from where it is" with scenarios {
-  with_example(() => {
-    legs = """
-      origin,route,place,from_hour,to_hour
-      workshop,road,tunnel,60,
-      shed,road,tunnel,0,
-      workshop,lift,tunnel,0,
-      workshop,road,truck,24,60
-      workshop,road,truck,0,24
-
-      """
-    printed = """
-      Part  Needed on   Route     Usable from          Margin  Leave before
-      rod   2029-01-01  road      2027-08-24   496 days spare  2027-02-19
-      rod   2029-01-01  lift      2027-07-08   543 days spare  2027-02-21
-      pin   2027-03-01  road      2027-02-05    24 days spare  2027-02-26
-      pin   2027-03-01  lift      2027-02-02    27 days spare  2027-03-01
-      nut   -           road      2027-01-21                -  -
-      cap   2029-01-01  no route  -                         -  -
-
-      The plan has 2 of 3 needed parts in time.
-
-      """
-    write_file("lab/places.csv", places + "shed,no,1\n")
-    write_file("lab/routes.csv", legs)
-    expect plan_for(
-      "2027-01-10",
-      [
-        "rod,copper,20,2029-01-01", "pin,copper,2000,2027-03-01", "nut,copper,20,",
-        "cap,copper,20,2029-01-01",
-      ],
-      [
-        "rod,workshop,2027-01-02,2027-02-15",
-        "rod,workshop,2027-02-15,",
-        "pin,truck,2027-01-30,2027-02-01 09:30",
-        "pin,workshop,2027-02-01 09:30,",
-        "nut,shed,2027-01-20,",
-        "cap,truck,2027-01-05,",
-      ],
-    ) == printed
-  })
-}
-
-test "a route may end at a shallow site, or pass through one" with scenarios {
-  with_example(() => {
-    legs = """
-      origin,route,place,from_hour,to_hour
-      workshop,to cellar,truck,0,5
-      workshop,to cellar,cellar,5,
-      workshop,to gallery,truck,0,30
-      workshop,to gallery,gallery,30,
-      workshop,by cellar,truck,0,5
-      workshop,by cellar,cellar,5,2000
-      workshop,by cellar,truck,2000,2048
-      workshop,by cellar,tunnel,2048,
-
-      """
-    printed = """
-      Part   Needed on   Route       Usable from          Margin  Leave before
-      plate  2029-06-01  to cellar   never              too late  -
-      plate  2029-06-01  to gallery  2027-08-11   660 days spare  2027-02-14
-      plate  2029-06-01  by cellar   2027-12-31   518 days spare  2027-02-28
-
-      The plan has 1 of 1 needed part in time.
-
-      """
-    write_file("lab/places.csv", places + "gallery,yes,0.005\n")
-    write_file("lab/routes.csv", legs)
-    expect plan_for("2027-01-10", ["plate,copper,20,2029-06-01"], ["plate,workshop,2027-01-04,"])
-      == printed
-  })
-}
-
-test "only a needed part has a margin, and only needed parts are counted" with scenarios {
-  with_example(() => {
-    printed = """
-      Part  Needed on   Route  Usable from            Margin  Leave before
-      a     2026-03-01  -      2026-03-01       0 days spare  -
-      b     2030-03-01  -      2026-03-01   1,461 days spare  -
-      c     -           -      2026-03-01                  -  -
-      d     2030-03-01  -      never                too late  -
-      e     -           -      never                       -  -
-
-      The plan has 2 of 3 needed parts in time.
-
-      """
-    expect plan_for(
-      each("2020-01-01", "2040-01-01"),
-      [
-        "a,copper,20,2026-03-01", "b,copper,20,2030-03-01", "c,copper,20,",
-        "d,copper,20,2030-03-01", "e,copper,20, ",
-      ],
-      [
-        "e,cellar,2026-03-01,", "d,cellar,2026-03-01,", "c,tunnel,2026-03-01,",
-        "b,tunnel,2026-03-01,", "a,tunnel,2026-03-01,",
-      ],
-    ) == printed
-  })
-}
-
 test "a plan doesn't need the needed_on column" with scenarios {
   with_example(() => {
     _ = run_with(copper_rates, ["can,copper,20"], ["can,tunnel,2026-03-01,"])
     expect run_command("lab --factor 8 --plan 2026-11-20").stdout
       .ends_with("\nThe plan has 0 of 0 needed parts in time.\n")
-  })
-}
-
-test "a needed_on that isn't just a date is refused, but only by a plan" with scenarios {
-  with_example(() => {
-    cell = each("2029-01-01 12:00", "2029-01-01 00:00", "2029-01-01 0:00:00", "2029-02-29", "soon")
-    usual = run_with(copper_rates, ["can,copper,20"], ["can,workshop,2026-11-02,"])
-    write_file("lab/parts.csv", "part,material,limit_uBq_per_kg,needed_on\ncan,copper,20,{cell}\n")
-    expect usual.exit_code == 0 and run_command("lab --factor 8") == usual
-    expect run_command("lab --factor 8 --plan 2026-11-20") == CommandResult {
-      exit_code: 1,
-      stderr: "cooling: parts.csv, line 2: needed_on: expected a date such as 2026-03-01, with no time\n",
-    }
   })
 }
 
@@ -331,27 +180,6 @@ test "a mistyped needed_on heading is refused, but only by a plan" with scenario
     expect run_command("lab --factor 8 --plan 2026-11-20") == CommandResult {
       exit_code: 1,
       stderr: "cooling: parts.csv, line 1: Needed on: this heading has to be spelled needed_on\n",
-    }
-  })
-}
-
-test "a flawed route is refused, but only by a plan" with scenarios {
-  with_example(() => {
-    write_file("lab/routes.csv", routes.replace("truck,11,48", "truck,12,48"))
-    expect run_command("lab --factor 8") == CommandResult { stdout: example_report }
-    expect run_command("lab --factor 8 --plan 2026-11-20") == CommandResult {
-      exit_code: 1,
-      stderr: "cooling: routes.csv, line 5: air from workshop: no leg covers hours 11 to 12\n",
-    }
-  })
-}
-
-test "a route that ends above ground is refused, though no part could take it" with scenarios {
-  with_example(() => {
-    write_file("lab/routes.csv", routes + "truck,home,truck,0,6\ntruck,home,workshop,6,\n")
-    expect run_command("lab --factor 8 --plan 2026-11-20") == CommandResult {
-      exit_code: 1,
-      stderr: "cooling: routes.csv, line 8: home from truck: the last leg has to be underground\n",
     }
   })
 }

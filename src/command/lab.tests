@@ -8,7 +8,9 @@ pub const example_places: Str = embed "../../example/places.csv"
 pub const example_rates: Str = embed "../../example/rates.csv"
 pub const example_parts: Str = embed "../../example/parts.csv"
 pub const example_stays: Str = embed "../../example/stays.csv"
+pub const example_routes: Str = embed "../../example/routes.csv"
 pub const example_report: Str = embed "../../example/report.txt"
+pub const example_plan: Str = embed "../../example/plan.txt"
 
 pub const copper_rates = """
   material,isotope,half_life_days,atoms_per_kg_day
