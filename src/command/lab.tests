@@ -34,6 +34,11 @@ pub fn example() -> Tables {
   }
 }
 
+// Takes the text of each table, in the order of Table.all.
+pub fn lab_of(texts: [Text]) -> Tables {
+  Tables { places: texts[0], rates: texts[1], parts: texts[2], stays: texts[3], routes: texts[4] }
+}
+
 fn table_of(heading: Str, rows: [Str]) -> Text { "{heading}\n{rows.join("\n")}\n" }
 
 pub fn rates_of(rows: [Str]) -> Text {

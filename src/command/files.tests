@@ -1,0 +1,78 @@
+// Files as they really get saved: with stray quotes, cut short, or unreadable.
+import server/scenarios { CommandResult, run_command, write_file }
+import /src/tables { Table, Tables }
+import ./lab {
+  example, example_parts, example_places, example_rates, example_report, example_routes,
+  example_stays, lab_of, lab_with, refusal, run, success, titanium_rates, with_lab,
+}
+
+test "ditto marks don't hide a row" with scenarios {
+  rates = """
+    material,isotope,half_life_days,atoms_per_kg_day,source
+    copper,Co-60,1925.3,30,handbook
+    copper,Co-58,70.86,70,"
+    copper,Co-57,271.7,45,"
+    copper,Mn-54,312.2,13,assay
+    titanium,Sc-46,83.79,270,assay
+
+    """
+  expect run(Tables { ..example(), rates }) == refusal(
+    "rates.csv, line 3: a quote isn't closed on this line, and a cell can't run over several lines"
+  )
+}
+
+fn cut_short_warning(file: Str) -> Text {
+  "cooling: warning: {file} has no final line ending, so it may have been cut short\n"
+}
+
+test "a table that's cut short brings a warning, and the same report" with scenarios {
+  stays = [
+    "cryostat,workshop,2025-06-01,2026-02-01",
+    "cryostat,truck,2026-02-01,2026-02-05",
+    "cryostat,tunnel,2026-02-05,",
+  ]
+  printed = """
+    Part      Ready       Old rule        Old rule is  Activity on old date
+    cryostat  2026-02-05  2031-07-21  1,992 days late           1% of limit
+
+    The old rule would release 0 of 1 part over the limit.
+
+    """
+  expect run(lab_with(titanium_rates.trim_suffix("0\n"), ["cryostat,titanium,300"], stays))
+    == CommandResult { stdout: printed, stderr: cut_short_warning("rates.csv") }
+}
+
+// This reaches the line ending, and the last cell or two.
+type BytesLost = Int where 0 <= it <= 3
+
+test "each table that's read and ends mid-line is named, unless the run is refused" (
+  lost: [BytesLost; 5],
+  is_planning: Bool,
+) with scenarios {
+  var cut = List<Text>(), warnings = ""
+  for i, whole in [example_places, example_rates, example_parts, example_stays, example_routes] {
+    cut.push(whole[..whole.size - lost[i]])
+    if lost[i] > 0 and (is_planning or Table.all[i] is not :routes) {
+      warnings += cut_short_warning(Table.all[i].file)
+    }
+  }
+
+  command = "lab --factor 8" + if is_planning { " --plan 2026-11-20" } else { "" }
+  ended = run(lab_of(cut.map(text => text + "\n")), command)
+  expect run(lab_of(cut), command)
+    == if ended.exit_code == 0 { CommandResult { ..ended, stderr: warnings } } else { ended }
+}
+
+test "a table that ends with CR LF brings no warning" with scenarios {
+  rates = example_rates.replace("\n", "\r\n")
+  expect run(Tables { ..example(), rates }) == success(example_report)
+}
+
+test "routes that can't be read don't pass for no routes, or stop a report" with scenarios {
+  with_lab(example(), () => {
+    write_file("lab/routes.csv", [u8(0xff)])
+    expect run_command("lab --factor 8") == success(example_report)
+    expect run_command("lab --factor 8 --plan 2026-11-20")
+      is CommandResult { exit_code: 2, stdout: "", .. }
+  })
+}
