@@ -45,14 +45,14 @@ fn report_error(exit_code: u8, message: Str) -> u8 {
 }
 
 // The report, and then the plan if one is asked for.
-fn output_for(texts: Tables, options: Options) -> Text {
+fn output_for(texts: Tables, factor: old_rule.Factor, plan_from: time.Date?) -> Text {
   parts = texts.read_parts()
-  date = options.plan else return report_on(parts, options.factor)
+  date = plan_from else return report_on(parts, factor)
   needed = texts.read_needed_days()
   routes = texts.read_routes()
   plans =
     List.filled_by(parts.size, i => PartPlan.of(parts[i], needed[i], routes, date.day_number()))
-  report_on(parts, options.factor) + "\n" + report.plan_text(plans)
+  report_on(parts, factor) + "\n" + report.plan_text(plans)
 }
 
 fn report_on(parts: [Part], factor: old_rule.Factor) -> Text {
@@ -65,7 +65,7 @@ fn main() -> u8 {
     return report_error(2, "{e}")
   }
 
-  output = output_for(texts, options) catch e {
+  output = output_for(texts, options.factor, options.plan) catch e {
     return report_error(1, "{e.location.source.file}, line {e.location.line}: {e.message}")
   }
 
