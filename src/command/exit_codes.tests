@@ -1,11 +1,21 @@
 // How the command ends when the fault isn't in the tables.
-import server/scenarios { CommandResult, start_command }
-import ./lab { example, run, run_plan, with_lab }
+import server/scenarios { CommandResult, remove_file, run_command, start_command }
+import ./lab { example, lab_with, run, run_plan, titanium_rates, with_lab }
 
 test "a wrong option or a missing file exits with 2" with scenarios {
   expect run(example(), each("lab", "lab --factor -1", "lab --factor 0.0001")).exit_code == 2
   expect run(example(), "x --factor 8")
     == CommandResult { exit_code: 2, stderr: "cooling: \"x/places.csv\": no such file or folder\n" }
+}
+
+test "a folder with no stays.csv exits with 2, and names it" with scenarios {
+  with_lab(lab_with(titanium_rates, ["rod,titanium,300"], []), () => {
+    remove_file("lab/stays.csv")
+    expect run_command("lab --factor 8") == CommandResult {
+      exit_code: 2,
+      stderr: "cooling: \"lab/stays.csv\": no such file or folder\n",
+    }
+  })
 }
 
 test "a wrong date for the plan exits with 2" with scenarios {

@@ -2,8 +2,32 @@
 import server/scenarios { CommandResult, run_command, write_file }
 import /src/tables { Table, Tables }
 import ./lab {
-  example, example_parts, example_places, example_rates, example_report, example_routes,
-  example_stays, lab_of, lab_with, refusal, run, success, titanium_rates, with_lab,
+  cut_short_warning, example, example_parts, example_places, example_rates, example_report,
+  example_routes, example_stays, lab_of, lab_with, refusal, run, success, titanium_rates, with_lab,
+}
+
+test "a spreadsheet's byte-order mark, quotes, spaces and blank rows are read" with scenarios {
+  parts = "\u{feff}limit_uBq_per_kg, part ,material,remark\r\n"
+    + `100,"ring, 5"" wide", titanium ,"turned, then etched"`
+    + "\r\n,,,\r\n"
+  stays = """
+    part,place,from,to\r
+    "ring, 5"" wide",tunnel,2026-03-21,\r
+    ,,,\r
+    "ring, 5"" wide", workshop ,2026-03-01,2026-03-21\r
+
+    """
+  printed = """
+    Part           Ready       Old rule      Old rule is  Activity on old date
+    ring, 5" wide  2026-09-26  2026-08-28  29 days early         127% of limit
+
+    Part           Held back by  Share  Most of it made on                  Share
+    ring, 5" wide  Sc-46          100%  workshop, 2026-03-01 to 2026-03-21   100%
+
+    The old rule would release 1 of 1 part over the limit.
+
+    """
+  expect run(Tables { ..example(), rates: titanium_rates, parts, stays }) == success(printed)
 }
 
 test "ditto marks don't hide a row" with scenarios {
@@ -19,10 +43,6 @@ test "ditto marks don't hide a row" with scenarios {
   expect run(Tables { ..example(), rates }) == refusal(
     "rates.csv, line 3: a quote isn't closed on this line, and a cell can't run over several lines"
   )
-}
-
-fn cut_short_warning(file: Str) -> Text {
-  "cooling: warning: {file} has no final line ending, so it may have been cut short\n"
 }
 
 test "a table that's cut short brings a warning, and the same report" with scenarios {

@@ -85,3 +85,7 @@ pub fn success(stdout: Str) -> CommandResult { CommandResult { stdout } }
 pub fn refusal(message: Str) -> CommandResult {
   CommandResult { exit_code: 1, stderr: "cooling: {message}\n" }
 }
+
+pub fn cut_short_warning(file: Str) -> Text {
+  "cooling: warning: {file} has no final line ending, so it may have been cut short\n"
+}

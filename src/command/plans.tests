@@ -2,8 +2,8 @@
 import server/scenarios { CommandResult }
 import /src/tables { Tables }
 import ./lab {
-  copper_rates, example, example_plan, example_report, example_routes, lab_with, refusal, routes_of,
-  run, run_plan, success,
+  copper_rates, cut_short_warning, example, example_plan, example_report, example_routes, lab_with,
+  refusal, routes_of, run, run_plan, success, titanium_rates,
 }
 
 // Copper parts, whose rows end with their needed_on.
@@ -97,6 +97,33 @@ test "a route may end at a shallow site, or pass through one" with scenarios {
 
     """
   expect run_plan(lab, "2027-01-10") == report_and(printed, lab)
+}
+
+test "a route's last leg has to start by the calendar's last midnight" with scenarios {
+  parts = ["rod,titanium,5000,9999-12-31"]
+  var lab = lab_with(titanium_rates, parts, ["rod,workshop,9999-12-01,"], extra_column: "needed_on")
+  lab.routes = """
+    origin,route,place,from_hour,to_hour
+    workshop,quick,truck,0,24
+    workshop,quick,tunnel,24,
+    workshop,slow,truck,0,25
+    workshop,slow,tunnel,25,
+    """
+  printed = """
+    Part  Ready         Old rule  Old rule is  Activity on old date
+    rod   above ground
+
+    The old rule would release 0 of 1 part over the limit.
+
+    Part  Needed on   Route  Usable from        Margin  Leave before
+    rod   9999-12-31  quick  9999-12-31   0 days spare  9999-12-30
+    rod   9999-12-31  slow   never            too late  -
+
+    The plan has 1 of 1 needed part in time.
+
+    """
+  expect run_plan(lab, "9999-12-30")
+    == CommandResult { stdout: printed, stderr: cut_short_warning("routes.csv") }
 }
 
 test "only a needed part has a margin, and only needed parts are counted" with scenarios {

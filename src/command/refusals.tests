@@ -1,7 +1,9 @@
 // Tables whose rows don't fit together are refused, with the file and the line.
 import server/scenarios
 import /src/tables { Tables }
-import ./lab { example, example_parts, example_rates, example_stays, refusal, run }
+import ./lab {
+  copper_rates, example, example_parts, example_rates, example_stays, lab_with, refusal, run,
+}
 
 test "a missing day is refused, and no dates are printed" with scenarios {
   stays = example_stays.replace("bolts,tunnel,2026-05-06", "bolts,tunnel,2026-05-07")
@@ -20,6 +22,14 @@ test "a misspelled material is refused, and its isotope isn't left out" with sce
   rates = example_rates.replace("copper,Co-60", "Copper,Co-60")
   expect run(Tables { ..example(), rates }) == refusal(
     "rates.csv, line 2: Copper isn't in parts.csv (correct it, or remove its rows if no part is made of it)"
+  )
+}
+
+test "a material that's misspelled on a later row is refused with that row's line" with scenarios {
+  rates = copper_rates.replace("copper,Co-57", "Copper,Co-57")
+  stays = ["can,workshop,2026-03-01,2026-03-21", "can,tunnel,2026-03-21,"]
+  expect run(lab_with(rates, ["can,copper,20"], stays)) == refusal(
+    "rates.csv, line 4: Copper isn't in parts.csv (correct it, or remove its rows if no part is made of it)"
   )
 }
 

@@ -66,6 +66,45 @@ test "the old rule may agree, be a day out, or run off the calendar" with scenar
   expect run(Tables { ..example(), stays }, "lab --factor 1000").stdout.contains(" after 9999\n")
 }
 
+test "the old rule's product is exact, and of two equal isotopes the first is named"
+    with scenarios {
+  rates = rates_of(["alloy,Z,50,40", "alloy,A,50,40"])
+  stays = ["rod,workshop,2026-01-01,2026-02-20", "rod,tunnel,2026-02-20,"]
+  printed = """
+    Part  Ready       Old rule      Old rule is  Activity on old date
+    rod   2026-06-11  2026-04-16  56 days early         216% of limit
+
+    Part  Held back by  Share  Most of it made on                  Share
+    rod   Z               50%  workshop, 2026-01-01 to 2026-02-20   100%
+
+    The old rule would release 1 of 1 part over the limit.
+
+    """
+  expect run(lab_with(rates, ["rod,alloy,100"], stays), "lab --factor 1.1") == success(printed)
+}
+
+test "a part whose old date is past the calendar isn't counted as released" with scenarios {
+  stays = [
+    "stock,workshop,2015-06-01,2026-02-01",
+    "stock,tunnel,2026-02-01,",
+    "rod,workshop,2026-01-31,2026-02-01",
+    "rod,tunnel,2026-02-01,",
+  ]
+  lab = lab_with(titanium_rates, ["stock,titanium,300", "rod,titanium,300"], stays)
+  printed = """
+    Part   Ready       Old rule        Old rule is  Activity on old date
+    rod    2026-02-01  2028-10-28  1,000 days late           1% of limit
+    stock  2026-11-12  after 9999
+
+    Part   Held back by  Share  Most of it made on                  Share
+    stock  Sc-46          100%  workshop, 2015-06-01 to 2026-02-01   100%
+
+    The old rule would release 0 of 2 parts over the limit.
+
+    """
+  expect run(lab, "lab --factor 1000") == success(printed)
+}
+
 test "a part that meets its limit and then builds up again gets a warning" with scenarios {
   stays = example_stays.replace("bolts,tunnel,2026-05-06", "bolts,cellar,2026-05-06")
   expect run(Tables { ..example(), stays }).stdout.contains(
@@ -136,6 +175,27 @@ test "connecting flights are added up in a note, between the causes and the warn
 
     """
   expect run(lab_with(example_rates, parts, stays)) == success(printed)
+}
+
+test "there's no note if the named trip's place made most, over all its trips" with scenarios {
+  stays = [
+    "can,workshop,2026-03-01,2026-03-16",
+    "can,aircraft,2026-03-16,2026-03-16 03:00",
+    "can,workshop,2026-03-16 03:00,2026-04-05",
+    "can,aircraft,2026-04-05,2026-04-05 03:00",
+    "can,tunnel,2026-04-05 03:00,",
+  ]
+  printed = """
+    Part  Ready       Old rule       Old rule is  Activity on old date
+    can   2028-05-18  2027-01-12  492 days early         404% of limit
+
+    Part  Held back by  Share  Most of it made on                        Share
+    can   Co-57           53%  workshop, 2026-03-16 03:00 to 2026-04-05    34%
+
+    The old rule would release 1 of 1 part over the limit.
+
+    """
+  expect run(lab_with(copper_rates, ["can,copper,20"], stays)) == success(printed)
 }
 
 test "a lone part gets its cause and its warning, and its name can't add a line" with scenarios {

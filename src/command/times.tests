@@ -77,6 +77,12 @@ test "a gap or an overlap within a minute is refused" with scenarios {
   expect run(lab) == refusal("stays.csv, line 3: plate: {message}")
 }
 
+test "an overlap of one second is refused" with scenarios {
+  stays = ["rod,workshop,2026-03-01,2026-03-21 11:00:01", "rod,tunnel,2026-03-21 11:00,"]
+  expect run(lab_with(titanium_rates, ["rod,titanium,300"], stays))
+    == refusal("stays.csv, line 3: rod: the stay overlaps the one on line 2")
+}
+
 test "a part isn't ready before it's down, even by seconds" with scenarios {
   stays = ["plate,workshop,2026-03-01,2026-03-21 00:00:30", "plate,tunnel,2026-03-21 00:00:30,"]
   printed = """
