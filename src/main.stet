@@ -10,7 +10,7 @@ import ./comparison { Comparison }
 import ./old_rule
 import ./plan { PartPlan }
 import ./report
-import ./tables { Part, Table, Tables }
+import ./tables { Part, TableFile, TableTexts }
 
 // Calculates when each detector part is ready, and compares that with the days-above-ground rule.
 data Options {
@@ -23,14 +23,14 @@ Options is cli.Cli {
   folder as "FOLDER", factor as "--factor N", plan as "--plan DATE"
 }
 
-fn read_table(folder: Path, source: Table) -> Text { io.read_text("{folder}/{source.file}") }
+fn read_table(folder: Path, source: TableFile) -> Text { io.read_text("{folder}/{source.file}") }
 
 fn read_any_routes(folder: Path) -> Text? {
   some(read_table(folder, :routes)) catch io.Error { reason: :missing, .. } { none }
 }
 
-fn read_tables(folder: Path, is_planning: Bool) -> Tables {
-  Tables {
+fn read_tables(folder: Path, is_planning: Bool) -> TableTexts {
+  TableTexts {
     places: read_table(folder, :places),
     rates: read_table(folder, :rates),
     parts: read_table(folder, :parts),
@@ -45,7 +45,7 @@ fn report_error(exit_code: u8, message: Str) -> u8 {
 }
 
 // The report, and then the plan if one is asked for.
-fn output_for(texts: Tables, factor: old_rule.Factor, plan_from: time.Date?) -> Text {
+fn output_for(texts: TableTexts, factor: old_rule.Factor, plan_from: time.Date?) -> Text {
   parts = texts.read_parts()
   date = plan_from else return report_on(parts, factor)
   needed = texts.read_needed_days()

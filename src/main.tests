@@ -26,7 +26,11 @@ fn damaged(text: Str, position: u16, damage: Damage) -> Text {
   bytes.utf8_lossy()
 }
 
-test "damaged tables are refused or reported on" (source: Table, position: u16, damage: Damage) {
+test "damaged tables are refused or reported on" (
+  source: TableFile,
+  position: u16,
+  damage: Damage,
+) {
   set_time_limit(120s)
   var texts: List<Text> = [
     example_places,
@@ -64,7 +68,7 @@ type Power = Int where -1074 <= it <= 340
 
 test "scaling the rates and the limits together doesn't change the report" (power: Power) {
   (rates, parts) = (scaled(example_rates, 3, power), scaled(example_parts, 2, power))
-  printed = output_for(Tables { ..example(), rates, parts }, 8, plan_from: none) catch _ {
+  printed = output_for(TableTexts { ..example(), rates, parts }, 8, plan_from: none) catch _ {
     expect power.abs() > 300
     return
   }

@@ -17,7 +17,7 @@ fn read_needed_day(location: Location, row: NeedRow) -> Day? {
 }
 
 // The day on which each part is needed, if it has one, in the order that the parts are listed.
-pub fn Tables.read_needed_days(self) -> List<Day?> {
+pub fn TableTexts.read_needed_days(self) -> List<Day?> {
   claim if succeeds {
     read_rows<NeedRow>(:parts, @parts) returns rows
       and result == rows.map(((_, row)) => needed_day_of(row))
@@ -129,7 +129,7 @@ fn route_of(origin: Str, name: Str, logged: [LoggedStay]) -> Route {
 }
 
 // Returns the routes in the order that they're first listed, or fails with the first problem.
-pub fn Tables.read_routes(self) -> List<Route> {
+pub fn TableTexts.read_routes(self) -> List<Route> {
   // Each route has all its own legs and no others, and every leg is in some route.
   claim if succeeds and @routes is some(text) {
     read_rows<PlaceRow>(:places, @places) returns place_rows

@@ -10,21 +10,21 @@ import ./readiness { Limit }
 import ./route { Route }
 
 // The text of each file. A folder needn't have routes.
-pub data Tables { places: Text, rates: Text, parts: Text, stays: Text, routes: Text? = none }
+pub data TableTexts { places: Text, rates: Text, parts: Text, stays: Text, routes: Text? = none }
 
 pub data Part { name: Text, limit: Limit, isotopes: List<Isotope>, history: History }
 
-pub table Table | file: Str {
-  places        | "places.csv"
-  rates         | "rates.csv"
-  parts         | "parts.csv"
-  stays         | "stays.csv"
-  routes        | "routes.csv"
+pub table TableFile | file: Str {
+  places            | "places.csv"
+  rates             | "rates.csv"
+  parts             | "parts.csv"
+  stays             | "stays.csv"
+  routes            | "routes.csv"
 }
 
 // A last line with no ending may have lost the rest of its last cell, or the rows after it.
-pub fn Tables.lacking_final_line_ending(self) -> List<Table> {
-  Table.all.filter(source => match source {
+pub fn TableTexts.lacking_final_line_ending(self) -> List<TableFile> {
+  TableFile.all.filter(source => match source {
     :places => not @places.ends_with("\n")
     :rates => not @rates.ends_with("\n")
     :parts => not @parts.ends_with("\n")
@@ -33,7 +33,7 @@ pub fn Tables.lacking_final_line_ending(self) -> List<Table> {
   })
 }
 
-pub data Location { source: Table, line: Int }
+pub data Location { source: TableFile, line: Int }
 pub data Problem { location: Location, message: Text }
 
 fn Location.problem(self, message: Str) -> Problem { Problem { location: self, message } }
@@ -87,7 +87,7 @@ fn check_headings(location: Location, headings: [Text], columns: [Text]) {
   }
 }
 
-fn read_rows<T: csv.Csv + Owned>(source: Table, text: Str) -> List<(Location, T)> {
+fn read_rows<T: csv.Csv + Owned>(source: TableFile, text: Str) -> List<(Location, T)> {
   var rows = List<(Location, T)>()
   {
     var reader = csv.named_reader(up_to_quoted_line_break(text), ',')
@@ -365,7 +365,7 @@ fn check_rates_are_used(parts: [(Location, PartRow)], rates: [(Location, RateRow
 }
 
 // Returns the parts in the order that they're listed, or fails with the first problem.
-pub fn Tables.read_parts(self) -> List<Part> {
+pub fn TableTexts.read_parts(self) -> List<Part> {
   // Each part has its own limit, all the isotopes of its material, and all its stays and no others.
   claim if succeeds {
     read_rows<PlaceRow>(:places, @places) returns place_rows

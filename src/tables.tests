@@ -1,8 +1,8 @@
 import random
 import ./samples { Journey, Site }
 
-fn sample() -> Tables {
-  Tables {
+fn sample() -> TableTexts {
+  TableTexts {
     places: "place,underground,flux\nshop,no,1\ntunnel,yes,1e-6\n",
     rates: "material,isotope,half_life_days,atoms_per_kg_day\ncopper,Co-60,1925,30\n",
     parts: "part,material,limit_uBq_per_kg\ncan,copper,2.5\n",
@@ -10,7 +10,7 @@ fn sample() -> Tables {
   }
 }
 
-fn with_row(source: Table, row: Str) -> Tables {
+fn with_row(source: TableFile, row: Str) -> TableTexts {
   var tables = sample()
   match source {
     :places => tables.places += row
@@ -23,9 +23,11 @@ fn with_row(source: Table, row: Str) -> Tables {
   tables
 }
 
-fn with_stays(rows: Str) -> Tables { Tables { ..sample(), stays: "part,place,from,to\n{rows}" } }
+fn with_stays(rows: Str) -> TableTexts {
+  TableTexts { ..sample(), stays: "part,place,from,to\n{rows}" }
+}
 
-fn complaint(tables: Tables) -> Text {
+fn complaint(tables: TableTexts) -> Text {
   _ = (tables.read_parts(), tables.read_needed_days(), tables.read_routes()) catch e {
     return "{e.location.source.file}:{e.location.line}: {e.message}"
   }
@@ -43,7 +45,7 @@ test "the tables are joined into parts" {
 
 test "stays may be in any order, with spaces, blank rows and other columns" {
   stays = "note, part, place, from, to\r\n, can, tunnel, 1970-01-11, \r\n,,,,\r\nlathe,can,shop,1970-01-01,1970-01-11"
-  expect Tables { ..sample(), stays }.read_parts() == sample().read_parts()
+  expect TableTexts { ..sample(), stays }.read_parts() == sample().read_parts()
 }
 
 test "a flawed history is refused, with its line" {
@@ -66,8 +68,8 @@ test "two stays that start together are refused, whichever is listed first" {
   expect complaint(with_stays(rows)) == "stays.csv:3: can: the stay overlaps the one on line 2"
 }
 
-fn with_clean_at(cell: Str) -> Tables {
-  Tables {
+fn with_clean_at(cell: Str) -> TableTexts {
+  TableTexts {
     ..with_stays("can,tunnel,1970-01-11,\ncan,shop,1970-01-01 08:30,1970-01-11"),
     parts: "clean_at,part,material,limit_uBq_per_kg\n{cell},can,copper,2.5",
   }
@@ -182,7 +184,7 @@ test "an optional column is never ignored for its case or punctuation" (keys: [K
 
   heading += each("", "?")
   parts = "part,material,limit_uBq_per_kg,{heading}\ncan,copper,1,soon\n"
-  expect complaint(Tables { ..sample(), parts }).starts_with(
+  expect complaint(TableTexts { ..sample(), parts }).starts_with(
     if heading.trim() == column {
       "parts.csv:2: {column}: expected a "
     } else {
@@ -193,7 +195,7 @@ test "an optional column is never ignored for its case or punctuation" (keys: [K
 
 test "a mistyped heading is refused beside the right one too, with its own line" {
   parts = "\npart,material,limit_uBq_per_kg,clean_at,CleanAt\ncan,copper,1,,1969-01-01\n"
-  expect complaint(Tables { ..sample(), parts })
+  expect complaint(TableTexts { ..sample(), parts })
     == "parts.csv:2: CleanAt: this heading has to be spelled clean_at"
 }
 
@@ -201,17 +203,18 @@ test "a heading with other letters or digits is ignored, and so is one in anothe
   heading = each("cleaned_at", "clean_at_2", "clean_até", "needed", "Part")
   parts = "part,material,limit_uBq_per_kg,{heading}\ncan,copper,1,soon\n"
   stays = "part,place,from,to,Clean_at,Needed on\ncan,tunnel,1970-01-01,,soon,soon\n"
-  expect complaint(Tables { ..sample(), parts, stays }) == "accepted"
+  expect complaint(TableTexts { ..sample(), parts, stays }) == "accepted"
 }
 
 test "two columns with one name are refused" {
   stays = "part,place,from,to, to\ncan,tunnel,1970-01-01,,1971-01-01"
-  expect complaint(Tables { ..sample(), stays }) == "stays.csv:1: two columns have the same name"
+  expect complaint(TableTexts { ..sample(), stays })
+    == "stays.csv:1: two columns have the same name"
 }
 
 test "a table that's empty, or lacks a column or a cell, is refused" {
   expect complaint(with_stays("")) == "stays.csv:1: the table has no rows"
-  expect complaint(Tables { ..sample(), stays: "part,place,from\ncan,shop,1970-01-01" })
+  expect complaint(TableTexts { ..sample(), stays: "part,place,from\ncan,shop,1970-01-01" })
     == "stays.csv:2: to: there's no column with this name"
   expect complaint(with_stays("can,shop,1970-01-01"))
     == "stays.csv:2: a row has a different number of cells than the header"
@@ -253,17 +256,17 @@ fn RemarkColumn.added_to(self, text: Str) -> Text {
 
 test "each line is a row, or its table is refused where a cell runs on" (column: RemarkColumn) {
   legs = "origin,route,place,from_hour,to_hour\nshop,road,shop,0,5\nshop,road,tunnel,5,\n"
-  var plain = Tables { ..with_row(:rates, "copper,Co-57,272,45\n"), routes: legs }
+  var plain = TableTexts { ..with_row(:rates, "copper,Co-57,272,45\n"), routes: legs }
   plain.parts += "lid,copper,1\n"
   plain.stays = "part,place,from,to\ncan,shop,1970-01-01,\nlid,tunnel,1970-01-01,\n"
 
-  source = each(Table.all)
+  source = each(TableFile.all)
   remarked = match source {
-    :places => Tables { ..plain, places: column.added_to(plain.places) }
-    :rates => Tables { ..plain, rates: column.added_to(plain.rates) }
-    :parts => Tables { ..plain, parts: column.added_to(plain.parts) }
-    :stays => Tables { ..plain, stays: column.added_to(plain.stays) }
-    :routes => Tables { ..plain, routes: column.added_to(legs) }
+    :places => TableTexts { ..plain, places: column.added_to(plain.places) }
+    :rates => TableTexts { ..plain, rates: column.added_to(plain.rates) }
+    :parts => TableTexts { ..plain, parts: column.added_to(plain.parts) }
+    :stays => TableTexts { ..plain, stays: column.added_to(plain.stays) }
+    :routes => TableTexts { ..plain, routes: column.added_to(legs) }
   }
 
   if column.remarks.find_where(remark => not remark.ends_on_its_line) is some(at) {
@@ -287,7 +290,7 @@ test "each part gets its own stays from a shuffled table" (journeys: [Journey; 3
   var rng = random.new(seed)
   rng.shuffle(edit rows)
   sites = Site.all.map(site => "{site.name},{site.is_underground},{site.flux}\n")
-  parts = Tables {
+  parts = TableTexts {
     ..with_stays(rows.join("")),
     places: "place,underground,flux\n" + sites.join(""),
     parts: "part,material,limit_uBq_per_kg\np0,copper,1\np1,copper,1\np2,copper,1\n",

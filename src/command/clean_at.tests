@@ -1,12 +1,12 @@
 // Where clean_at is given, a part's history has to begin then.
 import server/scenarios
-import /src/tables { Tables }
+import /src/tables { TableTexts }
 import ./lab {
   copper_rates, example, example_report, lab_with, refusal, run, success, titanium_rates,
 }
 
 // The example's flown can, less its first few stays.
-fn flown_can(clean_at: Str, stays_lost: Int) -> Tables {
+fn flown_can(clean_at: Str, stays_lost: Int) -> TableTexts {
   stays = [
     "can,workshop,2026-03-01,2026-03-21",
     "can,aircraft,2026-03-21,2026-03-21 11:00",
@@ -32,7 +32,7 @@ test "histories that begin at their clean_at, or have none, get the same report"
     flange,copper,20,2026-11-02
 
     """
-  expect run(Tables { ..example(), parts }) == success(example_report)
+  expect run(TableTexts { ..example(), parts }) == success(example_report)
 }
 
 test "clean_at takes the same forms as a stay" with scenarios {

@@ -1,6 +1,6 @@
 // Files as they really get saved: with stray quotes, cut short, or unreadable.
 import server/scenarios { CommandResult, run_command, write_file }
-import /src/tables { Table, Tables }
+import /src/tables { TableFile, TableTexts }
 import ./lab {
   cut_short_warning, example, example_parts, example_places, example_rates, example_report,
   example_routes, example_stays, lab_of, lab_with, refusal, run, success, titanium_rates, with_lab,
@@ -27,7 +27,7 @@ test "a spreadsheet's byte-order mark, quotes, spaces and blank rows are read" w
     The old rule would release 1 of 1 part over the limit.
 
     """
-  expect run(Tables { ..example(), rates: titanium_rates, parts, stays }) == success(printed)
+  expect run(TableTexts { ..example(), rates: titanium_rates, parts, stays }) == success(printed)
 }
 
 test "ditto marks don't hide a row" with scenarios {
@@ -40,7 +40,7 @@ test "ditto marks don't hide a row" with scenarios {
     titanium,Sc-46,83.79,270,assay
 
     """
-  expect run(Tables { ..example(), rates }) == refusal(
+  expect run(TableTexts { ..example(), rates }) == refusal(
     "rates.csv, line 3: a quote isn't closed on this line, and a cell can't run over several lines"
   )
 }
@@ -72,8 +72,8 @@ test "each table that's read and ends mid-line is named, unless the run is refus
   var cut = List<Text>(), warnings = ""
   for i, whole in [example_places, example_rates, example_parts, example_stays, example_routes] {
     cut.push(whole[..whole.size - lost[i]])
-    if lost[i] > 0 and (is_planning or Table.all[i] is not :routes) {
-      warnings += cut_short_warning(Table.all[i].file)
+    if lost[i] > 0 and (is_planning or TableFile.all[i] is not :routes) {
+      warnings += cut_short_warning(TableFile.all[i].file)
     }
   }
 
@@ -85,7 +85,7 @@ test "each table that's read and ends mid-line is named, unless the run is refus
 
 test "a table that ends with CR LF brings no warning" with scenarios {
   rates = example_rates.replace("\n", "\r\n")
-  expect run(Tables { ..example(), rates }) == success(example_report)
+  expect run(TableTexts { ..example(), rates }) == success(example_report)
 }
 
 test "routes that can't be read don't pass for no routes, or stop a report" with scenarios {

@@ -1,6 +1,6 @@
 // An optional column may be left out, but its heading can't be mistyped.
 import server/scenarios
-import /src/tables { Tables }
+import /src/tables { TableTexts }
 import ./lab {
   copper_rates, example, example_parts, example_report, lab_with, refusal, run, run_plan, success,
 }
@@ -12,7 +12,7 @@ test "a mistyped clean_at heading doesn't turn its check off" with scenarios {
 }
 
 test "a mistyped needed_on heading is refused, but only by a plan" with scenarios {
-  lab = Tables { ..example(), parts: example_parts.replace("needed_on", "Needed on") }
+  lab = TableTexts { ..example(), parts: example_parts.replace("needed_on", "Needed on") }
   expect run(lab) == success(example_report)
   expect run_plan(lab)
     == refusal("parts.csv, line 1: Needed on: this heading has to be spelled needed_on")

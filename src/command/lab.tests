@@ -2,7 +2,7 @@
 // lab/ holds the tables.
 import server/scenarios { CommandResult, run_command }
 import /src/main { with_main }
-import /src/tables { Tables }
+import /src/tables { TableTexts }
 
 pub const example_places: Str = embed "../../example/places.csv"
 pub const example_rates: Str = embed "../../example/rates.csv"
@@ -25,8 +25,8 @@ pub const titanium_rates =
   "material,isotope,half_life_days,atoms_per_kg_day\ntitanium,Sc-46,83.79,270\n"
 
 // The tables in example/, without its routes.
-pub fn example() -> Tables {
-  Tables {
+pub fn example() -> TableTexts {
+  TableTexts {
     places: example_places,
     rates: example_rates,
     parts: example_parts,
@@ -34,9 +34,15 @@ pub fn example() -> Tables {
   }
 }
 
-// Takes the text of each table, in the order of Table.all.
-pub fn lab_of(texts: [Text]) -> Tables {
-  Tables { places: texts[0], rates: texts[1], parts: texts[2], stays: texts[3], routes: texts[4] }
+// Takes the text of each table, in the order of TableFile.all.
+pub fn lab_of(texts: [Text]) -> TableTexts {
+  TableTexts {
+    places: texts[0],
+    rates: texts[1],
+    parts: texts[2],
+    stays: texts[3],
+    routes: texts[4],
+  }
 }
 
 fn table_of(heading: Str, rows: [Str]) -> Text { "{heading}\n{rows.join("\n")}\n" }
@@ -48,9 +54,9 @@ pub fn rates_of(rows: [Str]) -> Text {
 pub fn routes_of(legs: [Str]) -> Text { table_of("origin,route,place,from_hour,to_hour", legs) }
 
 // The example's places, with these for the rest. `extra_column` heads a fourth cell in `parts`.
-pub fn lab_with(rates: Str, parts: [Str], stays: [Str], extra_column: Str = "") -> Tables {
+pub fn lab_with(rates: Str, parts: [Str], stays: [Str], extra_column: Str = "") -> TableTexts {
   extra_heading = if extra_column.is_empty() { "" } else { ",{extra_column}" }
-  Tables {
+  TableTexts {
     places: example_places,
     rates,
     parts: table_of("part,material,limit_uBq_per_kg{extra_heading}", parts),
@@ -58,7 +64,7 @@ pub fn lab_with(rates: Str, parts: [Str], stays: [Str], extra_column: Str = "") 
   }
 }
 
-pub fn with_lab(lab: Tables, scene: fn()) {
+pub fn with_lab(lab: TableTexts, scene: fn()) {
   var files: List<(Str, [u8])> = [
     ("lab/places.csv", lab.places),
     ("lab/rates.csv", lab.rates),
@@ -69,13 +75,13 @@ pub fn with_lab(lab: Tables, scene: fn()) {
   with_main(files, scene)
 }
 
-pub fn run(lab: Tables, arguments: Str = "lab --factor 8") -> CommandResult {
+pub fn run(lab: TableTexts, arguments: Str = "lab --factor 8") -> CommandResult {
   var ended = CommandResult {}
   with_lab(lab, () => { ended = run_command(arguments) })
   ended
 }
 
-pub fn run_plan(lab: Tables, date: Str = "2026-11-20") -> CommandResult {
+pub fn run_plan(lab: TableTexts, date: Str = "2026-11-20") -> CommandResult {
   run(lab, "lab --factor 8 --plan {date}")
 }
 

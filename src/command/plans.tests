@@ -1,21 +1,23 @@
 // What --plan adds, and the mistakes that only it refuses.
 import server/scenarios { CommandResult }
-import /src/tables { Tables }
+import /src/tables { TableTexts }
 import ./lab {
   copper_rates, cut_short_warning, example, example_plan, example_report, example_routes, lab_with,
   refusal, routes_of, run, run_plan, success, titanium_rates,
 }
 
 // Copper parts, whose rows end with their needed_on.
-fn needed(parts: [Str], stays: [Str]) -> Tables {
+fn needed(parts: [Str], stays: [Str]) -> TableTexts {
   lab_with(copper_rates, parts, stays, extra_column: "needed_on")
 }
 
 // The usual report, and then this plan.
-fn report_and(plan: Str, lab: Tables) -> CommandResult { success(run(lab).stdout + "\n" + plan) }
+fn report_and(plan: Str, lab: TableTexts) -> CommandResult {
+  success(run(lab).stdout + "\n" + plan)
+}
 
 test "the example's plan" with scenarios {
-  expect run_plan(Tables { ..example(), routes: example_routes })
+  expect run_plan(TableTexts { ..example(), routes: example_routes })
     == success(example_report + "\n" + example_plan)
 }
 
@@ -162,7 +164,7 @@ test "a needed_on that isn't just a date is refused, but only by a plan" with sc
 }
 
 test "a flawed route is refused, but only by a plan" with scenarios {
-  lab = Tables { ..example(), routes: example_routes.replace("truck,11,48", "truck,12,48") }
+  lab = TableTexts { ..example(), routes: example_routes.replace("truck,11,48", "truck,12,48") }
   expect run(lab) == success(example_report)
   expect run_plan(lab)
     == refusal("routes.csv, line 5: air from workshop: no leg covers hours 11 to 12")
@@ -170,6 +172,6 @@ test "a flawed route is refused, but only by a plan" with scenarios {
 
 test "a route that ends above ground is refused, though no part could take it" with scenarios {
   routes = example_routes + "truck,home,truck,0,6\ntruck,home,workshop,6,\n"
-  expect run_plan(Tables { ..example(), routes })
+  expect run_plan(TableTexts { ..example(), routes })
     == refusal("routes.csv, line 8: home from truck: the last leg has to be underground")
 }

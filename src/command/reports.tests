@@ -1,6 +1,6 @@
 // What the report says: its dates, causes, notes and warnings, and the old rule beside them.
 import server/scenarios
-import /src/tables { Tables }
+import /src/tables { TableTexts }
 import ./lab {
   copper_rates, example, example_rates, example_report, example_stays, lab_with, rates_of, run,
   success, titanium_rates,
@@ -13,7 +13,7 @@ test "splitting a finished stay and the current one leaves the report as it was"
       .replace("2026-03-21,2026-03-21 11:00", "2026-03-21 04:07,2026-03-21 11:00")
       .replace("flown can,tunnel,2026-03-23,", "flown can,tunnel,2026-03-23,2030-01-01")
     + "flown can,aircraft,2026-03-21,2026-03-21 04:07\nflown can,tunnel,2030-01-01,\n"
-  expect run(Tables { ..example(), stays }) == success(example_report)
+  expect run(TableTexts { ..example(), stays }) == success(example_report)
 }
 
 test "a part isn't ready on a day that it ends over its limit" with scenarios {
@@ -63,7 +63,8 @@ test "the old rule may agree, be a day out, or run off the calendar" with scenar
     .contains("2026-05-06    2026-05-06        the same")
   expect run(example(), "lab --factor 0.5").stdout.contains(" 1 day late ")
   stays = example_stays.replace("2025-06-01", "2015-06-01")
-  expect run(Tables { ..example(), stays }, "lab --factor 1000").stdout.contains(" after 9999\n")
+  expect run(TableTexts { ..example(), stays }, "lab --factor 1000").stdout
+    .contains(" after 9999\n")
 }
 
 test "the old rule's product is exact, and of two equal isotopes the first is named"
@@ -107,7 +108,7 @@ test "a part whose old date is past the calendar isn't counted as released" with
 
 test "a part that meets its limit and then builds up again gets a warning" with scenarios {
   stays = example_stays.replace("bolts,tunnel,2026-05-06", "bolts,cellar,2026-05-06")
-  expect run(Tables { ..example(), stays }).stdout.contains(
+  expect run(TableTexts { ..example(), stays }).stdout.contains(
     "\nWarning: bolts goes back over its limit on 2026-06-20, from activation underground. It never stays under.\n"
   )
 }

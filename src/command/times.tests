@@ -1,6 +1,6 @@
 // The forms that a time may take, and where its seconds count.
 import server/scenarios
-import /src/tables { Tables }
+import /src/tables { TableTexts }
 import ./lab {
   copper_rates, example, example_report, example_stays, lab_with, refusal, routes_of, run, run_plan,
   success, titanium_rates,
@@ -61,7 +61,7 @@ test "the report prints times without their seconds" with scenarios {
 test "splitting a stay within a minute leaves the report as it was" with scenarios {
   stays = example_stays.replace("truck,2026-03-21 11:00,", "truck,2026-03-21 11:00:30,")
     + "flown can,truck,2026-03-21 11:00,2026-03-21 11:00:30\n"
-  expect run(Tables { ..example(), stays }) == success(example_report)
+  expect run(TableTexts { ..example(), stays }) == success(example_report)
 }
 
 test "a gap or an overlap within a minute is refused" with scenarios {
