@@ -10,7 +10,8 @@ import ./comparison { Comparison }
 import ./old_rule
 import ./plan { PartPlan }
 import ./report
-import ./tables { Part, TableFile, TableTexts }
+import ./table_files { TableFile, TableTexts }
+import ./tables { Part }
 
 // Calculates when each detector part is ready, and compares that with the days-above-ground rule.
 data Options {
@@ -46,10 +47,10 @@ fn report_error(exit_code: u8, message: Str) -> u8 {
 
 // The report, and then the plan if one is asked for.
 fn output_for(texts: TableTexts, factor: old_rule.Factor, plan_from: time.Date?) -> Text {
-  parts = texts.read_parts()
+  parts = tables.read_parts(texts)
   date = plan_from else return report_on(parts, factor)
-  needed = texts.read_needed_days()
-  routes = texts.read_routes()
+  needed = tables.read_needed_days(texts)
+  routes = tables.read_routes(texts)
   plans =
     List.filled_by(parts.size, i => PartPlan.of(parts[i], needed[i], routes, date.day_number()))
   report_on(parts, factor) + "\n" + report.plan_text(plans)

@@ -17,14 +17,14 @@ fn read_needed_day(location: Location, row: NeedRow) -> Day? {
 }
 
 // The day on which each part is needed, if it has one, in the order that the parts are listed.
-pub fn TableTexts.read_needed_days(self) -> List<Day?> {
+pub fn read_needed_days(texts: TableTexts) -> List<Day?> {
   claim if succeeds {
-    read_rows<NeedRow>(:parts, @parts) returns rows
+    read_rows<NeedRow>(:parts, texts.parts, ["needed_on"]) returns rows
       and result == rows.map(((_, row)) => needed_day_of(row))
   }
 
   var days = List<Day?>()
-  for (location, row) in read_rows<NeedRow>(:parts, @parts) {
+  for (location, row) in read_rows<NeedRow>(:parts, texts.parts, ["needed_on"]) {
     days.push(read_needed_day(location, row))
   }
 
@@ -129,10 +129,10 @@ fn route_of(origin: Str, name: Str, logged: [LoggedStay]) -> Route {
 }
 
 // Returns the routes in the order that they're first listed, or fails with the first problem.
-pub fn TableTexts.read_routes(self) -> List<Route> {
+pub fn read_routes(texts: TableTexts) -> List<Route> {
   // Each route has all its own legs and no others, and every leg is in some route.
-  claim if succeeds and @routes is some(text) {
-    read_rows<PlaceRow>(:places, @places) returns place_rows
+  claim if succeeds and texts.routes is some(text) {
+    read_rows<PlaceRow>(:places, texts.places) returns place_rows
       and index_places(place_rows) returns places
       and read_rows<LegRow>(:routes, text) returns rows
       and (every route in result {
@@ -144,8 +144,8 @@ pub fn TableTexts.read_routes(self) -> List<Route> {
       }
   }
 
-  text = @routes else return []
-  places = index_places(read_rows<PlaceRow>(:places, @places))
+  text = texts.routes else return []
+  places = index_places(read_rows<PlaceRow>(:places, texts.places))
   rows = read_rows<LegRow>(:routes, text)
   legs = group_legs(rows, places)
   prove every (_, row) in rows { legs.has((row.origin, row.route)) }

@@ -2,41 +2,15 @@
 part planning_tables, proofs/joining
 
 import csv
-import unicode
 import ./activity { HalfLife, Isotope, Rate }
 import ./calendar { Day, Second, seconds_per_hour, time_text }
+import ./csv_rows { read_rows }
 import ./history { Flux, History, Place, Stay }
 import ./readiness { Limit }
 import ./route { Route }
-
-// The text of each file. A folder needn't have routes.
-pub data TableTexts { places: Text, rates: Text, parts: Text, stays: Text, routes: Text? = none }
+import ./table_files { Location, TableTexts }
 
 pub data Part { name: Text, limit: Limit, isotopes: List<Isotope>, history: History }
-
-pub table TableFile | file: Str {
-  places            | "places.csv"
-  rates             | "rates.csv"
-  parts             | "parts.csv"
-  stays             | "stays.csv"
-  routes            | "routes.csv"
-}
-
-// A last line with no ending may have lost the rest of its last cell, or the rows after it.
-pub fn TableTexts.lacking_final_line_ending(self) -> List<TableFile> {
-  TableFile.all.filter(source => match source {
-    :places => not @places.ends_with("\n")
-    :rates => not @rates.ends_with("\n")
-    :parts => not @parts.ends_with("\n")
-    :stays => not @stays.ends_with("\n")
-    :routes => @routes is some(text) and not text.ends_with("\n")
-  })
-}
-
-pub data Location { source: TableFile, line: Int }
-pub data Problem { location: Location, message: Text }
-
-fn Location.problem(self, message: Str) -> Problem { Problem { location: self, message } }
 
 type Name = Text where not it.is_empty(), "can't be blank"
 
@@ -54,74 +28,6 @@ PlaceRow is csv.Csv
 RateRow is csv.Csv
 PartRow is csv.Csv { limit as "limit_uBq_per_kg" }
 StayRow is csv.Csv
-
-// CSV lets a quoted cell run on, so a ditto mark would swallow the rows down to the next one. This
-// ends the text at the first line break inside quotes. The reader then refuses that quote as
-// unclosed, on the line where it opens, whatever the later lines hold.
-fn up_to_quoted_line_break(text: Str) -> Str {
-  var is_quoted = false
-  for at, byte in text.bytes {
-    if byte == '"' { is_quoted = not is_quoted }
-    if is_quoted and byte is '\n' | '\r' { return text[..at] }
-  }
-
-  text
-}
-
-const optional_columns: [Str] = ["clean_at", "needed_on"]
-
-fn letters_and_digits(heading: Str) -> Text {
-  unicode.split_where(heading, c => not (unicode.is_letter(c) or unicode.is_digit(c))).join("")
-}
-
-// If an optional column's heading is mistyped, the table would pass as one that leaves it out.
-fn check_headings(location: Location, headings: [Text], columns: [Text]) {
-  for heading in headings {
-    for column in columns {
-      if optional_columns.has(column)
-          and heading != column
-          and unicode.equals_no_case(letters_and_digits(heading), letters_and_digits(column)) {
-        fail location.problem("{heading}: this heading has to be spelled {column}")
-      }
-    }
-  }
-}
-
-fn read_rows<T: csv.Csv + Owned>(source: TableFile, text: Str) -> List<(Location, T)> {
-  var rows = List<(Location, T)>()
-  {
-    var reader = csv.named_reader(up_to_quoted_line_break(text), ',')
-    reader.rename_columns(name => name.trim())
-    check_headings(Location { source, line: reader.line }, reader.names, csv.column_names<T>())
-    while reader.next() {
-      // A spreadsheet saves a blank row as a line of commas.
-      if reader.row.all(cell => cell.is_blank()) { continue }
-      row = reader.decode<T>(csv.RecordOptions {
-        allow_missing: optional_columns,
-        trim_cells: true,
-      })
-
-      rows.push((Location { source, line: reader.line }, row))
-    }
-  } catch e {
-    fail match e {
-      Problem(problem) => problem
-      csv.ParseError { line, kind: :unclosed_quote } => Location { source, line }.problem(
-        "a quote isn't closed on this line, and a cell can't run over several lines"
-      )
-      csv.ParseError(error) =>
-        Location { source, line: error.line }.problem("{error.kind.message()}")
-      csv.RecordError(error) =>
-        Location { source, line: error.line }.problem("{error.column}: {error.message}")
-    }
-  }
-
-  if rows.is_empty() {
-    fail Location { source, line: 1 }.problem("the table has no rows")
-  }
-
-  rows
-}
 
 // The spec functions say what the rows mean, by plain searches. The code builds Maps instead.
 spec fn place_named(rows: [(Location, PlaceRow)], name: Text) -> Place? {
@@ -365,14 +271,14 @@ fn check_rates_are_used(parts: [(Location, PartRow)], rates: [(Location, RateRow
 }
 
 // Returns the parts in the order that they're listed, or fails with the first problem.
-pub fn TableTexts.read_parts(self) -> List<Part> {
+pub fn read_parts(texts: TableTexts) -> List<Part> {
   // Each part has its own limit, all the isotopes of its material, and all its stays and no others.
   claim if succeeds {
-    read_rows<PlaceRow>(:places, @places) returns place_rows
+    read_rows<PlaceRow>(:places, texts.places) returns place_rows
       and index_places(place_rows) returns places
-      and read_rows<RateRow>(:rates, @rates) returns rate_rows
-      and read_rows<StayRow>(:stays, @stays) returns stay_rows
-      and read_rows<PartRow>(:parts, @parts) returns part_rows
+      and read_rows<RateRow>(:rates, texts.rates) returns rate_rows
+      and read_rows<StayRow>(:stays, texts.stays) returns stay_rows
+      and read_rows<PartRow>(:parts, texts.parts, ["clean_at"]) returns part_rows
       and result.size == part_rows.size
       and every i, part in result {
         row = part_rows[i].1
@@ -385,9 +291,9 @@ pub fn TableTexts.read_parts(self) -> List<Part> {
 
   // No rate or stay goes uncounted, as one would if its name were misspelled.
   claim if succeeds {
-    read_rows<RateRow>(:rates, @rates) returns rate_rows
-      and read_rows<StayRow>(:stays, @stays) returns stay_rows
-      and read_rows<PartRow>(:parts, @parts) returns part_rows
+    read_rows<RateRow>(:rates, texts.rates) returns rate_rows
+      and read_rows<StayRow>(:stays, texts.stays) returns stay_rows
+      and read_rows<PartRow>(:parts, texts.parts, ["clean_at"]) returns part_rows
       and (every (_, rate) in rate_rows {
         any (_, row) in part_rows { row.material == rate.material }
       })
@@ -405,30 +311,31 @@ pub fn TableTexts.read_parts(self) -> List<Part> {
 
   // An accepted history begins at its part's clean_at, where one is given.
   claim if succeeds {
-    read_rows<PartRow>(:parts, @parts) returns part_rows and every i, part in result {
-      if part_rows[i].1.clean_at is some(cell) {
-        calendar.read_second(cell) == part.history.trips[0].from
+    read_rows<PartRow>(:parts, texts.parts, ["clean_at"]) returns part_rows
+      and every i, part in result {
+        if part_rows[i].1.clean_at is some(cell) {
+          calendar.read_second(cell) == part.history.trips[0].from
+        }
       }
-    }
   }
 
   // Rows that can be decoded are accepted exactly when they fit together, and none is left over.
-  claim if read_rows<PlaceRow>(:places, @places) returns place_rows
+  claim if read_rows<PlaceRow>(:places, texts.places) returns place_rows
       and index_places(place_rows) returns places
-      and read_rows<RateRow>(:rates, @rates) returns rate_rows
-      and read_rows<StayRow>(:stays, @stays) returns stay_rows
-      and read_rows<PartRow>(:parts, @parts) returns part_rows {
+      and read_rows<RateRow>(:rates, texts.rates) returns rate_rows
+      and read_rows<StayRow>(:stays, texts.stays) returns stay_rows
+      and read_rows<PartRow>(:parts, texts.parts, ["clean_at"]) returns part_rows {
     succeeds
       == (fit_together(places, rate_rows, stay_rows, part_rows)
         and uses_every_rate(part_rows, rate_rows))
   }
 
-  places = index_places(read_rows<PlaceRow>(:places, @places))
-  rate_rows = read_rows<RateRow>(:rates, @rates)
+  places = index_places(read_rows<PlaceRow>(:places, texts.places))
+  rate_rows = read_rows<RateRow>(:rates, texts.rates)
   materials = group_rates(rate_rows)
-  stays = group_stays(read_rows<StayRow>(:stays, @stays), places)
-  part_rows = read_rows<PartRow>(:parts, @parts)
-  spec stay_rows = read_rows<StayRow>(:stays, @stays) catch _ { [] }
+  stays = group_stays(read_rows<StayRow>(:stays, texts.stays), places)
+  part_rows = read_rows<PartRow>(:parts, texts.parts, ["clean_at"])
+  spec stay_rows = read_rows<StayRow>(:stays, texts.stays) catch _ { [] }
   proof joining_decides(places, rate_rows, stay_rows, part_rows, materials, stays)
   parts = join_parts(part_rows, materials, stays)
   check_rates_are_used(part_rows, rate_rows)

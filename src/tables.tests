@@ -1,5 +1,6 @@
 import random
 import ./samples { Journey, Site }
+import ./table_files { TableFile }
 
 fn sample() -> TableTexts {
   TableTexts {
@@ -28,7 +29,7 @@ fn with_stays(rows: Str) -> TableTexts {
 }
 
 fn complaint(tables: TableTexts) -> Text {
-  _ = (tables.read_parts(), tables.read_needed_days(), tables.read_routes()) catch e {
+  _ = (read_parts(tables), read_needed_days(tables), read_routes(tables)) catch e {
     return "{e.location.source.file}:{e.location.line}: {e.message}"
   }
 
@@ -36,7 +37,7 @@ fn complaint(tables: TableTexts) -> Text {
 }
 
 test "the tables are joined into parts" {
-  expect sample().read_parts() is [can]
+  expect read_parts(sample()) is [can]
     and can.name == "can"
     and can.limit == 2.5
     and can.isotopes == [Isotope { name: "Co-60", half_life: 1925.0, rate: 30.0 }]
@@ -45,7 +46,7 @@ test "the tables are joined into parts" {
 
 test "stays may be in any order, with spaces, blank rows and other columns" {
   stays = "note, part, place, from, to\r\n, can, tunnel, 1970-01-11, \r\n,,,,\r\nlathe,can,shop,1970-01-01,1970-01-11"
-  expect TableTexts { ..sample(), stays }.read_parts() == sample().read_parts()
+  expect read_parts(TableTexts { ..sample(), stays }) == read_parts(sample())
 }
 
 test "a flawed history is refused, with its line" {
@@ -107,7 +108,7 @@ test "a gap or an overlap of one second is refused" {
 
 test "a stay within one minute is like any other" {
   rows = "can,shop,1970-01-01 0:01:10,1970-01-01 0:01:50\ncan,tunnel,1970-01-01 0:01:50,"
-  expect with_stays(rows).read_parts()[0].history.trips.map(trip => trip.from) == [70, 110]
+  expect read_parts(with_stays(rows))[0].history.trips.map(trip => trip.from) == [70, 110]
 }
 
 test "a name that another table lacks is refused" {
@@ -148,7 +149,7 @@ test "an isotope's case is ignored only within one material, and only for A to Z
   var tables = with_row(:rates, "tin,CO-60,1,1\ntin,é,1,1\ntin,É,1,1")
   tables.parts += "lid,tin,1"
   tables.stays += "lid,tunnel,1970-01-01,"
-  expect tables.read_parts()[1].isotopes.map(isotope => isotope.name) == ["CO-60", "é", "É"]
+  expect read_parts(tables)[1].isotopes.map(isotope => isotope.name) == ["CO-60", "é", "É"]
 }
 
 test "a cell that's out of range is refused, with its column" {
@@ -272,8 +273,8 @@ test "each line is a row, or its table is refused where a cell runs on" (column:
   if column.remarks.find_where(remark => not remark.ends_on_its_line) is some(at) {
     expect complaint(remarked).starts_with("{source.file}:{at + 1}: a quote isn't closed")
   } else {
-    expect remarked.read_parts() == plain.read_parts()
-    expect remarked.read_routes() == plain.read_routes()
+    expect read_parts(remarked) == read_parts(plain)
+    expect read_routes(remarked) == read_routes(plain)
   }
 }
 
@@ -290,11 +291,11 @@ test "each part gets its own stays from a shuffled table" (journeys: [Journey; 3
   var rng = random.new(seed)
   rng.shuffle(edit rows)
   sites = Site.all.map(site => "{site.name},{site.is_underground},{site.flux}\n")
-  parts = TableTexts {
+  parts = read_parts(TableTexts {
     ..with_stays(rows.join("")),
     places: "place,underground,flux\n" + sites.join(""),
     parts: "part,material,limit_uBq_per_kg\np0,copper,1\np1,copper,1\np2,copper,1\n",
-  }.read_parts()
+  })
 
   expect parts.map(part => part.history) == journeys.map(journey => History.of(journey.stays()))
 }
@@ -311,7 +312,7 @@ test "legs may be in any order, and routes keep the order in which they're first
     shop,road,shed,0,24
     """)
   tables.places += "shed,no,1"
-  read = tables.read_routes().map(route => {
+  read = read_routes(tables).map(route => {
     legs = route.legs.trips.map(leg => "{leg.place.name} at {leg.from / 60}")
     "{route.name} from {route.origin}: {legs.join(", ")}"
   })
@@ -321,7 +322,7 @@ test "legs may be in any order, and routes keep the order in which they're first
     "road from shed: tunnel at 0",
     "lift from shop: tunnel at 0",
   ]
-  expect sample().read_routes().is_empty()
+  expect read_routes(sample()).is_empty()
 }
 
 test "a flawed route is refused, with its line" {

@@ -1,6 +1,6 @@
 // Where clean_at is given, a part's history has to begin then.
 import server/scenarios
-import /src/tables { TableTexts }
+import /src/table_files { TableTexts }
 import ./lab {
   copper_rates, example, example_report, lab_with, refusal, run, success, titanium_rates,
 }

@@ -1,6 +1,6 @@
 // Files as they really get saved: with stray quotes, cut short, or unreadable.
 import server/scenarios { CommandResult, run_command, write_file }
-import /src/tables { TableFile, TableTexts }
+import /src/table_files { TableFile, TableTexts }
 import ./lab {
   cut_short_warning, example, example_parts, example_places, example_rates, example_report,
   example_routes, example_stays, lab_of, lab_with, refusal, run, success, titanium_rates, with_lab,

@@ -1,6 +1,6 @@
 // An optional column may be left out, but its heading can't be mistyped.
 import server/scenarios
-import /src/tables { TableTexts }
+import /src/table_files { TableTexts }
 import ./lab {
   copper_rates, example, example_parts, example_report, lab_with, refusal, run, run_plan, success,
 }

@@ -2,7 +2,7 @@
 // lab/ holds the tables.
 import server/scenarios { CommandResult, run_command }
 import /src/main { with_main }
-import /src/tables { TableTexts }
+import /src/table_files { TableTexts }
 
 pub const example_places: Str = embed "../../example/places.csv"
 pub const example_rates: Str = embed "../../example/rates.csv"

@@ -1,6 +1,6 @@
 // What --plan adds, and the mistakes that only it refuses.
 import server/scenarios { CommandResult }
-import /src/tables { TableTexts }
+import /src/table_files { TableTexts }
 import ./lab {
   copper_rates, cut_short_warning, example, example_plan, example_report, example_routes, lab_with,
   refusal, routes_of, run, run_plan, success, titanium_rates,

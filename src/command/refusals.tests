@@ -1,6 +1,6 @@
 // Tables whose rows don't fit together are refused, with the file and the line.
 import server/scenarios
-import /src/tables { TableTexts }
+import /src/table_files { TableTexts }
 import ./lab {
   copper_rates, example, example_parts, example_rates, example_stays, lab_with, refusal, run,
 }

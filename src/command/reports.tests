@@ -1,6 +1,6 @@
 // What the report says: its dates, causes, notes and warnings, and the old rule beside them.
 import server/scenarios
-import /src/tables { TableTexts }
+import /src/table_files { TableTexts }
 import ./lab {
   copper_rates, example, example_rates, example_report, example_stays, lab_with, rates_of, run,
   success, titanium_rates,

@@ -1,6 +1,6 @@
 // The forms that a time may take, and where its seconds count.
 import server/scenarios
-import /src/tables { TableTexts }
+import /src/table_files { TableTexts }
 import ./lab {
   copper_rates, example, example_report, example_stays, lab_with, refusal, routes_of, run, run_plan,
   success, titanium_rates,
