@@ -1,5 +1,5 @@
 // Reads the laboratory's CSV tables, and checks them against each other.
-part planning_tables, proofs/joining
+part tables/logs, tables/planning, proofs/joining
 
 import csv
 import ./activity { HalfLife, Isotope, Rate }
@@ -8,7 +8,7 @@ import ./csv_rows { read_rows }
 import ./history { Flux, History, Place, Stay }
 import ./readiness { Limit }
 import ./route { Route }
-import ./table_files { Location, TableTexts }
+import ./table_files { Location, Problem, TableTexts }
 
 pub data Part { name: Text, limit: Limit, isotopes: List<Isotope>, history: History }
 
@@ -100,8 +100,6 @@ fn read_time(location: Location, column: Str, cell: Str) -> Second {
     else fail location.problem("{column}: expected a time such as 2026-03-01 or 2026-03-01 14:30")
 }
 
-data LoggedStay { location: Location, stay: Stay }
-
 // This is none if the row's place or one of its times can't be read.
 spec fn stay_of(row: StayRow, places: Map<Text, Place>) -> Stay? {
   place = try places.get(row.place)
@@ -114,58 +112,26 @@ spec fn stays_of(rows: [(Location, StayRow)], places: Map<Text, Place>, part: Te
   rows.filter_map(((_, row)) => if row.part == part { stay_of(row, places) } else { none })
 }
 
-fn read_stay(location: Location, row: StayRow, places: Map<Text, Place>) -> Stay {
-  claim succeeds == (stay_of(row, places) is not none)
-  claim if succeeds { identical(stay_of(row, places), result) }
+StayRow is TimedRow {
+  Key = Text
+  fn key(self) -> Text { @part }
+  spec fn meaning(self, places: Map<Text, Place>) -> Stay? { stay_of(self, places) }
 
-  place = places.get(row.place) else fail location.problem("{row.place} isn't in places.csv")
-  from = read_time(location, "from", row.from)
-  to = if row.to is some(cell) { some(read_time(location, "to", cell)) } else { none }
-  Stay { place, from, to }
-}
-
-// The stays of each part.
-type Logs = Map<Text, List<LoggedStay>>
-
-spec fn has_every_stay(stays: Logs, rows: [(Location, StayRow)], places: Map<Text, Place>) -> Bool {
-  every part: Text {
-    if stays.get(part) is some(logged) {
-      logged.size > 0 and identical(logged.map(entry => entry.stay), stays_of(rows, places, part))
-    } else {
-      stays_of(rows, places, part).size == 0
-    }
-  }
-}
-
-fn group_stays(rows: [(Location, StayRow)], places: Map<Text, Place>) -> Logs {
-  claim succeeds == every (_, row) in rows { stay_of(row, places) is not none }
-  claim if succeeds { has_every_stay(result, rows, places) }
-
-  var stays = Logs()
-  for (location, row) in rows {
-    stay = read_stay(location, row, places)
-    stays.get_or_insert(row.part, []).push(LoggedStay { location, stay })
+  fn read(self, location: Location, places: Map<Text, Place>) -> Stay {
+    place = places.get(@place) else fail location.problem("{@place} isn't in places.csv")
+    from = read_time(location, "from", @from)
+    to = if @to is some(cell) { some(read_time(location, "to", cell)) } else { none }
+    Stay { place, from, to }
   }
 
-  stays
-}
+  noun = "stay"
 
-fn history_of(part: Str, logged: [LoggedStay]) -> History {
-  require logged.size > 0
-  spec stays = logged.map(entry => entry.stay)
-  claim succeeds == history.accounts_for_all_time(stays)
-  claim if succeeds { result.is_made_from(stays) }
+  fn gap_text(from: Second, to: Second) -> Text {
+    "no stay covers {time_text(from)} to {time_text(to)}"
+  }
 
-  in_order = logged.sorted_by(entry => entry.stay.from)
-  proof history.sorting_decides(stays, in_order.map(entry => entry.stay))
-  History.of(in_order.map(entry => entry.stay)) catch refusal {
-    fail in_order[refusal.at].location.problem(match refusal.flaw {
-      :ends_too_soon => "{part}: the stay has to end after it starts"
-      :overlap =>
-        "{part}: the stay overlaps the one on line {in_order[refusal.at - 1].location.line}"
-      :gap(from, to) => "{part}: no stay covers {time_text(from)} to {time_text(to)}"
-      :nothing_after(end) => "{part}: no stay covers the time after {time_text(end)} (leave `to` blank where the part is now)"
-    })
+  fn nothing_after_text(end: Second) -> Text {
+    "no stay covers the time after {time_text(end)} (leave `to` blank where the part is now)"
   }
 }
 
@@ -185,14 +151,14 @@ fn check_clean_start(location: Location, row: PartRow, start: Second) {
   }
 }
 
-spec fn can_join(row: PartRow, materials: Materials, stays: Logs) -> Bool {
+spec fn can_join(row: PartRow, materials: Materials, stays: Logs<Text>) -> Bool {
   materials.has(row.material)
     and stays.get(row.part) is some(logged)
     and history.accounts_for_all_time(logged.map(entry => entry.stay))
     and starts_clean(row, logged.map(entry => entry.stay))
 }
 
-spec fn Part.is_joined_from(self, row: PartRow, materials: Materials, stays: Logs) -> Bool {
+spec fn Part.is_joined_from(self, row: PartRow, materials: Materials, stays: Logs<Text>) -> Bool {
   @name == row.part
     and identical(@limit, row.limit)
     and identical(materials.get(row.material), @isotopes)
@@ -201,14 +167,14 @@ spec fn Part.is_joined_from(self, row: PartRow, materials: Materials, stays: Log
     and (row.clean_at is not some(cell) or calendar.read_second(cell) == @history.trips[0].from)
 }
 
-fn join_part(location: Location, row: PartRow, materials: Materials, stays: Logs) -> Part {
+fn join_part(location: Location, row: PartRow, materials: Materials, stays: Logs<Text>) -> Part {
   claim succeeds == can_join(row, materials, stays)
   claim if succeeds { result.is_joined_from(row, materials, stays) }
 
   isotopes =
     materials.get(row.material) else fail location.problem("{row.material} isn't in rates.csv")
   logged = stays.get(row.part) else fail location.problem("{row.part} isn't in stays.csv")
-  travels = history_of(row.part, logged)
+  travels = history_of<StayRow>(row.part, logged)
   proof history.begins_with_the_earliest_stay(travels, logged.map(entry => entry.stay))
   check_clean_start(location, row, travels.trips[0].from)
   Part { name: row.part, limit: row.limit, isotopes, history: travels }
@@ -218,13 +184,13 @@ spec fn lists(rows: [(Location, PartRow)], part: Text) -> Bool {
   any (_, row) in rows { row.part == part }
 }
 
-spec fn can_join_all(rows: [(Location, PartRow)], materials: Materials, stays: Logs) -> Bool {
+spec fn can_join_all(rows: [(Location, PartRow)], materials: Materials, stays: Logs<Text>) -> Bool {
   rows.all_distinct(((_, row)) => row.part)
     and (every (_, row) in rows { can_join(row, materials, stays) })
     and every name, _ in stays { lists(rows, name) }
 }
 
-fn join_parts(rows: [(Location, PartRow)], materials: Materials, stays: Logs) -> List<Part> {
+fn join_parts(rows: [(Location, PartRow)], materials: Materials, stays: Logs<Text>) -> List<Part> {
   claim succeeds == can_join_all(rows, materials, stays)
   claim if succeeds {
     result.size == rows.size

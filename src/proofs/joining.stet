@@ -7,7 +7,7 @@ proof fn joining_decides(
   stay_rows: [(Location, StayRow)],
   part_rows: [(Location, PartRow)],
   materials: Materials,
-  stays: Logs,
+  stays: Logs<Text>,
 ) {
   require rate_rows.all_distinct(((_, row)) => (row.material, row.isotope.lower_ascii()))
   require every (_, row) in stay_rows { stay_of(row, places) is not none }

@@ -53,47 +53,32 @@ spec fn legs_of(rows: [(Location, LegRow)], places: Map<Text, Place>, key: (Text
   })
 }
 
-fn read_leg(location: Location, row: LegRow, places: Map<Text, Place>) -> Stay {
-  claim succeeds == (leg_of(row, places) is not none)
-  claim if succeeds { identical(leg_of(row, places), result) }
+LegRow is TimedRow {
+  Key = (Text, Text)
+  fn key(self) -> (Text, Text) { (@origin, @route) }
+  spec fn meaning(self, places: Map<Text, Place>) -> Stay? { leg_of(self, places) }
 
-  origin = places.get(row.origin) else fail location.problem("{row.origin} isn't in places.csv")
-  if origin.is_underground {
-    fail location.problem("{row.origin} is underground, so a route can't start there")
-  }
+  fn read(self, location: Location, places: Map<Text, Place>) -> Stay {
+    origin = places.get(@origin) else fail location.problem("{@origin} isn't in places.csv")
+    if origin.is_underground {
+      fail location.problem("{@origin} is underground, so a route can't start there")
+    }
 
-  place = places.get(row.place) else fail location.problem("{row.place} isn't in places.csv")
-  Stay {
-    place,
-    from: row.from_hour * seconds_per_hour,
-    to: row.to_hour.map(hour => hour * seconds_per_hour),
-  }
-}
-
-// The legs of each origin and route, in the order that the routes are first listed.
-type LegLogs = Map<(Text, Text), List<LoggedStay>>
-
-spec fn has_every_leg(legs: LegLogs, rows: [(Location, LegRow)], places: Map<Text, Place>) -> Bool {
-  every key: (Text, Text) {
-    if legs.get(key) is some(logged) {
-      logged.size > 0 and identical(logged.map(entry => entry.stay), legs_of(rows, places, key))
-    } else {
-      legs_of(rows, places, key).size == 0
+    place = places.get(@place) else fail location.problem("{@place} isn't in places.csv")
+    Stay {
+      place,
+      from: @from_hour * seconds_per_hour,
+      to: @to_hour.map(hour => hour * seconds_per_hour),
     }
   }
-}
 
-fn group_legs(rows: [(Location, LegRow)], places: Map<Text, Place>) -> LegLogs {
-  claim succeeds == every (_, row) in rows { leg_of(row, places) is not none }
-  claim if succeeds { has_every_leg(result, rows, places) }
+  noun = "leg"
 
-  var legs = LegLogs()
-  for (location, row) in rows {
-    stay = read_leg(location, row, places)
-    legs.get_or_insert((row.origin, row.route), []).push(LoggedStay { location, stay })
+  fn gap_text(from: Second, to: Second) -> Text {
+    "no leg covers hours {from / seconds_per_hour} to {to / seconds_per_hour}"
   }
 
-  legs
+  fn nothing_after_text(_end: Second) -> Text { "the last leg has to have a blank to_hour" }
 }
 
 fn route_of(origin: Str, name: Str, logged: [LoggedStay]) -> Route {
@@ -104,25 +89,14 @@ fn route_of(origin: Str, name: Str, logged: [LoggedStay]) -> Route {
   }
 
   label = "{name} from {origin}"
-  in_order = logged.sorted_by(entry => entry.stay.from)
-  proof history.sorting_decides(stays, in_order.map(entry => entry.stay))
-  legs = History.of(in_order.map(entry => entry.stay)) catch refusal {
-    fail in_order[refusal.at].location.problem(match refusal.flaw {
-      :ends_too_soon => "{label}: the leg has to end after it starts"
-      :overlap =>
-        "{label}: the leg overlaps the one on line {in_order[refusal.at - 1].location.line}"
-      :gap(from, to) =>
-        "{label}: no leg covers hours {from / seconds_per_hour} to {to / seconds_per_hour}"
-      :nothing_after(_) => "{label}: the last leg has to have a blank to_hour"
-    })
-  }
-
+  legs = history_of<LegRow>(label, logged)
   if legs.trips[0].from != 0 {
-    fail in_order[0].location.problem("{label}: the first leg has to start at hour 0")
+    fail by_start(logged)[0].location.problem("{label}: the first leg has to start at hour 0")
   }
 
   if not legs.current_trip().place.is_underground {
-    fail in_order[in_order.size - 1].location.problem("{label}: the last leg has to be underground")
+    fail by_start(logged)[logged.size - 1].location
+      .problem("{label}: the last leg has to be underground")
   }
 
   Route { origin, name, legs }
@@ -147,7 +121,7 @@ pub fn read_routes(texts: TableTexts) -> List<Route> {
   text = texts.routes else return []
   places = index_places(read_rows<PlaceRow>(:places, texts.places))
   rows = read_rows<LegRow>(:routes, text)
-  legs = group_legs(rows, places)
+  legs = group_stays(rows, places)
   prove every (_, row) in rows { legs.has((row.origin, row.route)) }
   var routes = List<Route>()
   for (origin, name), logged in legs {
