@@ -5,8 +5,6 @@ data NeedRow { needed_on: Text? }
 
 NeedRow is csv.Csv
 
-spec fn needed_day_of(row: NeedRow) -> Day? { calendar.read_day(try row.needed_on) }
-
 fn read_needed_day(location: Location, row: NeedRow) -> Day? {
   claim succeeds == (row.needed_on is not some(cell) or calendar.read_day(cell) is not none)
   claim if succeeds { result == needed_day_of(row) }
@@ -36,22 +34,6 @@ type Hour = Int where 0 <= it <= 100_000, "must be a whole number from 0 to 100,
 data LegRow { origin: Name, route: Name, place: Name, from_hour: Hour, to_hour: Hour? }
 
 LegRow is csv.Csv
-
-// A leg is a stay that's timed from the departure. This is none if the row has a wrong place.
-spec fn leg_of(row: LegRow, places: Map<Text, Place>) -> Stay? {
-  if (try places.get(row.origin)).is_underground { return none }
-  place = try places.get(row.place)
-  some(to_hour) = row.to_hour else return Stay { place, from: row.from_hour * 3600, to: none }
-  Stay { place, from: row.from_hour * 3600, to: to_hour * 3600 }
-}
-
-spec fn legs_of(rows: [(Location, LegRow)], places: Map<Text, Place>, key: (Text, Text)) -> [Stay] {
-  rows.filter_map(((_, row)) => if (row.origin, row.route) == key {
-    leg_of(row, places)
-  } else {
-    none
-  })
-}
 
 LegRow is TimedRow {
   Key = (Text, Text)
