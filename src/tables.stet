@@ -14,62 +14,20 @@ pub data Part { name: Text, limit: Limit, isotopes: List<Isotope>, history: Hist
 
 // Returns the parts in the order that they're listed, or fails with the first problem.
 pub fn read_parts(texts: TableTexts) -> List<Part> {
-  // Each part has its own limit, all the isotopes of its material, and all its stays and no others.
+  spec decoded = decoded_rows(texts)
   claim if succeeds {
-    read_rows<PlaceRow>(:places, texts.places) returns place_rows
-      and index_places(place_rows) returns places
-      and read_rows<RateRow>(:rates, texts.rates) returns rate_rows
-      and read_rows<StayRow>(:stays, texts.stays) returns stay_rows
-      and read_rows<PartRow>(:parts, texts.parts, ["clean_at"]) returns part_rows
-      and result.size == part_rows.size
-      and every i, part in result {
-        row = part_rows[i].1
-        part.name == row.part
-          and identical(part.limit, row.limit)
-          and identical(part.isotopes, isotopes_of(rate_rows, row.material))
-          and part.history.is_made_from(stays_of(stay_rows, places, row.part))
-      }
+    decoded is some(rows) and rows.give_each_part_its_own(result)
   }
 
-  // No rate or stay goes uncounted, as one would if its name were misspelled.
-  claim if succeeds {
-    read_rows<RateRow>(:rates, texts.rates) returns rate_rows
-      and read_rows<StayRow>(:stays, texts.stays) returns stay_rows
-      and read_rows<PartRow>(:parts, texts.parts, ["clean_at"]) returns part_rows
-      and (every (_, rate) in rate_rows {
-        any (_, row) in part_rows { row.material == rate.material }
-      })
-      and every (_, stay) in stay_rows {
-        any (_, row) in part_rows { row.part == stay.part }
-      }
-  }
-
-  // No part counts an isotope twice, in whatever case its name is written.
-  claim if succeeds {
-    every part in result {
-      part.isotopes.all_distinct(isotope => isotope.name.lower_ascii())
-    }
-  }
-
-  // An accepted history begins at its part's clean_at, where one is given.
-  claim if succeeds {
-    read_rows<PartRow>(:parts, texts.parts, ["clean_at"]) returns part_rows
-      and every i, part in result {
-        if part_rows[i].1.clean_at is some(cell) {
-          calendar.read_second(cell) == part.history.trips[0].from
-        }
-      }
-  }
+  claim if succeeds { decoded is some(rows) and rows.are_all_counted() }
+  claim if succeeds { decoded is some(rows) and rows.start_each_part_clean(result) }
+  claim if succeeds { count_no_isotope_twice(result) }
 
   // Rows that can be decoded are accepted exactly when they fit together, and none is left over.
-  claim if read_rows<PlaceRow>(:places, texts.places) returns place_rows
-      and index_places(place_rows) returns places
-      and read_rows<RateRow>(:rates, texts.rates) returns rate_rows
-      and read_rows<StayRow>(:stays, texts.stays) returns stay_rows
-      and read_rows<PartRow>(:parts, texts.parts, ["clean_at"]) returns part_rows {
+  claim if decoded is some(rows) {
     succeeds
-      == (fit_together(places, rate_rows, stay_rows, part_rows)
-        and uses_every_rate(part_rows, rate_rows))
+      == (fit_together(rows.places, rows.rates, rows.stays, rows.parts)
+        and uses_every_rate(rows.parts, rows.rates))
   }
 
   places = index_places(read_rows<PlaceRow>(:places, texts.places))

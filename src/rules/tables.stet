@@ -1,5 +1,62 @@
-// What the tables' rows mean, by plain searches. The code builds Maps instead.
+// The rules that read_parts claims, and what each table's rows mean. These go by plain searches,
+// where the code builds Maps.
 part of tables
+
+spec data Rows {
+  places: Map<Text, Place>,
+  rates: List<(Location, RateRow)>,
+  stays: List<(Location, StayRow)>,
+  parts: List<(Location, PartRow)>,
+}
+
+// The proofs begin here. This is none if a row can't be decoded, or a place is listed twice.
+spec fn decoded_rows(texts: TableTexts) -> Rows? {
+  some(Rows {
+    places: index_places(read_rows<PlaceRow>(:places, texts.places)),
+    rates: read_rows<RateRow>(:rates, texts.rates),
+    stays: read_rows<StayRow>(:stays, texts.stays),
+    parts: read_rows<PartRow>(:parts, texts.parts, ["clean_at"]),
+  }) catch _ {
+    none
+  }
+}
+
+// Each part has its own limit, all the isotopes of its material, and all its stays and no others.
+spec fn Rows.give_each_part_its_own(self, parts: [Part]) -> Bool {
+  parts.size == @parts.size and every i, part in parts {
+    row = @parts[i].1
+    part.name == row.part
+      and identical(part.limit, row.limit)
+      and identical(part.isotopes, isotopes_of(@rates, row.material))
+      and part.history.is_made_from(stays_of(@stays, @places, row.part))
+  }
+}
+
+// No rate or stay goes uncounted, as one would if its name were misspelled.
+spec fn Rows.are_all_counted(self) -> Bool {
+  (every (_, rate) in @rates {
+    any (_, row) in @parts { row.material == rate.material }
+  })
+    and every (_, stay) in @stays {
+      any (_, row) in @parts { row.part == stay.part }
+    }
+}
+
+// An accepted history begins at its part's clean_at, where one is given.
+spec fn Rows.start_each_part_clean(self, parts: [Part]) -> Bool {
+  parts.size == @parts.size and every i, part in parts {
+    if @parts[i].1.clean_at is some(cell) {
+      calendar.read_second(cell) == part.history.trips[0].from
+    }
+  }
+}
+
+// No part counts an isotope twice, in whatever case its name is written.
+spec fn count_no_isotope_twice(parts: [Part]) -> Bool {
+  every part in parts {
+    part.isotopes.all_distinct(isotope => isotope.name.lower_ascii())
+  }
+}
 
 spec fn place_named(rows: [(Location, PlaceRow)], name: Text) -> Place? {
   (_, row) = try rows.first_where(((_, each_row)) => each_row.place == name)
