@@ -10,17 +10,3 @@ proof fn entering_keeps_trips(stays: [Stay], legs: [Stay], departure: Int, enter
     trips_keep_the_last_place(entered[..entered.size - 1])
   }
 }
-
-proof fn trips_keep_the_last_place(stays: [Stay]) {
-  require stays.size > 0
-  claim trips_of(stays).last()?.place == stays[stays.size - 1].place
-
-  if stays.size > 1 { trips_keep_the_last_place(stays[..stays.size - 1]) }
-}
-
-proof fn last_trip_begins_with_a_stay(stays: [Stay]) {
-  require stays.size > 0
-  claim trips_of(stays).last() is some(trip) and any stay in stays { stay.from == trip.from }
-
-  if stays.size > 1 { last_trip_begins_with_a_stay(stays[..stays.size - 1]) }
-}

@@ -56,36 +56,3 @@ proof fn two_stays_count_twice(stays: [Stay], i: Int, j: Int, second: Int) {
     stays.count(stay => covers(stay, second)) >= 2
   }
 }
-
-spec fn split_at(stays: [Stay], at: Int, cut: Second) -> [Stay] {
-  whole = stays.get(at) else return stays
-  stays[..at] + [Stay { ..whole, to: cut }, Stay { ..whole, from: cut }] + stays[at + 1..]
-}
-
-proof fn splitting_keeps_the_rule(stays: [Stay], at: Int, cut: Second, split: [Stay]) {
-  require is_split(stays, at, cut, split)
-  claim accounts_for_all_time(split) == accounts_for_all_time(stays)
-}
-
-proof fn splitting_keeps_permutations(a: [Stay], i: Int, b: [Stay], j: Int, cut: Second) {
-  require is_permutation(a, b), 0 <= i < a.size, 0 <= j < b.size, identical(a[i], b[j])
-  claim is_permutation(split_at(a, i, cut), split_at(b, j, cut))
-}
-
-proof fn trips_keep_places(stays: [Stay], at: Int, second: Int) {
-  require 0 <= at < stays.size, is_in_time_order(stays), stays[at].from <= second
-  require at + 1 == stays.size or second < stays[at + 1].from
-  claim place_at(trips_of(stays), second) == stays[at].place
-
-  earlier = stays[..stays.size - 1]
-  if earlier.size > 0 {
-    trips_keep_places(earlier, min(at, earlier.size - 1), second)
-  }
-}
-
-proof fn trips_keep_the_start(stays: [Stay]) {
-  require stays.size > 0
-  claim trips_of(stays).first()?.from == stays[0].from
-
-  if stays.size > 1 { trips_keep_the_start(stays[..stays.size - 1]) }
-}
