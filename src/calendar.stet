@@ -1,5 +1,7 @@
 // Days and seconds, counted from the start of 1970. Stays need a time of day, since a flight of a
 // few hours can do as much harm as a month in a workshop.
+part rules/calendar
+
 import time
 
 pub const seconds_per_hour = 3600
@@ -93,26 +95,6 @@ fn read_under_sixty(digits: Str) -> Int? {
 
   number = try digits.parse_digits(10)
   if digits.size == 2 and number < 60 { number } else { none }
-}
-
-// Adding seconds to a time that ends with its minutes makes it that much later, so :00 changes
-// nothing. It's still read, unless that takes it past the calendar.
-pub proof fn every_second_counts(short: Str, long: Str, tens: u8, ones: u8) {
-  require short.size == 15 or short.size == 16, short[short.size - 3] == ':'
-  require '0' <= tens <= '5', '0' <= ones <= '9', long.bytes == short.bytes + [':', tens, ones]
-  claim read_second(long)
-    == if read_second(short) is some(minute) {
-      Second.of(minute + (tens - '0') * 10 + (ones - '0'))
-    } else {
-      none
-    }
-}
-
-// The hour starts at byte 11, after the date and the space or T.
-pub proof fn leading_zero_changes_nothing(short: Str, long: Str) {
-  require short.size > 12, short[12] == ':'
-  require long.bytes == short.bytes[..11] + ['0'] + short.bytes[11..]
-  claim read_second(long) == read_second(short)
 }
 
 pub fn day_text(day: Day) -> Text { "{time.Date.from_day_number(day)}" }

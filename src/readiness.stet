@@ -1,4 +1,6 @@
 // The first whole day on which a part meets its limit.
+part rules/readiness
+
 import ./activity { Activity, Isotope }
 import ./calendar { Day, Instant, end_of, last_day, start_of }
 import ./history { History, Stay }
@@ -223,12 +225,6 @@ pub spec fn is_usable_from(activity: Activity, limit: Limit, day: Int) -> Bool {
     and every later in day..=last_day { meets_all_day(activity, limit, later) }
 }
 
-// The report's ready date, or its "stays under" date if it has a warning.
-pub spec fn reported_day(verdict: Verdict, warning: Relapse?) -> Day? {
-  :ready(ready) = verdict else return none
-  if warning is some(over) { over.stays_under_from } else { ready }
-}
-
 // The first day from which the part can be used for good. It doesn't need the first ready date, so
 // it doesn't try every day of the wait as `judge` does.
 pub fn usable_from(activity: Activity, limit: Limit) -> Day? {
@@ -243,16 +239,6 @@ pub fn usable_from(activity: Activity, limit: Limit) -> Day? {
   Day.of(last_over + 1)
 }
 
-pub proof fn usable_from_is_the_reported_day(activity: Activity, limit: Limit) {
-  require activity.is_steady()
-
-  spec verdict = judge(activity, limit)
-  claim if relapse(activity, limit, verdict) returns warning
-      and usable_from(activity, limit) returns found {
-    found == reported_day(verdict, warning)
-  }
-}
-
 // This is quicker than finding the first such day.
 pub fn is_usable_by(activity: Activity, limit: Limit, day: Day) -> Bool {
   claim if not result { not is_usable_from(activity, limit, day) }
@@ -261,38 +247,4 @@ pub fn is_usable_by(activity: Activity, limit: Limit, day: Day) -> Bool {
   activity.history.last_descent() is some(descent)
     and descent <= start_of(day)
     and find_last_day_over(activity, limit, day, last_day) is none
-}
-
-pub proof fn splitting_keeps_the_verdict(
-  stays: [Stay],
-  at: Int,
-  cut: calendar.Second,
-  split: [Stay],
-  isotopes: [Isotope],
-  limit: Limit,
-) {
-  require history.is_split(stays, at, cut, split), history.is_complete(stays)
-  claim judge(Activity.of(History.of(split), isotopes), limit)
-    == judge(Activity.of(History.of(stays), isotopes), limit)
-
-  history.splitting_keeps_trips(stays, at, cut, split)
-}
-
-// The same, for the stays as a table lists them, where the two halves may go anywhere.
-pub proof fn splitting_a_row_keeps_the_verdict(
-  before: History,
-  after: History,
-  stays: [Stay],
-  at: Int,
-  cut: calendar.Second,
-  split: [Stay],
-  reordered: [Stay],
-  isotopes: [Isotope],
-  limit: Limit,
-) {
-  require history.is_split(stays, at, cut, split), is_permutation(reordered, split)
-  require before.is_made_from(stays), after.is_made_from(reordered)
-  claim judge(Activity.of(after, isotopes), limit) == judge(Activity.of(before, isotopes), limit)
-
-  history.splitting_keeps_the_history(stays, at, cut, split, reordered)
 }

@@ -1,0 +1,52 @@
+// What holds of a part's dates, across more than one call.
+part of readiness
+
+// The report's ready date, or its "stays under" date if it has a warning.
+pub spec fn reported_day(verdict: Verdict, warning: Relapse?) -> Day? {
+  :ready(ready) = verdict else return none
+  if warning is some(over) { over.stays_under_from } else { ready }
+}
+
+pub proof fn usable_from_is_the_reported_day(activity: Activity, limit: Limit) {
+  require activity.is_steady()
+
+  spec verdict = judge(activity, limit)
+  claim if relapse(activity, limit, verdict) returns warning
+      and usable_from(activity, limit) returns found {
+    found == reported_day(verdict, warning)
+  }
+}
+
+pub proof fn splitting_keeps_the_verdict(
+  stays: [Stay],
+  at: Int,
+  cut: calendar.Second,
+  split: [Stay],
+  isotopes: [Isotope],
+  limit: Limit,
+) {
+  require history.is_split(stays, at, cut, split), history.is_complete(stays)
+  claim judge(Activity.of(History.of(split), isotopes), limit)
+    == judge(Activity.of(History.of(stays), isotopes), limit)
+
+  history.splitting_keeps_trips(stays, at, cut, split)
+}
+
+// The same, for the stays as a table lists them, where the two halves may go anywhere.
+pub proof fn splitting_a_row_keeps_the_verdict(
+  before: History,
+  after: History,
+  stays: [Stay],
+  at: Int,
+  cut: calendar.Second,
+  split: [Stay],
+  reordered: [Stay],
+  isotopes: [Isotope],
+  limit: Limit,
+) {
+  require history.is_split(stays, at, cut, split), is_permutation(reordered, split)
+  require before.is_made_from(stays), after.is_made_from(reordered)
+  claim judge(Activity.of(after, isotopes), limit) == judge(Activity.of(before, isotopes), limit)
+
+  history.splitting_keeps_the_history(stays, at, cut, split, reordered)
+}
