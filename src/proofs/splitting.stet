@@ -16,16 +16,11 @@ proof fn splitting_keeps_permutations(a: [Stay], i: Int, b: [Stay], j: Int, cut:
   claim is_permutation(split_at(a, i, cut), split_at(b, j, cut))
 }
 
-pub proof fn splitting_keeps_trips(stays: [Stay], at: Int, cut: Second, split: [Stay]) {
+proof fn splitting_keeps_trips(stays: [Stay], at: Int, cut: Second, split: [Stay]) {
   require is_split(stays, at, cut, split)
   claim identical(trips_of(split), trips_of(stays))
 
   if at < stays.size - 1 {
     splitting_keeps_trips(stays[..stays.size - 1], at, cut, split[..split.size - 1])
   }
-}
-
-pub proof fn splitting_keeps_completeness(stays: [Stay], at: Int, cut: Second, split: [Stay]) {
-  require is_split(stays, at, cut, split)
-  claim is_complete(split) == is_complete(stays)
 }

@@ -17,22 +17,7 @@ pub proof fn usable_from_is_the_reported_day(activity: Activity, limit: Limit) {
   }
 }
 
-pub proof fn splitting_keeps_the_verdict(
-  stays: [Stay],
-  at: Int,
-  cut: calendar.Second,
-  split: [Stay],
-  isotopes: [Isotope],
-  limit: Limit,
-) {
-  require history.is_split(stays, at, cut, split), history.is_complete(stays)
-  claim judge(Activity.of(History.of(split), isotopes), limit)
-    == judge(Activity.of(History.of(stays), isotopes), limit)
-
-  history.splitting_keeps_trips(stays, at, cut, split)
-}
-
-// The same, for the stays as a table lists them, where the two halves may go anywhere.
+// The stays are as a table lists them, so the two halves may go anywhere.
 pub proof fn splitting_a_row_keeps_the_verdict(
   before: History,
   after: History,
