@@ -6,7 +6,8 @@ import ./calendar { Day, Instant, end_of, last_day, start_of }
 import ./history { History, Stay }
 
 // The most activity that a part may have, in µBq/kg. Decay never reaches zero, so it's above that.
-pub type Limit = F64 where 0.0 < it and it.is_finite(), "must be a number above 0"
+// parts.csv refuses the very smallest, but the search for a date is right for them too.
+pub type Limit = F64 where 0.0 < it and it.is_finite()
 
 pub type Verdict =
   | ready(Day)

@@ -3,15 +3,19 @@ part of tables
 
 type Name = Text where not it.is_empty(), "can't be blank"
 
-// Under this, an activity divided by the limit could overflow, and the amounts that decide the
-// cause could run out of digits.
-type ListedLimit = F64
-  where 1e-100 <= it and it.is_finite(), "must be a number that's at least 1e-100"
-
 data PlaceRow { place: Name, underground: Bool, flux: Flux }
 data RateRow { material: Name, isotope: Name, half_life_days: HalfLife, atoms_per_kg_day: Rate }
-data PartRow { part: Name, material: Name, limit: ListedLimit, clean_at: Text? }
 data StayRow { part: Name, place: Name, from: Text, to: Text? }
+
+data PartRow {
+  part: Name,
+  material: Name,
+
+  // Under this, an activity divided by the limit could overflow, and the amounts that decide the
+  // cause could run out of digits.
+  limit: F64 where 1e-100 <= it and it.is_finite(), "must be a number that's at least 1e-100",
+  clean_at: Text?,
+}
 
 PlaceRow is csv.Csv
 RateRow is csv.Csv
