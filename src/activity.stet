@@ -1,7 +1,7 @@
 // The buildup and decay of isotopes through a history. Every activity is in µBq/kg.
 part proofs/sums
 
-import ./calendar { Day, Instant, seconds_per_day }
+import ./calendar { Day, Time, seconds_per_day }
 import ./history { History, Place, Trip }
 
 // These bounds only keep products and quotients finite.
@@ -51,7 +51,7 @@ fn Isotope.after_stay(self, on_arrival: F64, place: Place, seconds: Int) -> F64 
 
 // An isotope's activity at a second, starting from clean metal and going through each trip that has
 // begun. This is the plain version of what an Activity works out ahead and looks up.
-pub spec fn level_after(trips: [Trip], isotope: Isotope, second: Instant) -> F64 {
+pub spec fn level_after(trips: [Trip], isotope: Isotope, second: Time) -> F64 {
   last = trips.last() else return 0.0
   earlier = trips[..trips.size - 1]
   if second < last.from { return level_after(earlier, isotope, second) }
@@ -78,7 +78,7 @@ pub fn Activity.of(history: History, isotopes: [Isotope]) -> Activity {
   var on_arrival = List<List<F64>>(), levels = List.filled(isotopes.size, 0.0)
   for at, trip in history.trips {
     on_arrival.push(levels)
-    end = history.end_of(at) else break
+    end = history.trip_end(at) else break
     for i, isotope in isotopes {
       levels[i] = isotope.after_stay(levels[i], trip.place, end - trip.from)
     }
@@ -88,7 +88,7 @@ pub fn Activity.of(history: History, isotopes: [Isotope]) -> Activity {
 }
 
 // The activity of each isotope, in their order.
-pub fn Activity.levels(self, second: Instant) -> List<F64> {
+pub fn Activity.levels(self, second: Time) -> List<F64> {
   require second >= @history.trips[0].from
   claim result.size == @isotopes.size
   claim every i, isotope in @isotopes {
@@ -102,20 +102,20 @@ pub fn Activity.levels(self, second: Instant) -> List<F64> {
   })
 }
 
-pub spec fn Activity.plain_total(self, second: Instant) -> F64 {
+pub spec fn Activity.plain_total(self, second: Time) -> F64 {
   @isotopes.map(isotope => level_after(@history.trips, isotope, second)).sum()
 }
 
-pub fn Activity.total(self, second: Instant) -> F64 {
+pub fn Activity.total(self, second: Time) -> F64 {
   claim identical(result, @plain_total(second))
 
   @levels(second).sum()
 }
 
 // No moment of the day has a higher total than `peak`, and no earlier one has as high a total.
-pub spec fn Activity.is_peak_of(self, day: Int, peak: Instant) -> Bool {
+pub spec fn Activity.is_peak_of(self, day: Int, peak: Time) -> Bool {
   highest = @plain_total(peak)
-  @history.is_moment_of(day, peak) and every second: Instant {
+  @history.is_moment_of(day, peak) and every second: Time {
     total = @plain_total(second)
     if @history.is_moment_of(day, second) and not total.is_nan() {
       if second < peak { total < highest } else { total <= highest }
@@ -124,27 +124,27 @@ pub spec fn Activity.is_peak_of(self, day: Int, peak: Instant) -> Bool {
 }
 
 // The moment that gives a day its activity.
-pub fn Activity.peak_of(self, day: Day) -> Instant {
+pub fn Activity.peak_of(self, day: Day) -> Time {
   claim @is_peak_of(day, result)
 
-  moments = [Instant(calendar.start_of(day))] + @history.moves_during(day) + [calendar.end_of(day)]
+  moments = [Time(calendar.day_start(day))] + @history.moves_during(day) + [calendar.day_end(day)]
   moments.max_by(second => @total(second)) else panic("a day has two midnights")
 }
 
 // What's left of the activity that one trip by itself would make in clean metal.
-spec fn left_from(trips: [Trip], at: Int, isotope: Isotope, second: Instant) -> F64 {
+spec fn left_from(trips: [Trip], at: Int, isotope: Isotope, second: Time) -> F64 {
   trip = trips.get(at) else return 0.0
   end = if trips.get(at + 1) is some(next) and next.from < second { next.from } else { second }
   isotope.decayed(level_after([trip], isotope, end), second - end)
 }
 
-pub spec fn origins_after(trips: [Trip], isotope: Isotope, second: Instant) -> [F64] {
+pub spec fn origins_after(trips: [Trip], isotope: Isotope, second: Time) -> [F64] {
   begun = trips.count(trip => trip.from <= second)
   range_list(0, begun).map(at => left_from(trips, at, isotope, second))
 }
 
 // How much of the activity of the isotope at position `i` was made on each trip that has begun.
-pub fn Activity.origins(self, i: Size, second: Instant) -> List<F64> {
+pub fn Activity.origins(self, i: Size, second: Time) -> List<F64> {
   require i < @isotopes.size, second >= @history.trips[0].from
   claim identical(result, origins_after(@history.trips, @isotopes[i], second))
 
@@ -155,7 +155,7 @@ pub fn Activity.origins(self, i: Size, second: Instant) -> List<F64> {
   isotope = @isotopes[i]
   List.filled_by(@history.trip_at(second) + 1, at => {
     trip = @history.trips[at]
-    end = min(@history.end_of(at) else second, second)
+    end = min(@history.trip_end(at) else second, second)
     isotope.decayed(isotope.after_stay(0.0, trip.place, end - trip.from), second - end)
   })
 }
@@ -167,7 +167,7 @@ spec fn is_between(level: F64, first: F64, last: F64) -> Bool {
 }
 
 // In one place, each isotope only rises or only falls, so its extremes are at the ends.
-spec fn Activity.is_steady_at(self, from: Instant, second: Instant, to: Instant) -> Bool {
+spec fn Activity.is_steady_at(self, from: Time, second: Time, to: Time) -> Bool {
   trips = @history.trips
   if not (from <= second <= to and @history.is_in_one_place(from, to)) { return true }
   every isotope in @isotopes {
@@ -182,9 +182,9 @@ spec fn Activity.is_steady_at(self, from: Instant, second: Instant, to: Instant)
 // This is true of every Activity, but the prover can't follow exp. So it's tested, and the claims
 // that rely on it name it as their condition.
 pub spec fn Activity.is_steady(self) -> Bool {
-  every from: Instant {
-    every second: Instant {
-      every to: Instant { @is_steady_at(from, second, to) }
+  every from: Time {
+    every second: Time {
+      every to: Time { @is_steady_at(from, second, to) }
     }
   }
 }
@@ -192,10 +192,10 @@ pub spec fn Activity.is_steady(self) -> Bool {
 pub data Bounds { low: F64, high: F64 }
 
 // Bounds the total between two times in one trip.
-pub fn Activity.bounds_between(self, from: Instant, to: Instant) -> Bounds {
+pub fn Activity.bounds_between(self, from: Time, to: Time) -> Bounds {
   require from <= to
   claim if @is_steady() and @history.is_in_one_place(from, to) {
-    every second: Instant {
+    every second: Time {
       if from <= second <= to { result.low <= @total(second) <= result.high }
     }
   }
@@ -204,7 +204,7 @@ pub fn Activity.bounds_between(self, from: Instant, to: Instant) -> Bounds {
   last = @levels(to)
   lows = List.filled_by(first.size, i => with_margin_below(min(first[i], last[i])))
   highs = List.filled_by(first.size, i => with_margin_above(max(first[i], last[i])))
-  prove every second: Instant {
+  prove every second: Time {
     if @is_steady() and @history.is_in_one_place(from, to) and from <= second <= to {
       lows.sum() <= @total(second) <= highs.sum()
     }
@@ -219,21 +219,21 @@ pub fn Activity.bounds_between(self, from: Instant, to: Instant) -> Bounds {
 }
 
 // True only if the total is no more than `ceiling` at every second between these times.
-pub fn Activity.is_bounded_by(self, ceiling: F64, from: Instant, to: Instant) -> Bool {
+pub fn Activity.is_bounded_by(self, ceiling: F64, from: Time, to: Time) -> Bool {
   require @history.trips[0].from <= from <= to
   claim if result and @is_steady() {
-    every second: Instant {
+    every second: Time {
       if from <= second <= to { @plain_total(second) <= ceiling }
     }
   }
 
   var start = from
   loop {
-    invariant every second: Instant {
+    invariant every second: Time {
       if @is_steady() and from <= second < start { @plain_total(second) <= ceiling }
     }
 
-    end = min(@history.end_of(@history.trip_at(start)) else to, to)
+    end = min(@history.trip_end(@history.trip_at(start)) else to, to)
     if not (@bounds_between(start, end).high <= ceiling) { return false }
     if end == to { return true }
     start = end

@@ -1,4 +1,4 @@
-import ./calendar { Second }
+import ./calendar { TimeUpToLastDay }
 import ./history { Stay }
 import ./samples { Journey, Span, day, hours, isotope, mixture, stay }
 
@@ -84,7 +84,12 @@ test "the trips' contributions add up to each isotope's activity" (journey: Jour
   }
 }
 
-fn check_steady(activity: Activity, from: Second, second: Second, to: Second) {
+fn check_steady(
+  activity: Activity,
+  from: TimeUpToLastDay,
+  second: TimeUpToLastDay,
+  to: TimeUpToLastDay,
+) {
   tested claim activity.is_steady_at(from, second, to)
 }
 
@@ -92,7 +97,9 @@ fn check_steady(activity: Activity, from: Second, second: Second, to: Second) {
 data Wait { length: Span, doublings: Doublings }
 type Doublings = Int where 0 <= it <= 14
 
-fn Wait.after(self, second: Second) -> Second { second + (@length.in_seconds() << @doublings) }
+fn Wait.after(self, second: TimeUpToLastDay) -> TimeUpToLastDay {
+  second + (@length.in_seconds() << @doublings)
+}
 
 // Rounding matters most to a part that arrives close to where its activity will level off.
 type Ratio = F64 where 0.0 <= it <= 2.0
@@ -129,7 +136,7 @@ test "it does so on an earlier trip, right up to the move that ends it" (
   activity = Activity.of(History.of(journey.stays()), mixture() + [kind])
   at = Int(pick) % activity.history.trips.size
   start = activity.history.trips[at].from
-  end = activity.history.end_of(at) else return
+  end = activity.history.trip_end(at) else return
   times = offsets.map(offset => start + offset.in_seconds() % (end - start)).sorted()
   check_steady(activity, each(start, times[0]), times[1], each(times[2], end))
 }

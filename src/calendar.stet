@@ -12,22 +12,22 @@ const first_day = -719_528
 pub const last_day = 2_932_896
 
 pub type Day = Int where first_day <= it <= last_day
-pub type Second = Int where first_day * seconds_per_day <= it <= last_day * seconds_per_day
+pub type TimeUpToLastDay = Int where first_day * seconds_per_day <= it <= last_day * seconds_per_day
 
 // A time at which an activity is calculated. These go on to the midnight that ends the last day.
-pub type Instant = Int where first_day * seconds_per_day <= it <= (last_day + 1) * seconds_per_day
+pub type Time = Int where first_day * seconds_per_day <= it <= (last_day + 1) * seconds_per_day
 
-pub fn start_of(day: Day) -> Second { day * seconds_per_day }
-pub fn end_of(day: Day) -> Instant { (day + 1) * seconds_per_day }
+pub fn day_start(day: Day) -> TimeUpToLastDay { day * seconds_per_day }
+pub fn day_end(day: Day) -> Time { (day + 1) * seconds_per_day }
 
-pub fn first_whole_day(from: Second) -> Day {
+pub fn first_whole_day(from: TimeUpToLastDay) -> Day {
   claim (result - 1) * 86_400 < from <= result * 86_400
 
   from.ceil_div(seconds_per_day)
 }
 
 // Only the report's times and the old rule go by whole minutes.
-pub fn without_seconds(second: Second) -> Second { second - second.floor_mod(60) }
+pub fn without_seconds(second: TimeUpToLastDay) -> TimeUpToLastDay { second - second.floor_mod(60) }
 
 pub fn read_day(text: Str) -> Day? { (try time.Date.parse(text)).day_number() }
 
@@ -53,7 +53,7 @@ spec fn time_of_day_in(text: [u8]) -> Int? {
   }
 }
 
-spec fn second_in(text: [u8]) -> Int? {
+spec fn time_in(text: [u8]) -> Int? {
   if text.size < 10 { return none }
   midnight = (try time.Date.parse(text[..10])).day_number() * 86_400
   if text.size == 10 { return midnight }
@@ -64,13 +64,13 @@ spec fn second_in(text: [u8]) -> Int? {
 
 // Reads 2026-03-01, which means the start of that day, or a time such as 2026-03-01 9:30 or
 // 2026-03-01 14:30:59, with a space or a T.
-pub fn read_second(text: Str) -> Second? {
-  claim result == second_in(text.bytes)
+pub fn read_time(text: Str) -> TimeUpToLastDay? {
+  claim result == time_in(text.bytes)
 
   (date, clock) = text.cut(if text.has('T') { 'T' } else { ' ' })
-  midnight = start_of(try read_day(date))
+  midnight = day_start(try read_day(date))
   some(time_of_day) = clock else return midnight
-  Second.of(midnight + try read_time_of_day(time_of_day))
+  TimeUpToLastDay.of(midnight + try read_time_of_day(time_of_day))
 }
 
 // Returns the seconds since midnight.
@@ -100,7 +100,7 @@ fn read_under_sixty(digits: Str) -> Int? {
 pub fn day_text(day: Day) -> Text { "{time.Date.from_day_number(day)}" }
 
 // Leaves out the seconds if they're zero, and the time of day if it's midnight.
-pub fn time_text(second: Second) -> Text {
+pub fn time_text(second: TimeUpToLastDay) -> Text {
   date = day_text(second.floor_div(seconds_per_day))
   since_midnight = second.floor_mod(seconds_per_day)
   if since_midnight == 0 { return date }

@@ -1,6 +1,6 @@
 // Sets a part's calculated date beside the one that the old rule gives.
 import ./activity { Activity }
-import ./calendar { Day, Instant, without_seconds }
+import ./calendar { Day, Time, without_seconds }
 import ./history { History }
 import ./holdup { Holdup }
 import ./old_rule { Factor, OldRule, Spell }
@@ -50,7 +50,7 @@ pub fn Comparison.of(part: Part, factor: Factor) -> Comparison {
   }
 
   claim if result.old_release is some(release) {
-    any peak: Instant {
+    any peak: Time {
       judged.is_peak_of(release.day, peak)
         and identical(release.of_limit, judged.plain_total(peak) / part.limit)
     }

@@ -1,7 +1,7 @@
 // Where a part has been. A History can only be made from stays that account for every second once.
 part rules/history, proofs/journeys, proofs/ordering, proofs/splitting, proofs/trips
 
-import ./calendar { Day, Instant, Second, end_of, start_of }
+import ./calendar { Day, Time, TimeUpToLastDay, day_end, day_start }
 
 // How fast a place activates metal, as a multiple of the rate at sea level. The bound only keeps
 // products finite.
@@ -10,10 +10,10 @@ pub type Flux = F64 where 0.0 <= it <= 1e100
 pub data Place { name: Text, is_underground: Bool, flux: Flux }
 
 // A stay includes the second `from` but not the second `to`. With no `to`, the part is still there.
-pub data Stay { place: Place, from: Second, to: Second? }
+pub data Stay { place: Place, from: TimeUpToLastDay, to: TimeUpToLastDay? }
 
 // An unbroken time in one place, which lasts until the next trip begins.
-pub data Trip { place: Place, from: Second }
+pub data Trip { place: Place, from: TimeUpToLastDay }
 
 pub type History { pub readonly trips: List<Trip> }
   claim @trips.size > 0
@@ -22,10 +22,11 @@ pub type History { pub readonly trips: List<Trip> }
   }
 
 pub type Flaw =
-  | ends_too_soon                  // It doesn't end after it starts.
-  | overlap                        // It starts before the previous stay ends.
-  | gap(from: Second, to: Second)  // Time is missing between the previous stay and this one.
-  | nothing_after(Second)          // It's the last stay, but it ends.
+  | ends_too_soon  // It doesn't end after it starts.
+  | overlap        // It starts before the previous stay ends.
+  // Time is missing between the previous stay and this one.
+  | gap(from: TimeUpToLastDay, to: TimeUpToLastDay)
+  | nothing_after(TimeUpToLastDay)  // It's the last stay, but it ends.
 
 // `at` is the position of the stay that has the flaw.
 pub data Refusal { at: Size, flaw: Flaw }
@@ -49,7 +50,7 @@ pub spec fn accounts_for_all_time(stays: [Stay]) -> Bool {
 
   stays.size > 0
     and (every stay in stays { covers(stay, stay.from) })
-    and every second: Second { accounts_for(stays, second) }
+    and every second: TimeUpToLastDay { accounts_for(stays, second) }
 }
 
 spec fn accounts_for(stays: [Stay], second: Int) -> Bool {
@@ -112,7 +113,7 @@ pub fn History.of(stays: [Stay]) -> History {
 spec fn with_legs(trips: [Trip], legs: [Trip], departure: Int) -> [Trip] {
   leg = legs.last() else return trips
   earlier = with_legs(trips, legs[..legs.size - 1], departure)
-  from = Second.of(departure + leg.from) else return earlier
+  from = TimeUpToLastDay.of(departure + leg.from) else return earlier
   if earlier.last()?.place == leg.place {
     earlier
   } else {
@@ -122,7 +123,7 @@ spec fn with_legs(trips: [Trip], legs: [Trip], departure: Int) -> [Trip] {
 
 // The history if the part stays where it is until `departure`, and then takes these legs, which are
 // timed from then. Returns none if one of them would start past the calendar.
-pub fn History.followed_by(self, legs: History, departure: Second) -> History? {
+pub fn History.followed_by(self, legs: History, departure: TimeUpToLastDay) -> History? {
   require @current_trip().from < departure, legs.trips[0].from == 0
   claim (result is none) == (departure + legs.current_trip().from > calendar.last_day * 86_400)
   claim if result is some(after) {
@@ -136,7 +137,7 @@ pub fn History.followed_by(self, legs: History, departure: Second) -> History? {
       trips[trips.size - 1].from < departure + legs.trips[at].from
     }
 
-    from = try Second.of(departure + leg.from)
+    from = try TimeUpToLastDay.of(departure + leg.from)
     if trips[trips.size - 1].place != leg.place { trips.push(Trip { place: leg.place, from }) }
   }
 
@@ -146,7 +147,7 @@ pub fn History.followed_by(self, legs: History, departure: Second) -> History? {
 pub fn History.current_trip(self) -> read Trip { @trips[@trips.size - 1] }
 
 // The position of the trip that the part is on at this second.
-pub fn History.trip_at(self, second: Instant) -> Size {
+pub fn History.trip_at(self, second: Time) -> Size {
   require second >= @trips[0].from
   claim result < @trips.size
     and every at, trip in @trips { (trip.from <= second) == (at <= result) }
@@ -156,7 +157,7 @@ pub fn History.trip_at(self, second: Instant) -> Size {
 }
 
 // Returns none for the last trip, which hasn't ended.
-pub fn History.end_of(self, trip: Size) -> Second? { @trips.get(trip + 1)?.from }
+pub fn History.trip_end(self, trip: Size) -> TimeUpToLastDay? { @trips.get(trip + 1)?.from }
 
 // The part doesn't move between these times, though it may at either of them.
 pub spec fn History.is_in_one_place(self, from: Int, to: Int) -> Bool {
@@ -171,20 +172,20 @@ pub spec fn History.is_moment_of(self, day: Int, second: Int) -> Bool {
 }
 
 // The times of the moves between the day's two midnights, earliest first.
-pub fn History.moves_during(self, day: Day) -> List<Instant> {
-  require start_of(day) >= @trips[0].from
-  claim every second: Instant {
-    result.has(second) == (start_of(day) < second < end_of(day) and @is_moment_of(day, second))
+pub fn History.moves_during(self, day: Day) -> List<Time> {
+  require day_start(day) >= @trips[0].from
+  claim every second: Time {
+    result.has(second) == (day_start(day) < second < day_end(day) and @is_moment_of(day, second))
   }
 
   claim result.is_sorted()
 
-  later = @trips[@trip_at(start_of(day)) + 1..]
-  List.filled_by(later.partition_point(trip => trip.from < end_of(day)), i => later[i].from)
+  later = @trips[@trip_at(day_start(day)) + 1..]
+  List.filled_by(later.partition_point(trip => trip.from < day_end(day)), i => later[i].from)
 }
 
 // When the part went underground for the last time, or none if it's above ground now.
-pub fn History.last_descent(self) -> Second? {
+pub fn History.last_descent(self) -> TimeUpToLastDay? {
   claim (result is none) == not @trips[@trips.size - 1].place.is_underground
 
   // Every trip above ground is over by then, and one of them ends just then, if there are any.
@@ -200,5 +201,5 @@ pub fn History.last_descent(self) -> Second? {
 
   last_above =
     @trips.find_last_where(trip => not trip.place.is_underground) else return @trips[0].from
-  @end_of(last_above)
+  @trip_end(last_above)
 }

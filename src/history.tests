@@ -3,7 +3,7 @@ import ./samples { Journey, day, hours, stay }
 test "stays in one place become one trip" {
   history = History.of([stay(:workshop, 0, 5), stay(:workshop, 5, 9), stay(:tunnel, 9, none)])
   expect history.trips.map(trip => trip.from) == [0, 9]
-  expect history.end_of(0) == 9 and history.end_of(1) is none
+  expect history.trip_end(0) == 9 and history.trip_end(1) is none
 }
 
 test "a day's moves are its changes of place between the midnights" {

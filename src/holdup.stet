@@ -1,6 +1,6 @@
 // Which isotope, and which trip, holds a part back.
 import ./activity { Activity, level_after, origins_after }
-import ./calendar { Day, Instant }
+import ./calendar { Day, Time }
 import ./history { Trip }
 import ./readiness { Verdict }
 
@@ -46,7 +46,7 @@ spec fn is_greater_source(source: Source?, named: Int, trips: [Trip], origins: [
 }
 
 // The holdup names the most active isotope at this second, and the trip that made most of it.
-spec fn Holdup.is_cause_at(self, activity: Activity, second: Instant) -> Bool {
+spec fn Holdup.is_cause_at(self, activity: Activity, second: Time) -> Bool {
   trips = activity.history.trips
   levels = activity.isotopes.map(isotope => level_after(trips, isotope, second))
   if not is_first_largest(levels, @isotope) { return false }
@@ -60,7 +60,7 @@ spec fn Holdup.is_cause_at(self, activity: Activity, second: Instant) -> Bool {
 }
 
 pub spec fn Holdup.is_cause_on(self, activity: Activity, day: Int) -> Bool {
-  any peak: Instant {
+  any peak: Time {
     activity.is_peak_of(day, peak) and @is_cause_at(activity, peak)
   }
 }
@@ -117,7 +117,7 @@ fn find_greater_source(named: Size, trips: [Trip], origins: [F64]) -> Source? {
   Source { place, share: totals[most] / origins.sum(), trip_count: tallies[place].trip_count }
 }
 
-fn cause_at(activity: Activity, second: Instant) -> Holdup {
+fn cause_at(activity: Activity, second: Time) -> Holdup {
   claim result.is_cause_at(activity, second)
 
   levels = activity.levels(second)

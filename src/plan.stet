@@ -2,7 +2,7 @@
 part rules/plan
 
 import ./activity { Activity }
-import ./calendar { Day, Second, seconds_per_day }
+import ./calendar { Day, TimeUpToLastDay, seconds_per_day }
 import ./history { History, Stay }
 import ./readiness { is_usable_from }
 import ./route { Route }
@@ -37,7 +37,10 @@ fn shipped(part: Part, route: Route, departure: Day) -> Activity? {
   claim identical(result?.history, journey)
   claim if result is some(activity) { identical(activity.isotopes, part.isotopes) }
 
-  Activity.of(try part.history.followed_by(route.legs, calendar.start_of(departure)), part.isotopes)
+  Activity.of(
+    try part.history.followed_by(route.legs, calendar.day_start(departure)),
+    part.isotopes,
+  )
 }
 
 fn usable_by_route(part: Part, route: Route, departure: Day) -> Day? {

@@ -2,7 +2,7 @@
 part rules/readiness
 
 import ./activity { Activity, Isotope }
-import ./calendar { Day, Instant, end_of, last_day, start_of }
+import ./calendar { Day, Time, day_end, last_day, day_start }
 import ./history { History, Stay }
 
 // The most activity that a part may have, in µBq/kg. Decay never reaches zero, so it's above that.
@@ -24,7 +24,7 @@ pub data Relapse {
 const days_between_looks = 256
 
 pub spec fn meets_all_day(activity: Activity, limit: Limit, day: Int) -> Bool {
-  every second: Instant {
+  every second: Time {
     if activity.history.is_moment_of(day, second) { activity.plain_total(second) <= limit }
   }
 }
@@ -36,8 +36,8 @@ fn meets_at_moves(activity: Activity, limit: Limit, day: Day) -> Bool {
 fn meets(activity: Activity, limit: Limit, day: Day) -> Bool {
   claim result == meets_all_day(activity, limit, day)
 
-  activity.total(start_of(day)) <= limit
-    and activity.total(end_of(day)) <= limit
+  activity.total(day_start(day)) <= limit
+    and activity.total(day_end(day)) <= limit
     and meets_at_moves(activity, limit, day)
 }
 
@@ -49,8 +49,8 @@ fn is_settled(activity: Activity, limit: Limit, day: Day) -> Bool {
     }
   }
 
-  if start_of(day) < activity.history.current_trip().from { return false }
-  bounds = activity.bounds_between(start_of(day), end_of(last_day))
+  if day_start(day) < activity.history.current_trip().from { return false }
+  bounds = activity.bounds_between(day_start(day), day_end(last_day))
   prove every later in day..=last_day {
     if activity.is_steady() and bounds.low > limit { not meets_all_day(activity, limit, later) }
   } by {
@@ -82,11 +82,11 @@ fn find_day(activity: Activity, limit: Limit, from: Day, should_meet: Bool) -> D
   }
 
   // Calling `meets` would calculate each midnight twice, and double the time of a long search.
-  var meets_at_start = activity.total(start_of(from)) <= limit
+  var meets_at_start = activity.total(day_start(from)) <= limit
   for day in from..last_day + 1 {
     invariant meets_at_start == (activity.plain_total(day * 86_400) <= limit)
 
-    meets_at_end = activity.total(end_of(day)) <= limit
+    meets_at_end = activity.total(day_end(day)) <= limit
     is_met = meets_at_start and meets_at_end and meets_at_moves(activity, limit, day)
     prove is_met == meets_all_day(activity, limit, day)
     if is_met == should_meet { return day }
@@ -104,7 +104,7 @@ fn is_safely_under(activity: Activity, limit: Limit, first: Day, last: Day) -> B
     every day in first..=last { meets_all_day(activity, limit, day) }
   }
 
-  activity.is_bounded_by(limit, start_of(first), end_of(last))
+  activity.is_bounded_by(limit, day_start(first), day_end(last))
 }
 
 // Searches the later half of the days and then the earlier, and skips any that are safely under.
@@ -246,6 +246,6 @@ pub fn is_usable_by(activity: Activity, limit: Limit, day: Day) -> Bool {
   claim if result and activity.is_steady() { is_usable_from(activity, limit, day) }
 
   activity.history.last_descent() is some(descent)
-    and descent <= start_of(day)
+    and descent <= day_start(day)
     and find_last_day_over(activity, limit, day, last_day) is none
 }

@@ -47,7 +47,7 @@ fn share_text(share: F64) -> Text { "{(share * 100.0).to_fixed(0)}%" }
 fn trip_text(history: History, at: Size) -> Text {
   trip = history.trips[at]
   from = time_text(without_seconds(trip.from))
-  end = history.end_of(at) else return "{trip.place.name}, since {from}"
+  end = history.trip_end(at) else return "{trip.place.name}, since {from}"
   "{trip.place.name}, {from} to {time_text(without_seconds(end))}"
 }
 

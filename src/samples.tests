@@ -1,6 +1,6 @@
 // Places, isotopes and histories that the tests share.
 import ./activity { Isotope }
-import ./calendar { Second }
+import ./calendar { TimeUpToLastDay }
 import ./history { Place, Stay }
 
 pub table Site | flux: F64 | is_underground: Bool {
@@ -23,12 +23,12 @@ pub fn mixture() -> List<Isotope> {
   [isotope("quick", 2.0), isotope("medium", 70.0), isotope("slow", 1900.0)]
 }
 
-pub fn stay(site: Site, from: Second, to: Second?) -> Stay {
+pub fn stay(site: Site, from: TimeUpToLastDay, to: TimeUpToLastDay?) -> Stay {
   Stay { place: site.place(), from, to }
 }
 
-pub fn day(number: Int) -> Second { number * 86_400 }
-pub fn hours(count: Int) -> Second { count * 3600 }
+pub fn day(number: Int) -> TimeUpToLastDay { number * 86_400 }
+pub fn hours(count: Int) -> TimeUpToLastDay { count * 3600 }
 
 // Up to about 45 days.
 pub data Span { minutes: u16, seconds: UnderSixty }

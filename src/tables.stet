@@ -3,7 +3,7 @@ part tables/rows, tables/logs, tables/joining, tables/planning, rules/tables, pr
 
 import csv
 import ./activity { HalfLife, Isotope, Rate }
-import ./calendar { Day, Second, seconds_per_hour, time_text }
+import ./calendar { Day, TimeUpToLastDay, seconds_per_hour, time_text }
 import ./csv_rows { read_rows }
 import ./history { Flux, History, Place, Stay }
 import ./readiness { Limit }

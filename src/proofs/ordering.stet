@@ -16,7 +16,7 @@ pub proof fn sorting_decides(stays: [Stay], sorted: [Stay]) {
 
   reordering_keeps_the_rule(stays, sorted)
   if is_complete(sorted) {
-    prove every second: Second { accounts_for(sorted, second) } by {
+    prove every second: TimeUpToLastDay { accounts_for(sorted, second) } by {
       every_second_is_in_one_stay(sorted, second)
     }
   } else if accounts_for_all_time(sorted) {

@@ -6,9 +6,9 @@ part of calendar
 pub proof fn every_second_counts(short: Str, long: Str, tens: u8, ones: u8) {
   require short.size == 15 or short.size == 16, short[short.size - 3] == ':'
   require '0' <= tens <= '5', '0' <= ones <= '9', long.bytes == short.bytes + [':', tens, ones]
-  claim read_second(long)
-    == if read_second(short) is some(minute) {
-      Second.of(minute + (tens - '0') * 10 + (ones - '0'))
+  claim read_time(long)
+    == if read_time(short) is some(minute) {
+      TimeUpToLastDay.of(minute + (tens - '0') * 10 + (ones - '0'))
     } else {
       none
     }
@@ -18,5 +18,5 @@ pub proof fn every_second_counts(short: Str, long: Str, tens: u8, ones: u8) {
 pub proof fn leading_zero_changes_nothing(short: Str, long: Str) {
   require short.size > 12, short[12] == ':'
   require long.bytes == short.bytes[..11] + ['0'] + short.bytes[11..]
-  claim read_second(long) == read_second(short)
+  claim read_time(long) == read_time(short)
 }

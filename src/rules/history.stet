@@ -10,7 +10,7 @@ pub proof fn every_second_is_in_one_stay(stays: [Stay], second: Int) {
 }
 
 // Each stay is in the history, for all of its time and in its own place.
-pub proof fn no_stay_is_lost(history: History, stays: [Stay], at: Int, second: Second) {
+pub proof fn no_stay_is_lost(history: History, stays: [Stay], at: Int, second: TimeUpToLastDay) {
   require history.is_made_from(stays), 0 <= at < stays.size, covers(stays[at], second)
   claim place_at(history.trips, second) == stays[at].place
 
@@ -46,7 +46,7 @@ pub proof fn reordering_keeps_the_history(history: History, stays: [Stay], reord
 }
 
 // `split` is `stays`, but with the one at `at` divided in two at the second `cut`.
-pub spec fn is_split(stays: [Stay], at: Int, cut: Second, split: [Stay]) -> Bool {
+pub spec fn is_split(stays: [Stay], at: Int, cut: TimeUpToLastDay, split: [Stay]) -> Bool {
   0 <= at < stays.size
     and stays[at].from < cut
     and covers(stays[at], cut)
@@ -62,7 +62,7 @@ pub spec fn is_split(stays: [Stay], at: Int, cut: Second, split: [Stay]) -> Bool
 pub proof fn splitting_keeps_the_history(
   stays: [Stay],
   at: Int,
-  cut: Second,
+  cut: TimeUpToLastDay,
   split: [Stay],
   reordered: [Stay],
 ) {
@@ -105,7 +105,7 @@ pub proof fn entering_a_journey_gives_its_history(
   stays: [Stay],
   legs: [Stay],
   entered: [Stay],
-  departure: Second,
+  departure: TimeUpToLastDay,
 ) {
   require before.is_made_from(stays), route.is_made_from(legs), after.is_made_from(entered)
   require before.current_trip().from < departure, route.trips[0].from == 0

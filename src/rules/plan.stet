@@ -7,7 +7,7 @@ pub proof fn splitting_a_stay_keeps_the_plan(
   after: History,
   stays: [Stay],
   at: Int,
-  cut: Second,
+  cut: TimeUpToLastDay,
   split: [Stay],
   reordered: [Stay],
   needed_on: Day?,
@@ -27,7 +27,7 @@ pub proof fn splitting_a_leg_keeps_the_row(
   after: Route,
   legs: [Stay],
   at: Int,
-  cut: Second,
+  cut: TimeUpToLastDay,
   split: [Stay],
   reordered: [Stay],
   part: Part,

@@ -23,7 +23,7 @@ pub proof fn splitting_a_row_keeps_the_verdict(
   after: History,
   stays: [Stay],
   at: Int,
-  cut: calendar.Second,
+  cut: calendar.TimeUpToLastDay,
   split: [Stay],
   reordered: [Stay],
   isotopes: [Isotope],

@@ -45,9 +45,7 @@ spec fn Rows.are_all_counted(self) -> Bool {
 // An accepted history begins at its part's clean_at, where one is given.
 spec fn Rows.start_each_part_clean(self, parts: [Part]) -> Bool {
   parts.size == @parts.size and every i, part in parts {
-    if @parts[i].1.clean_at is some(cell) {
-      calendar.read_second(cell) == part.history.trips[0].from
-    }
+    if @parts[i].1.clean_at is some(cell) { calendar.read_time(cell) == part.history.trips[0].from }
   }
 }
 
@@ -74,9 +72,9 @@ spec fn isotopes_of(rows: [(Location, RateRow)], material: Text) -> [Isotope] {
 // This is none if the row's place or one of its times can't be read.
 spec fn stay_of(row: StayRow, places: Map<Text, Place>) -> Stay? {
   place = try places.get(row.place)
-  from = try calendar.read_second(row.from)
+  from = try calendar.read_time(row.from)
   some(to) = row.to else return Stay { place, from, to: none }
-  Stay { place, from, to: try calendar.read_second(to) }
+  Stay { place, from, to: try calendar.read_time(to) }
 }
 
 spec fn stays_of(rows: [(Location, StayRow)], places: Map<Text, Place>, part: Text) -> [Stay] {
@@ -85,7 +83,7 @@ spec fn stays_of(rows: [(Location, StayRow)], places: Map<Text, Place>, part: Te
 
 spec fn starts_clean(row: PartRow, stays: [Stay]) -> Bool {
   cell = row.clean_at else return true
-  calendar.read_second(cell) is some(clean_at) and history.begin_at(stays, clean_at)
+  calendar.read_time(cell) is some(clean_at) and history.begin_at(stays, clean_at)
 }
 
 spec fn lists(rows: [(Location, PartRow)], part: Text) -> Bool {

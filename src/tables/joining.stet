@@ -2,9 +2,9 @@
 part of tables
 
 // If a history's first stays are lost, the rest would pass as all of it.
-fn check_clean_start(location: Location, row: PartRow, start: Second) {
+fn check_clean_start(location: Location, row: PartRow, start: TimeUpToLastDay) {
   cell = row.clean_at else return
-  clean_at = read_time(location, "clean_at", cell)
+  clean_at = read_time_cell(location, "clean_at", cell)
   if start != clean_at {
     fail location.problem(
       "{row.part}: clean_at is {time_text(clean_at)}, but its earliest stay begins at {time_text(start)}"
@@ -25,7 +25,7 @@ spec fn Part.is_joined_from(self, row: PartRow, materials: Materials, stays: Log
     and identical(materials.get(row.material), @isotopes)
     and stays.get(row.part) is some(logged)
     and @history.is_made_from(logged.map(entry => entry.stay))
-    and (row.clean_at is not some(cell) or calendar.read_second(cell) == @history.trips[0].from)
+    and (row.clean_at is not some(cell) or calendar.read_time(cell) == @history.trips[0].from)
 }
 
 fn join_part(location: Location, row: PartRow, materials: Materials, stays: Logs<Text>) -> Part {

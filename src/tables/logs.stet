@@ -17,8 +17,8 @@ trait TimedRow {
 
   // How a refusal words the row, and the time that's missing before or after it.
   const noun: Str
-  gap_text(from: Second, to: Second) -> Text
-  nothing_after_text(end: Second) -> Text
+  gap_text(from: TimeUpToLastDay, to: TimeUpToLastDay) -> Text
+  nothing_after_text(end: TimeUpToLastDay) -> Text
 }
 
 data LoggedStay { location: Location, stay: Stay }

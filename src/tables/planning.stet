@@ -56,11 +56,13 @@ LegRow is TimedRow {
 
   noun = "leg"
 
-  fn gap_text(from: Second, to: Second) -> Text {
+  fn gap_text(from: TimeUpToLastDay, to: TimeUpToLastDay) -> Text {
     "no leg covers hours {from / seconds_per_hour} to {to / seconds_per_hour}"
   }
 
-  fn nothing_after_text(_end: Second) -> Text { "the last leg has to have a blank to_hour" }
+  fn nothing_after_text(_end: TimeUpToLastDay) -> Text {
+    "the last leg has to have a blank to_hour"
+  }
 }
 
 fn route_of(origin: Str, name: Str, logged: [LoggedStay]) -> Route {

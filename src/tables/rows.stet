@@ -74,8 +74,8 @@ fn group_rates(rows: [(Location, RateRow)]) -> Materials {
   materials
 }
 
-fn read_time(location: Location, column: Str, cell: Str) -> Second {
-  calendar.read_second(cell)
+fn read_time_cell(location: Location, column: Str, cell: Str) -> TimeUpToLastDay {
+  calendar.read_time(cell)
     else fail location.problem("{column}: expected a time such as 2026-03-01 or 2026-03-01 14:30")
 }
 
@@ -86,18 +86,18 @@ StayRow is TimedRow {
 
   fn read(self, location: Location, places: Map<Text, Place>) -> Stay {
     place = places.get(@place) else fail location.problem("{@place} isn't in places.csv")
-    from = read_time(location, "from", @from)
-    to = if @to is some(cell) { some(read_time(location, "to", cell)) } else { none }
+    from = read_time_cell(location, "from", @from)
+    to = if @to is some(cell) { some(read_time_cell(location, "to", cell)) } else { none }
     Stay { place, from, to }
   }
 
   noun = "stay"
 
-  fn gap_text(from: Second, to: Second) -> Text {
+  fn gap_text(from: TimeUpToLastDay, to: TimeUpToLastDay) -> Text {
     "no stay covers {time_text(from)} to {time_text(to)}"
   }
 
-  fn nothing_after_text(end: Second) -> Text {
+  fn nothing_after_text(end: TimeUpToLastDay) -> Text {
     "no stay covers the time after {time_text(end)} (leave `to` blank where the part is now)"
   }
 }
