@@ -10,7 +10,7 @@ pub type Rate = F64 where 0.0 <= it <= 1e100  // in atoms made per kilogram per 
 
 pub data Isotope { name: Text, half_life: HalfLife, rate: Rate }
 
-const microbecquerels_per_daily_decay = 1e6 / 86_400.0
+const microbecquerels_per_daily_decay = 1e6 / F64(seconds_per_day)
 
 // Far more than rounding can move an activity by, as a fraction of it and as an amount. The amount
 // is for activities near zero, where floats have fewer digits.
@@ -49,13 +49,13 @@ fn Isotope.after_stay(self, on_arrival: F64, place: Place, seconds: Int) -> F64 
   @decayed(on_arrival, seconds) + @buildup(place, seconds)
 }
 
-// An isotope's activity at a second, starting from clean metal and going through each trip that has
+// An isotope's activity at a time, starting from clean metal and going through each trip that has
 // begun. This is the plain version of what an Activity works out ahead and looks up.
-pub spec fn level_after(trips: [Trip], isotope: Isotope, second: Time) -> F64 {
+pub spec fn level_after(trips: [Trip], isotope: Isotope, time: Time) -> F64 {
   last = trips.last() else return 0.0
   earlier = trips[..trips.size - 1]
-  if second < last.from { return level_after(earlier, isotope, second) }
-  isotope.after_stay(level_after(earlier, isotope, last.from), last.place, second - last.from)
+  if time < last.from { return level_after(earlier, isotope, time) }
+  isotope.after_stay(level_after(earlier, isotope, last.from), last.place, time - last.from)
 }
 
 // One part's activity at any time since its history began, when the metal was clean.
@@ -88,37 +88,37 @@ pub fn Activity.of(history: History, isotopes: [Isotope]) -> Activity {
 }
 
 // The activity of each isotope, in their order.
-pub fn Activity.levels(self, second: Time) -> List<F64> {
-  require second >= @history.trips[0].from
+pub fn Activity.levels(self, time: Time) -> List<F64> {
+  require time >= @history.trips[0].from
   claim result.size == @isotopes.size
   claim every i, isotope in @isotopes {
-    identical(result[i], level_after(@history.trips, isotope, second))
+    identical(result[i], level_after(@history.trips, isotope, time))
   }
 
-  at = @history.trip_at(second)
+  at = @history.trip_at(time)
   trip = @history.trips[at]
   List.filled_by(@isotopes.size, i => {
-    @isotopes[i].after_stay(@on_arrival[at][i], trip.place, second - trip.from)
+    @isotopes[i].after_stay(@on_arrival[at][i], trip.place, time - trip.from)
   })
 }
 
-pub spec fn Activity.plain_total(self, second: Time) -> F64 {
-  @isotopes.map(isotope => level_after(@history.trips, isotope, second)).sum()
+pub spec fn Activity.plain_total(self, time: Time) -> F64 {
+  @isotopes.map(isotope => level_after(@history.trips, isotope, time)).sum()
 }
 
-pub fn Activity.total(self, second: Time) -> F64 {
-  claim identical(result, @plain_total(second))
+pub fn Activity.total(self, time: Time) -> F64 {
+  claim identical(result, @plain_total(time))
 
-  @levels(second).sum()
+  @levels(time).sum()
 }
 
 // No moment of the day has a higher total than `peak`, and no earlier one has as high a total.
 pub spec fn Activity.is_peak_of(self, day: Int, peak: Time) -> Bool {
   highest = @plain_total(peak)
-  @history.is_moment_of(day, peak) and every second: Time {
-    total = @plain_total(second)
-    if @history.is_moment_of(day, second) and not total.is_nan() {
-      if second < peak { total < highest } else { total <= highest }
+  @history.is_moment_of(day, peak) and every time: Time {
+    total = @plain_total(time)
+    if @history.is_moment_of(day, time) and not total.is_nan() {
+      if time < peak { total < highest } else { total <= highest }
     }
   }
 }
@@ -128,51 +128,51 @@ pub fn Activity.peak_of(self, day: Day) -> Time {
   claim @is_peak_of(day, result)
 
   moments = [Time(calendar.day_start(day))] + @history.moves_during(day) + [calendar.day_end(day)]
-  moments.max_by(second => @total(second)) else panic("a day has two midnights")
+  moments.max_by(time => @total(time)) else panic("a day has two midnights")
 }
 
 // What's left of the activity that one trip by itself would make in clean metal.
-spec fn left_from(trips: [Trip], at: Int, isotope: Isotope, second: Time) -> F64 {
+spec fn left_from(trips: [Trip], at: Int, isotope: Isotope, time: Time) -> F64 {
   trip = trips.get(at) else return 0.0
-  end = if trips.get(at + 1) is some(next) and next.from < second { next.from } else { second }
-  isotope.decayed(level_after([trip], isotope, end), second - end)
+  end = if trips.get(at + 1) is some(next) and next.from < time { next.from } else { time }
+  isotope.decayed(level_after([trip], isotope, end), time - end)
 }
 
-pub spec fn origins_after(trips: [Trip], isotope: Isotope, second: Time) -> [F64] {
-  begun = trips.count(trip => trip.from <= second)
-  range_list(0, begun).map(at => left_from(trips, at, isotope, second))
+pub spec fn origins_after(trips: [Trip], isotope: Isotope, time: Time) -> [F64] {
+  begun = trips.count(trip => trip.from <= time)
+  range_list(0, begun).map(at => left_from(trips, at, isotope, time))
 }
 
 // How much of the activity of the isotope at position `i` was made on each trip that has begun.
-pub fn Activity.origins(self, i: Size, second: Time) -> List<F64> {
-  require i < @isotopes.size, second >= @history.trips[0].from
-  claim identical(result, origins_after(@history.trips, @isotopes[i], second))
+pub fn Activity.origins(self, i: Size, time: Time) -> List<F64> {
+  require i < @isotopes.size, time >= @history.trips[0].from
+  claim identical(result, origins_after(@history.trips, @isotopes[i], time))
 
   // The trips account for all of it. Proving this would take exp(a + b) = exp(a) * exp(b).
-  spec level = level_after(@history.trips, @isotopes[i], second)
+  spec level = level_after(@history.trips, @isotopes[i], time)
   tested claim (result.sum() - level).abs() <= level * 1e-9 + 1e-300
 
   isotope = @isotopes[i]
-  List.filled_by(@history.trip_at(second) + 1, at => {
+  List.filled_by(@history.trip_at(time) + 1, at => {
     trip = @history.trips[at]
-    end = min(@history.trip_end(at) else second, second)
-    isotope.decayed(isotope.after_stay(0.0, trip.place, end - trip.from), second - end)
+    end = min(@history.trip_end(at) else time, time)
+    isotope.decayed(isotope.after_stay(0.0, trip.place, end - trip.from), time - end)
   })
 }
 
 // True if `level` is between the other two, give or take rounding, and isn't negative.
-spec fn is_between(level: F64, first: F64, last: F64) -> Bool {
-  low = max(min(first, last) * (1.0 - 1e-12) - 1e-300, 0.0)
-  low <= level <= max(first, last) * (1.0 + 1e-12) + 1e-300
+spec fn is_between(level: F64, at_start: F64, at_end: F64) -> Bool {
+  low = max(min(at_start, at_end) * (1.0 - 1e-12) - 1e-300, 0.0)
+  low <= level <= max(at_start, at_end) * (1.0 + 1e-12) + 1e-300
 }
 
 // In one place, each isotope only rises or only falls, so its extremes are at the ends.
-spec fn Activity.is_steady_at(self, from: Time, second: Time, to: Time) -> Bool {
+spec fn Activity.is_steady_at(self, from: Time, time: Time, to: Time) -> Bool {
   trips = @history.trips
-  if not (from <= second <= to and @history.is_in_one_place(from, to)) { return true }
+  if not (from <= time <= to and @history.is_in_one_place(from, to)) { return true }
   every isotope in @isotopes {
     is_between(
-      level_after(trips, isotope, second),
+      level_after(trips, isotope, time),
       level_after(trips, isotope, from),
       level_after(trips, isotope, to),
     )
@@ -183,8 +183,8 @@ spec fn Activity.is_steady_at(self, from: Time, second: Time, to: Time) -> Bool 
 // that rely on it name it as their condition.
 pub spec fn Activity.is_steady(self) -> Bool {
   every from: Time {
-    every second: Time {
-      every to: Time { @is_steady_at(from, second, to) }
+    every time: Time {
+      every to: Time { @is_steady_at(from, time, to) }
     }
   }
 }
@@ -195,22 +195,22 @@ pub data Bounds { low: F64, high: F64 }
 pub fn Activity.bounds_between(self, from: Time, to: Time) -> Bounds {
   require from <= to
   claim if @is_steady() and @history.is_in_one_place(from, to) {
-    every second: Time {
-      if from <= second <= to { result.low <= @total(second) <= result.high }
+    every time: Time {
+      if from <= time <= to { result.low <= @total(time) <= result.high }
     }
   }
 
-  first = @levels(from)
-  last = @levels(to)
-  lows = List.filled_by(first.size, i => with_margin_below(min(first[i], last[i])))
-  highs = List.filled_by(first.size, i => with_margin_above(max(first[i], last[i])))
-  prove every second: Time {
-    if @is_steady() and @history.is_in_one_place(from, to) and from <= second <= to {
-      lows.sum() <= @total(second) <= highs.sum()
+  at_start = @levels(from)
+  at_end = @levels(to)
+  lows = List.filled_by(at_start.size, i => with_margin_below(min(at_start[i], at_end[i])))
+  highs = List.filled_by(at_start.size, i => with_margin_above(max(at_start[i], at_end[i])))
+  prove every time: Time {
+    if @is_steady() and @history.is_in_one_place(from, to) and from <= time <= to {
+      lows.sum() <= @total(time) <= highs.sum()
     }
   } by {
-    levels = @isotopes.map(isotope => level_after(@history.trips, isotope, second))
-    prove @is_steady_at(from, second, to)
+    levels = @isotopes.map(isotope => level_after(@history.trips, isotope, time))
+    prove @is_steady_at(from, time, to)
     sums_keep_order(lows, levels)
     sums_keep_order(levels, highs)
   }
@@ -218,19 +218,19 @@ pub fn Activity.bounds_between(self, from: Time, to: Time) -> Bounds {
   Bounds { low: lows.sum(), high: highs.sum() }
 }
 
-// True only if the total is no more than `ceiling` at every second between these times.
+// True only if the total is no more than `ceiling` at any time between these two.
 pub fn Activity.is_bounded_by(self, ceiling: F64, from: Time, to: Time) -> Bool {
   require @history.trips[0].from <= from <= to
   claim if result and @is_steady() {
-    every second: Time {
-      if from <= second <= to { @plain_total(second) <= ceiling }
+    every time: Time {
+      if from <= time <= to { @plain_total(time) <= ceiling }
     }
   }
 
   var start = from
   loop {
-    invariant every second: Time {
-      if @is_steady() and from <= second < start { @plain_total(second) <= ceiling }
+    invariant every time: Time {
+      if @is_steady() and from <= time < start { @plain_total(time) <= ceiling }
     }
 
     end = min(@history.trip_end(@history.trip_at(start)) else to, to)

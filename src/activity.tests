@@ -52,14 +52,14 @@ test "the total is finite for any isotope" (journey: Journey, any_isotope: Isoto
   expect total.is_finite() and total >= 0.0
 }
 
-// Counts atoms instead: each stay's atoms are integrated by themselves, and decay until `second`.
-fn counted_activity(stays: [Stay], kind: Isotope, second: Int) -> F64 {
+// Counts atoms instead: each stay's atoms are integrated by themselves, and decay until `time`.
+fn counted_activity(stays: [Stay], kind: Isotope, time: Int) -> F64 {
   decay_per_second = 0.6931471805599453 / (kind.half_life * 86_400.0)
   var atoms = 0.0
-  for each_stay in stays.filter(one => one.from < second) {
-    end = min(each_stay.to else second, second)
+  for each_stay in stays.filter(one => one.from < time) {
+    end = min(each_stay.to else time, time)
     made_per_second = kind.rate * each_stay.place.flux / 86_400.0
-    left_of_last = 0.5.pow(F64(second - end) / 86_400.0 / kind.half_life)
+    left_of_last = 0.5.pow(F64(time - end) / 86_400.0 / kind.half_life)
     lost_of_first = -(-decay_per_second * F64(end - each_stay.from)).expm1()  // by the stay's end
     atoms += made_per_second * left_of_last * lost_of_first / decay_per_second
   }
@@ -69,36 +69,36 @@ fn counted_activity(stays: [Stay], kind: Isotope, second: Int) -> F64 {
 
 test "matches a count of the atoms" (journey: Journey, wait: Span) {
   stays = journey.stays()
-  second = wait.in_seconds() * 7
-  levels = Activity.of(History.of(stays), mixture()).levels(second)
+  time = wait.in_seconds() * 7
+  levels = Activity.of(History.of(stays), mixture()).levels(time)
   for i, kind in mixture() {
-    expect is_close(levels[i], counted_activity(stays, kind, second))
+    expect is_close(levels[i], counted_activity(stays, kind, time))
   }
 }
 
 test "the trips' contributions add up to each isotope's activity" (journey: Journey, wait: Span) {
   activity = Activity.of(History.of(journey.stays()), mixture())
-  second = wait.in_seconds() * 7
+  time = wait.in_seconds() * 7
   for i in 0..mixture().size {
-    expect is_close(activity.origins(i, second).sum(), activity.levels(second)[i])
+    expect is_close(activity.origins(i, time).sum(), activity.levels(time)[i])
   }
 }
 
 fn check_steady(
   activity: Activity,
   from: TimeUpToLastDay,
-  second: TimeUpToLastDay,
+  time: TimeUpToLastDay,
   to: TimeUpToLastDay,
 ) {
-  tested claim activity.is_steady_at(from, second, to)
+  tested claim activity.is_steady_at(from, time, to)
 }
 
 // Any number of seconds up to about 2,000 years, with short times as likely as long ones.
 data Wait { length: Span, doublings: Doublings }
 type Doublings = Int where 0 <= it <= 14
 
-fn Wait.after(self, second: TimeUpToLastDay) -> TimeUpToLastDay {
-  second + (@length.in_seconds() << @doublings)
+fn Wait.after(self, time: TimeUpToLastDay) -> TimeUpToLastDay {
+  time + (@length.in_seconds() << @doublings)
 }
 
 // Rounding matters most to a part that arrives close to where its activity will level off.
@@ -116,15 +116,15 @@ test "in one place, an isotope only rises or only falls" (
   place = Place { name: "mine", is_underground: true, flux: each(ratio, 1.0, 0.0) }
   history = History.of([stay(:workshop, day(-700_000), 0), Stay { place, from: 0, to: none }])
   from = waits[0].after(0)
-  second = waits[1].after(from)
-  check_steady(Activity.of(history, [kind]), from, second, waits[2].after(second))
+  time = waits[1].after(from)
+  check_steady(Activity.of(history, [kind]), from, time, waits[2].after(time))
 }
 
 test "it does so on any journey" (journey: Journey, kind: Isotope, waits: [Wait; 3]) {
   activity = Activity.of(History.of(journey.stays()), mixture() + [kind])
   from = waits[0].after(activity.history.current_trip().from)
-  second = waits[1].after(from)
-  check_steady(activity, from, second, waits[2].after(second))
+  time = waits[1].after(from)
+  check_steady(activity, from, time, waits[2].after(time))
 }
 
 test "it does so on an earlier trip, right up to the move that ends it" (

@@ -2,8 +2,10 @@
 // few hours can do as much harm as a month in a workshop.
 part rules/calendar
 
-import time
+import time { Date }
 
+// These are for code. Claims and spec functions write out 3600 and 86_400 on purpose, so that a
+// slip here can't change them along with the code that they check.
 pub const seconds_per_hour = 3600
 pub const seconds_per_day = 86_400
 
@@ -12,10 +14,13 @@ const first_day = -719_528
 pub const last_day = 2_932_896
 
 pub type Day = Int where first_day <= it <= last_day
-pub type TimeUpToLastDay = Int where first_day * seconds_per_day <= it <= last_day * seconds_per_day
 
-// A time at which an activity is calculated. These go on to the midnight that ends the last day.
+// Any time on the calendar, through the midnight that ends its last day.
 pub type Time = Int where first_day * seconds_per_day <= it <= (last_day + 1) * seconds_per_day
+
+// A time at which a part can move. These stop as the last day starts, so a whole day always
+// follows.
+pub type TimeUpToLastDay = Int where first_day * seconds_per_day <= it <= last_day * seconds_per_day
 
 pub fn day_start(day: Day) -> TimeUpToLastDay { day * seconds_per_day }
 pub fn day_end(day: Day) -> Time { (day + 1) * seconds_per_day }
@@ -27,9 +32,9 @@ pub fn first_whole_day(from: TimeUpToLastDay) -> Day {
 }
 
 // Only the report's times and the old rule go by whole minutes.
-pub fn without_seconds(second: TimeUpToLastDay) -> TimeUpToLastDay { second - second.floor_mod(60) }
+pub fn without_seconds(time: TimeUpToLastDay) -> TimeUpToLastDay { time - time.floor_mod(60) }
 
-pub fn read_day(text: Str) -> Day? { (try time.Date.parse(text)).day_number() }
+pub fn read_day(text: Str) -> Day? { (try Date.parse(text)).day_number() }
 
 // The spec functions list the forms of a time, byte by byte. The code cuts the text up instead.
 spec fn number_under(limit: Int, tens: u8, ones: u8) -> Int? {
@@ -55,11 +60,11 @@ spec fn time_of_day_in(text: [u8]) -> Int? {
 
 spec fn time_in(text: [u8]) -> Int? {
   if text.size < 10 { return none }
-  midnight = (try time.Date.parse(text[..10])).day_number() * 86_400
+  midnight = (try Date.parse(text[..10])).day_number() * 86_400
   if text.size == 10 { return midnight }
   if text[10] is not ' ' | 'T' { return none }
-  second = midnight + try time_of_day_in(text[11..])
-  if second <= last_day * 86_400 { second } else { none }
+  time = midnight + try time_of_day_in(text[11..])
+  if time <= last_day * 86_400 { time } else { none }
 }
 
 // Reads 2026-03-01, which means the start of that day, or a time such as 2026-03-01 9:30 or
@@ -81,9 +86,9 @@ fn read_time_of_day(text: Str) -> Int? {
   (minute_digits, second_digits) = rest.cut(':')
   hour = try hour_digits.parse_digits(10)
   minute = try read_under_sixty(minute_digits)
-  second = if second_digits is some(digits) { try read_under_sixty(digits) } else { 0 }
+  seconds = if second_digits is some(digits) { try read_under_sixty(digits) } else { 0 }
   if hour_digits.size <= 2 and hour < 24 {
-    hour * seconds_per_hour + minute * 60 + second
+    hour * seconds_per_hour + minute * 60 + seconds
   } else {
     none
   }
@@ -97,12 +102,12 @@ fn read_under_sixty(digits: Str) -> Int? {
   if digits.size == 2 and number < 60 { number } else { none }
 }
 
-pub fn day_text(day: Day) -> Text { "{time.Date.from_day_number(day)}" }
+pub fn day_text(day: Day) -> Text { "{Date.from_day_number(day)}" }
 
 // Leaves out the seconds if they're zero, and the time of day if it's midnight.
-pub fn time_text(second: TimeUpToLastDay) -> Text {
-  date = day_text(second.floor_div(seconds_per_day))
-  since_midnight = second.floor_mod(seconds_per_day)
+pub fn time_text(time: TimeUpToLastDay) -> Text {
+  date = day_text(time.floor_div(seconds_per_day))
+  since_midnight = time.floor_mod(seconds_per_day)
   if since_midnight == 0 { return date }
   (minutes, seconds) = (since_midnight / 60, since_midnight % 60)
   to_the_minute = "{date} {(minutes / 60).zero_pad(2)}:{(minutes % 60).zero_pad(2)}"

@@ -48,8 +48,8 @@ test "the calendar has every four-digit year" {
   expect day_text(first_day) == "0000-01-01" and day_text(last_day) == "9999-12-31"
 }
 
-test "a time reads back as it was written" (second: TimeUpToLastDay) {
-  expect read_time(time_text(second)) == second
+test "a time reads back as it was written" (time: TimeUpToLastDay) {
+  expect read_time(time_text(time)) == time
 }
 
 test "a time shows its seconds unless they're zero" {

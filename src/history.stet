@@ -9,7 +9,7 @@ pub type Flux = F64 where 0.0 <= it <= 1e100
 
 pub data Place { name: Text, is_underground: Bool, flux: Flux }
 
-// A stay includes the second `from` but not the second `to`. With no `to`, the part is still there.
+// A stay includes the time `from` but not the time `to`. With no `to`, the part is still there.
 pub data Stay { place: Place, from: TimeUpToLastDay, to: TimeUpToLastDay? }
 
 // An unbroken time in one place, which lasts until the next trip begins.
@@ -37,8 +37,8 @@ pub spec fn is_complete(stays: [Stay]) -> Bool {
   }
 }
 
-spec fn covers(stay: Stay, second: Int) -> Bool {
-  stay.from <= second and (stay.to is not some(to) or second < to)
+spec fn covers(stay: Stay, time: Int) -> Bool {
+  stay.from <= time and (stay.to is not some(to) or time < to)
 }
 
 // The rule for stays in any order: none is empty, and once the first has begun, every second is in
@@ -50,11 +50,11 @@ pub spec fn accounts_for_all_time(stays: [Stay]) -> Bool {
 
   stays.size > 0
     and (every stay in stays { covers(stay, stay.from) })
-    and every second: TimeUpToLastDay { accounts_for(stays, second) }
+    and every time: TimeUpToLastDay { accounts_for(stays, time) }
 }
 
-spec fn accounts_for(stays: [Stay], second: Int) -> Bool {
-  stays.count(stay => covers(stay, second)) == 1 or every stay in stays { second < stay.from }
+spec fn accounts_for(stays: [Stay], time: Int) -> Bool {
+  stays.count(stay => covers(stay, time)) == 1 or every stay in stays { time < stay.from }
 }
 
 pub spec fn in_time_order(stays: [Stay]) -> [Stay] { stays.sorted_by(stay => stay.from) }
@@ -146,14 +146,13 @@ pub fn History.followed_by(self, legs: History, departure: TimeUpToLastDay) -> H
 
 pub fn History.current_trip(self) -> read Trip { @trips[@trips.size - 1] }
 
-// The position of the trip that the part is on at this second.
-pub fn History.trip_at(self, second: Time) -> Size {
-  require second >= @trips[0].from
-  claim result < @trips.size
-    and every at, trip in @trips { (trip.from <= second) == (at <= result) }
-  claim result + 1 == @trips.count(trip => trip.from <= second)
+// The position of the trip that the part is on at this time.
+pub fn History.trip_at(self, time: Time) -> Size {
+  require time >= @trips[0].from
+  claim result < @trips.size and every at, trip in @trips { (trip.from <= time) == (at <= result) }
+  claim result + 1 == @trips.count(trip => trip.from <= time)
 
-  @trips.partition_point(trip => trip.from <= second) - 1
+  @trips.partition_point(trip => trip.from <= time) - 1
 }
 
 // Returns none for the last trip, which hasn't ended.
@@ -165,17 +164,17 @@ pub spec fn History.is_in_one_place(self, from: Int, to: Int) -> Bool {
 }
 
 // A day is judged at the midnights that start and end it, and at each move between them.
-pub spec fn History.is_moment_of(self, day: Int, second: Int) -> Bool {
-  second == day * 86_400
-    or second == (day + 1) * 86_400
-    or (day * 86_400 < second < (day + 1) * 86_400 and any trip in @trips { trip.from == second })
+pub spec fn History.is_moment_of(self, day: Int, time: Int) -> Bool {
+  time == day * 86_400
+    or time == (day + 1) * 86_400
+    or (day * 86_400 < time < (day + 1) * 86_400 and any trip in @trips { trip.from == time })
 }
 
 // The times of the moves between the day's two midnights, earliest first.
 pub fn History.moves_during(self, day: Day) -> List<Time> {
   require day_start(day) >= @trips[0].from
-  claim every second: Time {
-    result.has(second) == (day_start(day) < second < day_end(day) and @is_moment_of(day, second))
+  claim every time: Time {
+    result.has(time) == (day_start(day) < time < day_end(day) and @is_moment_of(day, time))
   }
 
   claim result.is_sorted()

@@ -45,15 +45,15 @@ spec fn is_greater_source(source: Source?, named: Int, trips: [Trip], origins: [
   }
 }
 
-// The holdup names the most active isotope at this second, and the trip that made most of it.
-spec fn Holdup.is_cause_at(self, activity: Activity, second: Time) -> Bool {
+// The holdup names the most active isotope at this time, and the trip that made most of it.
+spec fn Holdup.is_cause_at(self, activity: Activity, time: Time) -> Bool {
   trips = activity.history.trips
-  levels = activity.isotopes.map(isotope => level_after(trips, isotope, second))
+  levels = activity.isotopes.map(isotope => level_after(trips, isotope, time))
   if not is_first_largest(levels, @isotope) { return false }
-  origins = origins_after(trips, activity.isotopes[@isotope], second)
+  origins = origins_after(trips, activity.isotopes[@isotope], time)
   is_first_largest(origins, @trip)
     and @trip < trips.size
-    and trips[@trip].from <= second
+    and trips[@trip].from <= time
     and identical(@isotope_share, levels[@isotope] / levels.sum())
     and identical(@trip_share, origins[@trip] / origins.sum())
     and is_greater_source(@greater_source, @trip, trips, origins)
@@ -117,19 +117,19 @@ fn find_greater_source(named: Size, trips: [Trip], origins: [F64]) -> Source? {
   Source { place, share: totals[most] / origins.sum(), trip_count: tallies[place].trip_count }
 }
 
-fn cause_at(activity: Activity, second: Time) -> Holdup {
-  claim result.is_cause_at(activity, second)
+fn cause_at(activity: Activity, time: Time) -> Holdup {
+  claim result.is_cause_at(activity, time)
 
-  levels = activity.levels(second)
+  levels = activity.levels(time)
   prove identical(
     levels,
-    activity.isotopes.map(kind => level_after(activity.history.trips, kind, second)),
+    activity.isotopes.map(kind => level_after(activity.history.trips, kind, time)),
   )
   isotope = find_largest(levels)
-  origins = activity.origins(isotope, second)
+  origins = activity.origins(isotope, time)
   trip = find_largest(origins)
-  prove origins.size == activity.history.trip_at(second) + 1
-  prove trip < activity.history.trips.size and activity.history.trips[trip].from <= second
+  prove origins.size == activity.history.trip_at(time) + 1
+  prove trip < activity.history.trips.size and activity.history.trips[trip].from <= time
   Holdup {
     isotope,
     isotope_share: levels[isotope] / levels.sum(),

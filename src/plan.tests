@@ -64,7 +64,7 @@ fn reported(stays: [Stay], legs: [Stay], departure: Day, limit: readiness.Limit)
   var entered = copy stays
   entered[entered.size - 1].to = day(departure)
   for leg in legs {
-    to = leg.to.map(second => day(departure) + second)
+    to = leg.to.map(time => day(departure) + time)
     entered.push(Stay { place: leg.place, from: day(departure) + leg.from, to })
   }
 

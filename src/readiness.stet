@@ -24,13 +24,13 @@ pub data Relapse {
 const days_between_looks = 256
 
 pub spec fn meets_all_day(activity: Activity, limit: Limit, day: Int) -> Bool {
-  every second: Time {
-    if activity.history.is_moment_of(day, second) { activity.plain_total(second) <= limit }
+  every time: Time {
+    if activity.history.is_moment_of(day, time) { activity.plain_total(time) <= limit }
   }
 }
 
 fn meets_at_moves(activity: Activity, limit: Limit, day: Day) -> Bool {
-  activity.history.moves_during(day).all(second => activity.total(second) <= limit)
+  activity.history.moves_during(day).all(time => activity.total(time) <= limit)
 }
 
 fn meets(activity: Activity, limit: Limit, day: Day) -> Bool {

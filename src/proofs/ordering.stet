@@ -16,8 +16,8 @@ pub proof fn sorting_decides(stays: [Stay], sorted: [Stay]) {
 
   reordering_keeps_the_rule(stays, sorted)
   if is_complete(sorted) {
-    prove every second: TimeUpToLastDay { accounts_for(sorted, second) } by {
-      every_second_is_in_one_stay(sorted, second)
+    prove every time: TimeUpToLastDay { accounts_for(sorted, time) } by {
+      every_second_is_in_one_stay(sorted, time)
     }
   } else if accounts_for_all_time(sorted) {
     prove every at in 0..sorted.size { sorted[at].to == sorted.get(at + 1)?.from } by {
@@ -50,9 +50,9 @@ proof fn ends_as_the_next_begins(sorted: [Stay], at: Int) {
   }
 }
 
-proof fn two_stays_count_twice(stays: [Stay], i: Int, j: Int, second: Int) {
+proof fn two_stays_count_twice(stays: [Stay], i: Int, j: Int, time: Int) {
   require 0 <= i < j < stays.size
-  claim if covers(stays[i], second) and covers(stays[j], second) {
-    stays.count(stay => covers(stay, second)) >= 2
+  claim if covers(stays[i], time) and covers(stays[j], time) {
+    stays.count(stay => covers(stay, time)) >= 2
   }
 }

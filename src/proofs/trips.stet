@@ -1,15 +1,13 @@
 // Why joining stays into trips keeps their places and their times.
 part of history
 
-proof fn trips_keep_places(stays: [Stay], at: Int, second: Int) {
-  require 0 <= at < stays.size, is_in_time_order(stays), stays[at].from <= second
-  require at + 1 == stays.size or second < stays[at + 1].from
-  claim place_at(trips_of(stays), second) == stays[at].place
+proof fn trips_keep_places(stays: [Stay], at: Int, time: Int) {
+  require 0 <= at < stays.size, is_in_time_order(stays), stays[at].from <= time
+  require at + 1 == stays.size or time < stays[at + 1].from
+  claim place_at(trips_of(stays), time) == stays[at].place
 
   earlier = stays[..stays.size - 1]
-  if earlier.size > 0 {
-    trips_keep_places(earlier, min(at, earlier.size - 1), second)
-  }
+  if earlier.size > 0 { trips_keep_places(earlier, min(at, earlier.size - 1), time) }
 }
 
 proof fn trips_keep_the_start(stays: [Stay]) {

@@ -7,8 +7,8 @@ pub proof fn every_second_counts(short: Str, long: Str, tens: u8, ones: u8) {
   require short.size == 15 or short.size == 16, short[short.size - 3] == ':'
   require '0' <= tens <= '5', '0' <= ones <= '9', long.bytes == short.bytes + [':', tens, ones]
   claim read_time(long)
-    == if read_time(short) is some(minute) {
-      TimeUpToLastDay.of(minute + (tens - '0') * 10 + (ones - '0'))
+    == if read_time(short) is some(short_time) {
+      TimeUpToLastDay.of(short_time + (tens - '0') * 10 + (ones - '0'))
     } else {
       none
     }

@@ -2,33 +2,33 @@
 part of history
 
 // Once a complete history has begun, the part is never nowhere, and never in two places.
-pub proof fn every_second_is_in_one_stay(stays: [Stay], second: Int) {
+pub proof fn every_second_is_in_one_stay(stays: [Stay], time: Int) {
   require stays.size > 0, is_complete(stays)
-  claim stays.count(stay => covers(stay, second)) == if second < stays[0].from { 0 } else { 1 }
+  claim stays.count(stay => covers(stay, time)) == if time < stays[0].from { 0 } else { 1 }
 
-  if stays.size > 1 { every_second_is_in_one_stay(stays[1..], second) }
+  if stays.size > 1 { every_second_is_in_one_stay(stays[1..], time) }
 }
 
 // Each stay is in the history, for all of its time and in its own place.
-pub proof fn no_stay_is_lost(history: History, stays: [Stay], at: Int, second: TimeUpToLastDay) {
-  require history.is_made_from(stays), 0 <= at < stays.size, covers(stays[at], second)
-  claim place_at(history.trips, second) == stays[at].place
+pub proof fn no_stay_is_lost(history: History, stays: [Stay], at: Int, time: TimeUpToLastDay) {
+  require history.is_made_from(stays), 0 <= at < stays.size, covers(stays[at], time)
+  claim place_at(history.trips, time) == stays[at].place
 
   sorted = in_time_order(stays)
   sorting_decides(stays, sorted)
   some(moved_to) = sorted.find_where(stay => identical(stay, stays[at])) else return
-  trips_keep_places(sorted, moved_to, second)
+  trips_keep_places(sorted, moved_to, time)
 }
 
 // The place of the latest trip that has begun.
-spec fn place_at(trips: [Trip], second: Int) -> Place? {
+spec fn place_at(trips: [Trip], time: Int) -> Place? {
   last = try trips.last()
-  if last.from <= second { last.place } else { place_at(trips[..trips.size - 1], second) }
+  if last.from <= time { last.place } else { place_at(trips[..trips.size - 1], time) }
 }
 
-// The earliest of the stays begins at this second.
-pub spec fn begin_at(stays: [Stay], second: Int) -> Bool {
-  (any stay in stays { stay.from == second }) and every stay in stays { second <= stay.from }
+// The earliest of the stays begins at this time.
+pub spec fn begin_at(stays: [Stay], time: Int) -> Bool {
+  (any stay in stays { stay.from == time }) and every stay in stays { time <= stay.from }
 }
 
 pub proof fn begins_with_the_earliest_stay(history: History, stays: [Stay]) {
@@ -45,7 +45,7 @@ pub proof fn reordering_keeps_the_history(history: History, stays: [Stay], reord
   sorting_decides(stays, in_time_order(stays))
 }
 
-// `split` is `stays`, but with the one at `at` divided in two at the second `cut`.
+// `split` is `stays`, but with the one at `at` divided in two at the time `cut`.
 pub spec fn is_split(stays: [Stay], at: Int, cut: TimeUpToLastDay, split: [Stay]) -> Bool {
   0 <= at < stays.size
     and stays[at].from < cut
