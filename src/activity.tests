@@ -1,12 +1,12 @@
 import ./calendar { TimeUpToLastDay }
 import ./history { Stay }
-import ./samples { Journey, Span, day, hours, isotope, mixture, stay }
+import ./samples { Doublings, Journey, Span, activity_of, day, hours, isotope, mixture, stay }
 
 fn is_close(actual: F64, expected: F64) -> Bool { (actual - expected).abs() <= expected * 1e-9 }
 
 test "activity halves its distance to saturation in each half-life, and then decays" {
-  history = History.of([stay(:workshop, 0, day(20)), stay(:tunnel, day(20), none)])
-  activity = Activity.of(history, [isotope("x", 10.0)])
+  stays = [stay(:workshop, 0, day(20)), stay(:tunnel, day(20), none)]
+  activity = activity_of(stays, [isotope("x", 10.0)])
   expect activity.total(0) == 0.0
   expect is_close(activity.total(day(10)), 500.0)
   expect is_close(activity.total(day(20)), 750.0)
@@ -14,31 +14,30 @@ test "activity halves its distance to saturation in each half-life, and then dec
 }
 
 test "a place's flux scales the rate" {
-  activity = Activity.of(History.of([stay(:aircraft, 0, none)]), [isotope("x", 0.25)])
+  activity = activity_of([stay(:aircraft, 0, none)], [isotope("x", 0.25)])
   expect is_close(activity.total(hours(6)), 50_000.0)
 }
 
 test "a day peaks at its end, at a move or at its start, and a tie goes to the earliest" {
-  history =
-    History.of([stay(:cellar, 0, day(1) + hours(12)), stay(:tunnel, day(1) + hours(12), none)])
-  slow = Activity.of(history, [isotope("x", 10.0)])
+  stays = [stay(:cellar, 0, day(1) + hours(12)), stay(:tunnel, day(1) + hours(12), none)]
+  slow = activity_of(stays, [isotope("x", 10.0)])
   expect [0, 1, 2].map(number => slow.peak_of(number)) == [day(1), day(1) + hours(12), day(2)]
 
-  saturated = Activity.of(history, [isotope("x", 1e-6)])
+  saturated = activity_of(stays, [isotope("x", 1e-6)])
   expect saturated.total(day(1)) == saturated.total(day(1) + hours(12))
   expect saturated.peak_of(1) == day(1)
 }
 
 test "a very long half-life doesn't round the buildup to nothing" {
-  activity = Activity.of(History.of([stay(:workshop, 0, none)]), [isotope("x", 1e20)])
+  activity = activity_of([stay(:workshop, 0, none)], [isotope("x", 1e20)])
   expect is_close(activity.total(day(1)), 6.931471805599453e-18)
 }
 
 test "an activity isn't lost when the fraction that's left is too small for a float" {
   furnace = Place { name: "furnace", is_underground: false, flux: 1e100 }
-  history = History.of([Stay { place: furnace, from: 0, to: day(1) }, stay(:tunnel, day(1), none)])
+  stays = [Stay { place: furnace, from: 0, to: day(1) }, stay(:tunnel, day(1), none)]
   kind = Isotope { name: "x", half_life: 1.0, rate: 86.4e97 }
-  activity = Activity.of(history, [kind])
+  activity = activity_of(stays, [kind])
 
   // It saturates at 1e200, gets halfway there, and then halves 1,200 times.
   expected = 1e200.ldexp(-1201)
@@ -48,7 +47,7 @@ test "an activity isn't lost when the fraction that's left is too small for a fl
 
 test "the total is finite for any isotope" (journey: Journey, any_isotope: Isotope, later: u32) {
   stays = journey.stays()
-  total = Activity.of(History.of(stays), [any_isotope]).total(Int(later) * 30)
+  total = activity_of(stays, [any_isotope]).total(Int(later) * 30)
   expect total.is_finite() and total >= 0.0
 }
 
@@ -70,14 +69,14 @@ fn counted_activity(stays: [Stay], kind: Isotope, time: Int) -> F64 {
 test "matches a count of the atoms" (journey: Journey, wait: Span) {
   stays = journey.stays()
   time = wait.in_seconds() * 7
-  levels = Activity.of(History.of(stays), mixture()).levels(time)
+  levels = activity_of(stays, mixture()).levels(time)
   for i, kind in mixture() {
     expect is_close(levels[i], counted_activity(stays, kind, time))
   }
 }
 
 test "the trips' contributions add up to each isotope's activity" (journey: Journey, wait: Span) {
-  activity = Activity.of(History.of(journey.stays()), mixture())
+  activity = activity_of(journey.stays(), mixture())
   time = wait.in_seconds() * 7
   for i in 0..mixture().size {
     expect is_close(activity.origins(i, time).sum(), activity.levels(time)[i])
@@ -95,7 +94,6 @@ fn check_steady(
 
 // Any number of seconds up to about 2,000 years, with short times as likely as long ones.
 data Wait { length: Span, doublings: Doublings }
-type Doublings = Int where 0 <= it <= 14
 
 fn Wait.after(self, time: TimeUpToLastDay) -> TimeUpToLastDay {
   time + (@length.in_seconds() << @doublings)
@@ -114,26 +112,30 @@ test "in one place, an isotope only rises or only falls" (
 ) {
   kind = Isotope { name: "x", half_life: 10.0.powi(half_life), rate: 10.0.pow(F64(rate)) }
   place = Place { name: "mine", is_underground: true, flux: each(ratio, 1.0, 0.0) }
-  history = History.of([stay(:workshop, day(-700_000), 0), Stay { place, from: 0, to: none }])
+  stays = [stay(:workshop, day(-700_000), 0), Stay { place, from: 0, to: none }]
   from = waits[0].after(0)
   time = waits[1].after(from)
-  check_steady(Activity.of(history, [kind]), from, time, waits[2].after(time))
+  check_steady(activity_of(stays, [kind]), from, time, waits[2].after(time))
 }
 
-test "it does so on any journey" (journey: Journey, kind: Isotope, waits: [Wait; 3]) {
-  activity = Activity.of(History.of(journey.stays()), mixture() + [kind])
+test "an isotope only rises or only falls in the last place of any journey" (
+  journey: Journey,
+  kind: Isotope,
+  waits: [Wait; 3],
+) {
+  activity = activity_of(journey.stays(), mixture() + [kind])
   from = waits[0].after(activity.history.current_trip().from)
   time = waits[1].after(from)
   check_steady(activity, from, time, waits[2].after(time))
 }
 
-test "it does so on an earlier trip, right up to the move that ends it" (
+test "an isotope only rises or only falls on an earlier trip, right up to the move that ends it" (
   journey: Journey,
   kind: Isotope,
   pick: u8,
   offsets: [Span; 3],
 ) {
-  activity = Activity.of(History.of(journey.stays()), mixture() + [kind])
+  activity = activity_of(journey.stays(), mixture() + [kind])
   at = Int(pick) % activity.history.trips.size
   start = activity.history.trips[at].from
   end = activity.history.trip_end(at) else return
@@ -142,12 +144,8 @@ test "it does so on an earlier trip, right up to the move that ends it" (
 }
 
 test "a bound across several trips allows for a peak at a move" {
-  history = History.of([
-    stay(:tunnel, 0, day(10)),
-    stay(:cellar, day(10), day(20)),
-    stay(:tunnel, day(20), none),
-  ])
-  activity = Activity.of(history, [isotope("x", 10.0)])
+  stays = [stay(:tunnel, 0, day(10)), stay(:cellar, day(10), day(20)), stay(:tunnel, day(20), none)]
+  activity = activity_of(stays, [isotope("x", 10.0)])
   expect activity.is_bounded_by(50.001, 0, day(1000))
   expect not activity.is_bounded_by(49.999, 0, day(1000))
   expect activity.is_bounded_by(49.999, 0, day(19))
@@ -156,6 +154,6 @@ test "a bound across several trips allows for a peak at a move" {
 
 // This is for the tested claim on `origins`.
 test "the trips account for any isotope at any time" (journey: Journey, kind: Isotope, wait: Wait) {
-  amounts = Activity.of(History.of(journey.stays()), [kind]).origins(0, wait.after(0))
+  amounts = activity_of(journey.stays(), [kind]).origins(0, wait.after(0))
   expect amounts.all(amount => amount.is_finite() and amount >= 0.0)
 }

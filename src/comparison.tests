@@ -1,5 +1,5 @@
 import ./history { Stay }
-import ./samples { day, hours, isotope, stay }
+import ./samples { day, hours, isotope, stay, ten_days_up }
 
 fn compare(stays: [Stay], factor: Factor) -> Comparison {
   part = Part {
@@ -12,10 +12,8 @@ fn compare(stays: [Stay], factor: Factor) -> Comparison {
   Comparison.of(part, factor)
 }
 
-fn ten_days_up() -> List<Stay> { [stay(:workshop, 0, day(10)), stay(:tunnel, day(10), none)] }
-
 test "a small factor releases a part over its limit" {
-  compared = compare(ten_days_up(), 1)
+  compared = compare(ten_days_up(:tunnel), 1)
   expect compared.verdict == :ready(30) and compared.is_released_over_limit()
   expect compared.old_release is some(release)
     and release.day == 20
@@ -23,7 +21,7 @@ test "a small factor releases a part over its limit" {
 }
 
 test "a large factor keeps it waiting" {
-  compared = compare(ten_days_up(), 5)
+  compared = compare(ten_days_up(:tunnel), 5)
   expect compared.verdict == :ready(30) and not compared.is_released_over_limit()
   expect compared.old_release?.day == 60
 }
@@ -53,7 +51,7 @@ test "the old rule has no date above ground, or past the calendar" {
 }
 
 test "a part is released over its limit by the last bit, but not at its limit" (factor: Factor) {
-  compared = compare(ten_days_up(), factor)
+  compared = compare(ten_days_up(:tunnel), factor)
   activity = Activity.of(compared.part.history, compared.part.isotopes)
   old_day = compared.old_release?.day else panic("the part is underground")
   total = activity.total(day(old_day))

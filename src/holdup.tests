@@ -1,9 +1,9 @@
 import ./activity { Isotope }
-import ./history { History, Stay }
-import ./samples { Site, day, hours, isotope, mixture, stay }
+import ./history { Stay }
+import ./samples { Site, activity_of, day, hours, isotope, mixture, stay }
 
 fn holdup(stays: [Stay], isotopes: [Isotope], limit: readiness.Limit) -> Holdup? {
-  activity = Activity.of(History.of(stays), isotopes)
+  activity = activity_of(stays, isotopes)
   find(activity, readiness.judge(activity, limit))
 }
 
@@ -90,7 +90,7 @@ test "a place's trips are counted if they've begun, even at that very moment" {
     stay(:tunnel, day(10) + hours(2), day(20)),
     stay(:aircraft, day(20), none),
   ]
-  activity = Activity.of(History.of(stays), [isotope("slow", 1900.0)])
+  activity = activity_of(stays, [isotope("slow", 1900.0)])
   expect cause_at(activity, day(20) - 1).greater_source?.trip_count == 2
   expect cause_at(activity, day(20)).greater_source?.trip_count == 3
 }

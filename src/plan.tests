@@ -1,6 +1,8 @@
 import ./calendar { last_day }
 import ./history { Stay }
-import ./samples { Journey, Site, day, hours, isotope, mixture, stay }
+import ./samples {
+  Doublings, Journey, Site, activity_of, day, hours, isotope, mixture, reported_usable_day, stay,
+}
 
 fn part_with(stays: [Stay], limit: readiness.Limit) -> Part {
   Part { name: "can", limit, isotopes: mixture(), history: History.of(stays) }
@@ -68,19 +70,10 @@ fn reported(stays: [Stay], legs: [Stay], departure: Day, limit: readiness.Limit)
     entered.push(Stay { place: leg.place, from: day(departure) + leg.from, to })
   }
 
-  activity = Activity.of(History.of(entered), mixture())
-  verdict = readiness.judge(activity, limit)
-  :ready(ready) = verdict else return none
-  if readiness.relapse(activity, limit, verdict) is some(over) {
-    over.stays_under_from
-  } else {
-    ready
-  }
+  reported_usable_day(activity_of(entered, mixture()), limit)
 }
 
-// The limit is 2 to this power.
-type Doublings = Int where 0 <= it <= 14
-
+// The limit is 2 to the power of `doublings`.
 test "a route's date is the report's, once the journey is entered as stays" (
   so_far: Journey,
   onward: Journey,

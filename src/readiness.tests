@@ -1,14 +1,11 @@
 import ./activity { Isotope }
-import ./history { History, Stay }
-import ./samples { Journey, Span, day, isotope, mixture, stay }
-
-fn verdict(stays: [Stay], isotopes: [Isotope], limit: Limit) -> Verdict {
-  judge(Activity.of(History.of(stays), isotopes), limit)
+import ./history { Stay }
+import ./samples {
+  Journey, Span, activity_of, day, isotope, mixture, reported_usable_day, stay, ten_days_up,
 }
 
-// With a half-life of 10 days, this goes down with 500 µBq/kg.
-fn ten_days_up(then: samples.Site) -> List<Stay> {
-  [stay(:workshop, 0, day(10)), stay(then, day(10), none)]
+fn verdict(stays: [Stay], isotopes: [Isotope], limit: Limit) -> Verdict {
+  judge(activity_of(stays, isotopes), limit)
 }
 
 test "a part is ready on the first whole day that meets its limit" {
@@ -17,7 +14,7 @@ test "a part is ready on the first whole day that meets its limit" {
 }
 
 test "an activity that equals the limit meets it" {
-  activity = Activity.of(History.of(ten_days_up(:tunnel)), mixture())
+  activity = activity_of(ten_days_up(:tunnel), mixture())
   expect judge(activity, activity.total(day(50))) == :ready(50)
 }
 
@@ -71,7 +68,7 @@ test "the calendar's last day is tried, and none after it" {
 
 test "the calendar's last day is judged at the midnight that ends it" {
   // In the cellar, this is at 50 after one day and at 75 after two.
-  rising = Activity.of(History.of([stay(:cellar, day(last_day - 1), none)]), [isotope("x", 1.0)])
+  rising = activity_of([stay(:cellar, day(last_day - 1), none)], [isotope("x", 1.0)])
   expect relapse(rising, 74.0, judge(rising, 74.0))
     == Relapse { day: last_day, stays_under_from: none }
   expect relapse(rising, 76.0, judge(rising, 76.0)) is none
@@ -80,7 +77,7 @@ test "the calendar's last day is judged at the midnight that ends it" {
 
 // The limit is taken from some day's own activity, so a day that meets it always exists.
 test "looking ahead never gives up on a day that meets the limit" (journey: Journey, wait: u16) {
-  activity = Activity.of(History.of(journey.stays()), mixture())
+  activity = activity_of(journey.stays(), mixture())
   descent = activity.history.last_descent() else return
   target = calendar.first_whole_day(descent) + wait / 8
   limit = Limit.of(activity.total(activity.peak_of(target))) else return
@@ -92,7 +89,7 @@ test "looking ahead allows for rounding in the tiniest activities" {
   mine = history.Place { name: "mine", is_underground: true, flux: 1.0 }
   stays = [stay(:workshop, day(-9000), day(-2)), Stay { place: mine, from: day(-2), to: none }]
   faint = Isotope { name: "x", half_life: 10.0, rate: 5e-324 }
-  activity = Activity.of(History.of(stays), [faint])
+  activity = activity_of(stays, [faint])
 
   // Both searches look ahead on day 0, when the total is what it will be at the calendar's end.
   expect judge(activity, activity.total(day(27))) == :ready(27)
@@ -113,22 +110,22 @@ test "splitting a stay doesn't move a date that's on the edge" (
   split = stays[..at] + [Stay { ..whole, to: cut }, Stay { ..whole, from: cut }] + stays[at + 1..]
 
   edge_day = calendar.first_whole_day(stays[stays.size - 1].from) + 50
-  limit = Limit.of(Activity.of(History.of(stays), mixture()).total(day(edge_day))) else return
+  limit = Limit.of(activity_of(stays, mixture()).total(day(edge_day))) else return
   expect verdict(split, mixture(), limit) == verdict(stays, mixture(), limit)
 }
 
 test "a part that builds up again has a relapse, and one that only decays has none" {
   // In the cellar, this is at 75 after 20 days and at 76.7 after 21.
-  shallow = Activity.of(History.of([stay(:cellar, 0, none)]), [isotope("x", 10.0)])
+  shallow = activity_of([stay(:cellar, 0, none)], [isotope("x", 10.0)])
   expect relapse(shallow, 76.0, judge(shallow, 76.0)) == Relapse { day: 20, stays_under_from: none }
   expect relapse(shallow, 101.0, judge(shallow, 101.0)) is none
 
-  deep = Activity.of(History.of(ten_days_up(:tunnel)), mixture())
+  deep = activity_of(ten_days_up(:tunnel), mixture())
   expect relapse(deep, 1.0, judge(deep, 1.0)) is none
 }
 
 test "looking ahead never misses a relapse" (journey: Journey, wait: u16) {
-  activity = Activity.of(History.of(journey.stays()), mixture())
+  activity = activity_of(journey.stays(), mixture())
   descent = activity.history.last_descent() else return
   target = calendar.first_whole_day(descent) + wait / 8
   limit = Limit.of(activity.total(day(target)) * 0.999) else return
@@ -145,7 +142,7 @@ test "a part may stay under from the calendar's last day, but from none after it
   ]
 
   // This leaves the cellar at 75, and starts the last day at 37.5.
-  activity = Activity.of(History.of(stays), [isotope("x", 10.0)])
+  activity = activity_of(stays, [isotope("x", 10.0)])
   expect relapse(activity, 38.0, judge(activity, 38.0))?.stays_under_from == last_day
   expect relapse(activity, 37.0, judge(activity, 37.0))
     is some(Relapse { stays_under_from: none, .. })
@@ -154,14 +151,14 @@ test "a part may stay under from the calendar's last day, but from none after it
 test "centuries under the limit don't count, if a slow isotope then takes it over again" {
   mine = history.Place { name: "mine", is_underground: true, flux: 0.01 }
   stays = [stay(:cellar, 0, day(10)), Stay { place: mine, from: day(10), to: none }]
-  activity = Activity.of(History.of(stays), [isotope("quick", 10.0), isotope("slow", 500_000.0)])
+  activity = activity_of(stays, [isotope("quick", 10.0), isotope("slow", 500_000.0)])
   expect meets(activity, 15.0, each(100, 400_000))
   expect relapse(activity, 15.0, judge(activity, 15.0))
     == Relapse { day: 2, stays_under_from: none }
 }
 
 test "skipping days never misses one that's over by the last bit" (journey: Journey, wait: u16) {
-  activity = Activity.of(History.of(journey.stays()), mixture())
+  activity = activity_of(journey.stays(), mixture())
   target = Int(wait) / each(8, 512)
   limit = Limit.of(activity.total(activity.peak_of(target)).nextafter(0.0)) else return
   expect find_last_day_over(activity, limit, 0, last_day) is some(found) and target <= found
@@ -169,27 +166,18 @@ test "skipping days never misses one that's over by the last bit" (journey: Jour
 
 test "a part is usable from its ready date, or from when it stays under, or never" {
   isotopes = [isotope("x", 10.0)]
-  expect usable_from(Activity.of(History.of(ten_days_up(:tunnel)), isotopes), 125.001) == 30
-  expect usable_from(Activity.of(History.of(ten_days_up(:tunnel)), isotopes), 501.0) == 10
-  expect usable_from(Activity.of(History.of(ten_days_up(:cellar)), isotopes), 99.0) is none
-  expect usable_from(Activity.of(History.of(ten_days_up(:aircraft)), isotopes), 1e9) is none
+  expect usable_from(activity_of(ten_days_up(:tunnel), isotopes), 125.001) == 30
+  expect usable_from(activity_of(ten_days_up(:tunnel), isotopes), 501.0) == 10
+  expect usable_from(activity_of(ten_days_up(:cellar), isotopes), 99.0) is none
+  expect usable_from(activity_of(ten_days_up(:aircraft), isotopes), 1e9) is none
 
   // This is ready at once, leaves the cellar at 75, and is at 37.5 ten days later.
-  moved = History.of([stay(:cellar, 0, day(20)), stay(:tunnel, day(20), none)])
-  expect usable_from(Activity.of(moved, isotopes), 38.0) == 30
+  moved = [stay(:cellar, 0, day(20)), stay(:tunnel, day(20), none)]
+  expect usable_from(activity_of(moved, isotopes), 38.0) == 30
 }
 
 test "the usable date is the report's, even on the edge" (journey: Journey, wait: u16) {
-  activity = Activity.of(History.of(journey.stays()), mixture())
+  activity = activity_of(journey.stays(), mixture())
   limit = Limit.of(activity.total(day(Int(wait) / each(8, 512)))) else return
-  judged = judge(activity, limit)
-  reported = if relapse(activity, limit, judged) is some(over) {
-    over.stays_under_from
-  } else if judged is :ready(ready) {
-    some(ready)
-  } else {
-    none
-  }
-
-  expect usable_from(activity, limit) == reported
+  expect usable_from(activity, limit) == reported_usable_day(activity, limit)
 }

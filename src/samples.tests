@@ -1,7 +1,8 @@
-// Places, isotopes and histories that the tests share.
-import ./activity { Isotope }
-import ./calendar { TimeUpToLastDay }
-import ./history { Place, Stay }
+// Places, isotopes, histories and helpers that the tests share.
+import ./activity { Activity, Isotope }
+import ./calendar { Day, TimeUpToLastDay }
+import ./history { History, Place, Stay }
+import ./readiness { Limit }
 
 pub table Site | flux: F64 | is_underground: Bool {
   workshop     | 1.0       | false
@@ -29,6 +30,30 @@ pub fn stay(site: Site, from: TimeUpToLastDay, to: TimeUpToLastDay?) -> Stay {
 
 pub fn day(number: Int) -> TimeUpToLastDay { number * 86_400 }
 pub fn hours(count: Int) -> TimeUpToLastDay { count * 3600 }
+
+// With a half-life of 10 days, this leaves the workshop with 500 µBq/kg.
+pub fn ten_days_up(then: Site) -> List<Stay> {
+  [stay(:workshop, 0, day(10)), stay(then, day(10), none)]
+}
+
+pub fn activity_of(stays: [Stay], isotopes: [Isotope]) -> Activity {
+  Activity.of(History.of(stays), isotopes)
+}
+
+// The report's ready date, or its "stays under" date if it has a warning. This is a slow model of
+// readiness.usable_from, so it mustn't call that.
+pub fn reported_usable_day(activity: Activity, limit: Limit) -> Day? {
+  verdict = readiness.judge(activity, limit)
+  :ready(ready) = verdict else return none
+  if readiness.relapse(activity, limit, verdict) is some(over) {
+    over.stays_under_from
+  } else {
+    ready
+  }
+}
+
+// How many times to double something, for drawing small and large amounts equally often.
+pub type Doublings = Int where 0 <= it <= 14
 
 // Up to about 45 days.
 pub data Span { minutes: u16, seconds: UnderSixty }
