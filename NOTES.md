@@ -38,7 +38,6 @@ None.
 - Names have to match exactly, apart from spaces around them. A name that's listed twice or missing
   from another table is refused, and so is a table with no rows, even routes.csv. Only a place or a
   route may go unused.
-- Rows may come in any order, and extra columns are ignored.
 - Two columns can't share a name.
 - A mistyped `clean_at` or `needed_on` heading is refused even beside the right one. Letters and
   digits are those of any script, so `clean_até` is another heading, and is ignored.
@@ -49,14 +48,11 @@ None.
   keep the arithmetic finite.
 
 **The report**
-- Radioactive daughters, and impurities such as uranium, aren't counted.
-- A trip is one unbroken stay in one place, which may be a workshop.
 - Stays may be planned for the future. Today's date plays no part.
 - A limit is met by an activity that equals it. If a limit is just where the activity levels off,
   rounding decides whether it's met, and can bring a warning.
 - Both rules start on the first midnight at or after the part's last descent. A part whose last
   stay is above ground gets no date from either.
-- The routine in legacy/ stands in for the crew's.
 - The old rule counts flights as surface time, and rounds the wait up to whole days. Its `--factor`
   is required, and is from 0 to 1,000, with up to three decimal places.
 - Parts are listed by ready date, even if they have a warning, and ties keep their order in
